@@ -1,0 +1,3 @@
+# Outings
+
+Groups a table of photo records into trips, occasions and bursts.

@@ -1,0 +1,51 @@
+// The command. Only this module reads or writes anything.
+import cli
+import io
+import system
+import ./report
+import ./roll_table
+
+// Groups a table of pictures into trips, occasions and bursts.
+data Options {
+  // CSV with the columns file, time, device, lat and lon (default: standard input)
+  file: cli.FileOrDash?,
+}
+
+Options is cli.Cli { file as "TABLE" }
+
+data Failure { exit_code: u8, message: Text }
+
+const mistake: u8 = 1
+const unreadable: u8 = 2
+const output_lost: u8 = 3
+
+fn read_text(path: Path?, name: Str) -> Text {
+  bytes = io.reader_or_stdin(path).read_all() catch e {
+    fail Failure { exit_code: unreadable, message: "{e}" }
+  }
+
+  bytes.into_text() else fail Failure { exit_code: mistake, message: "{name}: this isn't UTF-8" }
+}
+
+fn mistake_in(name: Str, bad: roll_table.BadLine) -> Failure {
+  Failure { exit_code: mistake, message: "{name}, line {bad.line}: {bad.message}" }
+}
+
+fn run(options: Options) {
+  file = options.file?.file()
+  name = file?.text() else "standard input"
+  text = read_text(file?.path(), name)
+  roll = roll_table.parse(text) catch e { fail mistake_in(name, e) }
+  io.with_stdout(add => add(report.render(roll))) catch e {
+    fail Failure { exit_code: output_lost, message: "the output is incomplete: {e.text()}" }
+  }
+}
+
+fn main() -> u8 {
+  options = cli.read<Options>("outings") catch e { return cli.report(e) }
+  run(options) catch failure {
+    return io.report(failure.exit_code, "outings: {system.unquoted_line(failure.message)}")
+  }
+
+  0
+}

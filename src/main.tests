@@ -1,0 +1,58 @@
+// These tests run the real main on a simulated machine.
+import server/scenarios { CommandResult, run_command, start_command }
+
+const small_roll = """
+  file,time,device,lat,lon
+  b.jpg,2024-05-04 10:05:00,camera,,
+  scan.jpg,,,,
+  a.jpg,2024-05-04 10:00:00,phone,51.5,-0.12
+  """
+
+fn with_tool(scene: fn()) {
+  scenarios.run(main, autostart: false, files: [("roll.csv", small_roll)], scene)
+}
+
+fn refusal(exit_code: u8, message: Str) -> CommandResult {
+  CommandResult { exit_code, stderr: "outings: {message}\n" }
+}
+
+test "a table is read from a file or from standard input" with scenarios {
+  with_tool(() => {
+    expected = CommandResult {
+      stdout: """
+        2024-05-04 10:00:00 a.jpg (phone) at 51.5000,-0.1200
+        2024-05-04 10:05:00 b.jpg (camera)
+        Undated, 1 picture
+          scan.jpg
+
+        """,
+    }
+
+    expect run_command("roll.csv") == expected
+    expect run_command("", input: small_roll) == expected
+    expect run_command("-", input: small_roll) == expected
+  })
+}
+
+test "input that's wrong or missing gives a message and no list" with scenarios {
+  with_tool(() => {
+    expect run_command("x") == refusal(2, `"x": no such file or folder`)
+    expect run_command("", input: [0xff]) == refusal(1, "standard input: this isn't UTF-8")
+    expect run_command("", input: "file\n")
+      == refusal(1, "standard input, line 1: there's no column called time")
+  })
+}
+
+test "a name can't forge a line of the list" with scenarios {
+  with_tool(() => {
+    expect run_command("", input: "file,time\n\"a\nTrip\",").stdout.contains("a\u{fffd}Trip")
+  })
+}
+
+test "a reader that goes away ends the tool with 141" with scenarios {
+  with_tool(() => {
+    process = start_command("roll.csv")
+    process.close_output()
+    expect process.wait_for_exit(1m) == 141
+  })
+}

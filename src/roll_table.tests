@@ -1,0 +1,52 @@
+fn problem(text: Str) -> Text {
+  _ = parse(text) catch e { return "{e.line}: {e.message}" }
+  "none"
+}
+
+test "rows are put in order of time, and undated ones are set aside" {
+  roll = parse("""
+    file,time
+    late,2024-05-04 11:00
+    scan,
+    IMG_10,2024-05-04 10:00
+    unset,0000:00:00 00:00:00
+    IMG_9,2024-05-04 10:00
+    """)
+  expect roll.pictures.map(picture => picture.name) == ["IMG_9", "IMG_10", "late"]
+  expect roll.undated == ["scan", "unset"]
+}
+
+test "exiftool's table is read as it is" {
+  roll = parse("""
+    SourceFile,DateTimeOriginal,Model,GPSLatitude,GPSLongitude,ISO
+    "a, b.jpg",2024:05:04 10:00:00,X100,51.5,-0.12,200
+    """)
+  picture = roll.pictures[0]
+  expect (picture.name, picture.device) == ("a, b.jpg", "X100")
+  expect picture.place?.text() == "51.5000,-0.1200"
+}
+
+test "tabs and semicolons separate cells too" {
+  separator = each("\t", ";")
+  expect parse("file{separator}time\na{separator}2024-05-04 10:00\n").pictures.size == 1
+}
+
+test "0,0 is no location" {
+  expect parse("file,time,lat,lon\na,2024-05-04 10:00,0,0.0").pictures[0].place is none
+}
+
+test "a mistake is reported with its line" {
+  expect problem("") == "1: there's no column called file"
+  expect problem("file,when\n") == "1: there's no column called time"
+  expect problem("file,time,lat\n") == "1: there's no column called lon"
+  expect problem("file,time\n\n,2024-05-04 10:00") == "3: the file has no name"
+  expect problem("file,time\na,\"noon") == "2: a quote isn't closed"
+  expect problem("file,time\na,noon")
+    == `2: "noon" isn't a date and time such as 2024-05-04 10:30:00`
+}
+
+test "half a location, or one that isn't on the Earth, is refused" {
+  place = each("51.5,", ",3", "91,0", "0,181", "nan,1", "north,west")
+  expect problem("file,time,lat,lon\na,2024-05-04 10:00,{place}")
+    == "2: \"{place}\" isn't a latitude and longitude such as 51.5074,-0.1278"
+}

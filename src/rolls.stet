@@ -1,0 +1,41 @@
+// A camera roll: the pictures in the order in which they were taken.
+import ./clocks
+import ./places { Place }
+
+// A dated row of the table.
+pub data Record { name: Text, device: Text, reading: clocks.Reading, place: Place? }
+
+pub data Picture {
+  name: Text,
+  device: Text,
+  time: Moment,
+  // Where the device itself said that it was.
+  place: Place?,
+}
+
+pub type Roll { pub readonly pictures: List<Picture>, pub readonly undated: List<Text> }
+  claim is_in_order(@pictures)
+
+pub spec fn is_in_order(pictures: [Picture]) -> Bool {
+  every j in 0..pictures.size {
+    every i in 0..j { pictures[i].time <= pictures[j].time }
+  }
+}
+
+pub fn Roll.new(take records: List<Record>, take undated: List<Text>) -> Roll {
+  claim result.pictures.size == (old records).size
+
+  // Ties don't depend on the order of the rows, and IMG_9 comes before IMG_10.
+  records.sort_by(
+    record => (record.reading.local, record.device[..], record.name.size, record.name[..])
+  )
+  var pictures = records.map(record => Picture {
+    name: record.name,
+    device: record.device,
+    time: record.reading.local,
+    place: record.place,
+  })
+
+  pictures.sort_by(picture => picture.time)
+  Roll { pictures, undated: undated.sorted() }
+}
