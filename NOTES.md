@@ -16,3 +16,8 @@ SPEC.md is a brief, so these were decided without the owner.
 4. A picture never borrows a location that another picture contradicts, and never loses its own.
 5. My splits and joins always stand. If one can't, I'm told, and get no list that ignores it.
 6. The picture that represents a group is one of that group's.
+
+## Other rules
+- A time without an offset takes that of the pictures around it. Where those differ, the clock is
+  taken to have changed in the longest pause between them. Times are printed as they were written.
+- Pictures with the same time are ordered by device and then by name.

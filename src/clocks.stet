@@ -3,7 +3,8 @@ import time
 import zone
 
 // What a camera's clock showed. `local` holds the date and time as if they were in UTC.
-pub data Reading { local: Moment }
+// `offset` is how far ahead of UTC the clock was, if the table says.
+pub data Reading { local: Moment, offset: Duration? = none }
 
 // A camera whose clock was never set writes zeros.
 pub fn is_undated(text: Str) -> Bool { text.is_empty() or text.starts_with("0000") }
@@ -14,12 +15,52 @@ pub fn parse(text: Str) -> Reading? {
   if text.size <= "2024-05-04".size { return none }
   parsed = try zone.parse_iso8601(with_iso_date(text))
   local = parsed.local_time()
-  Reading { local: local.date.at(local.time) }
+  Reading { local: local.date.at(local.time), offset: parsed.offset.map(seconds => seconds * 1s) }
 }
 
 fn with_iso_date(text: Str) -> Text {
   (date, some(rest)) = text.cut(' ') else return text
   if date.contains("T") { text } else { "{date.replace(":", "-")} {rest}" }
+}
+
+// Returns an offset for each reading. They have to be in order of their local times.
+//
+// A phone usually records its offset and a camera doesn't, so a reading without one takes its
+// neighbors'. Where those differ, the clock is taken to have changed in the longest pause between
+// them, so that the change doesn't land in the middle of an occasion.
+pub fn offsets(readings: [Reading]) -> List<Duration> {
+  claim result.size == readings.size
+
+  var found = List.filled(readings.size, 0s), previous: Size? = none
+  for at, reading in readings {
+    offset = reading.offset else continue
+    change = previous.map(known => longest_pause(known, at, i => readings[i].local)) else 0
+    for i in change..=at { found[i] = offset }
+    if previous is some(known) {
+      for i in known..change { found[i] = found[known] }
+    }
+
+    previous = at
+  }
+
+  if previous is some(known) {
+    for i in known..readings.size { found[i] = found[known] }
+  }
+
+  found
+}
+
+// Returns the position that ends the longest pause from `first` to `last`, or the first such.
+pub fn longest_pause(first: Size, last: Size, time_at: fn(Size) -> Moment) -> Size {
+  require first < last
+  claim first < result <= last
+
+  var longest = first + 1
+  for at in first + 1..=last {
+    if time_at(at) - time_at(at - 1) > time_at(longest) - time_at(longest - 1) { longest = at }
+  }
+
+  longest
 }
 
 pub fn date_text(local: Moment) -> Text { "{time.date(local)}" }
@@ -28,5 +69,6 @@ pub fn second_text(local: Moment) -> Text { zone.format("%H:%M:%S", local) }
 expect parse("2024:05:04 10:00:03") == parse("2024-05-04T10:00:03")
 expect parse("1970-01-01 00:01")?.local == Moment.epoch() + 1m
 expect parse("1970:01:01 00:00:00.25")?.local == Moment.epoch() + 250ms
+expect parse("2024:05:04 10:00:03-05:30")?.offset == -330m
 expect parse("2024-05-04") is none
 expect parse("2023-02-29 10:00") is none

@@ -6,7 +6,7 @@ import ./rolls { Picture, Roll }
 pub fn render(roll: Roll) -> Text {
   var out = ""
   for picture in roll.pictures {
-    add_line(edit out, 0, "{clocks.date_text(picture.time)} {picture_text(picture)}")
+    add_line(edit out, 0, "{clocks.date_text(picture.local)} {picture_text(picture)}")
   }
 
   if not roll.undated.is_empty() {
@@ -23,7 +23,7 @@ fn add_line(edit out: Text, depth: Size, line: Str) {
 }
 
 fn picture_text(picture: Picture) -> Text {
-  var text = "{clocks.second_text(picture.time)} {picture.name}"
+  var text = "{clocks.second_text(picture.local)} {picture.name}"
   if not picture.device.is_empty() { text.add(" ({picture.device})") }
   if picture.place is some(place) { text.add(" at {place.text()}") }
   text

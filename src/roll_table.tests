@@ -16,6 +16,28 @@ test "rows are put in order of time, and undated ones are set aside" {
   expect roll.undated == ["scan", "unset"]
 }
 
+test "a flight west keeps its order, though the clock goes back" {
+  roll = parse("""
+    file,time
+    landing,2024-05-04 09:00-07:00
+    takeoff,2024-05-04 16:00+09:00
+    """)
+  expect roll.pictures.map(picture => picture.name) == ["takeoff", "landing"]
+}
+
+test "a camera takes the phone's offset, and changes it in the longest pause" {
+  roll = parse("""
+    file,time
+    a,2024-05-01 09:00
+    b,2024-05-01 10:00+01:00
+    c,2024-05-01 11:00
+    d,2024-05-05 10:00
+    e,2024-05-06 10:00+09:00
+    f,2024-05-07 10:00
+    """)
+  expect roll.pictures.map(picture => picture.local - picture.time) == [1h, 1h, 1h, 9h, 9h, 9h]
+}
+
 test "exiftool's table is read as it is" {
   roll = parse("""
     SourceFile,DateTimeOriginal,Model,GPSLatitude,GPSLongitude,ISO

@@ -9,6 +9,8 @@ pub data Picture {
   name: Text,
   device: Text,
   time: Moment,
+  // What its clock showed, as if in UTC. This is for printing, and no rule may depend on it.
+  local: Moment,
   // Where the device itself said that it was.
   place: Place?,
 }
@@ -29,11 +31,16 @@ pub fn Roll.new(take records: List<Record>, take undated: List<Text>) -> Roll {
   records.sort_by(
     record => (record.reading.local, record.device[..], record.name.size, record.name[..])
   )
-  var pictures = records.map(record => Picture {
-    name: record.name,
-    device: record.device,
-    time: record.reading.local,
-    place: record.place,
+  offsets = clocks.offsets(records.map(record => record.reading))
+  var pictures = List.filled_by(records.size, at => {
+    record = records[at]
+    Picture {
+      name: record.name,
+      device: record.device,
+      time: record.reading.local - offsets[at],
+      local: record.reading.local,
+      place: record.place,
+    }
   })
 
   pictures.sort_by(picture => picture.time)
