@@ -64,6 +64,7 @@ pub fn longest_pause(first: Size, last: Size, time_at: fn(Size) -> Moment) -> Si
 }
 
 pub fn date_text(local: Moment) -> Text { "{time.date(local)}" }
+pub fn minute_text(local: Moment) -> Text { zone.format("%H:%M", local) }
 pub fn second_text(local: Moment) -> Text { zone.format("%H:%M:%S", local) }
 
 expect parse("2024:05:04 10:00:03") == parse("2024-05-04T10:00:03")

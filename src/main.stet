@@ -2,6 +2,7 @@
 import cli
 import io
 import system
+import ./albums
 import ./report
 import ./roll_table
 
@@ -36,7 +37,8 @@ fn run(options: Options) {
   name = file?.text() else "standard input"
   text = read_text(file?.path(), name)
   roll = roll_table.parse(text) catch e { fail mistake_in(name, e) }
-  io.with_stdout(add => add(report.render(roll))) catch e {
+  list = report.render(roll, albums.arrange(roll))
+  io.with_stdout(add => add(list)) catch e {
     fail Failure { exit_code: output_lost, message: "the output is incomplete: {e.text()}" }
   }
 }

@@ -20,8 +20,9 @@ test "a table is read from a file or from standard input" with scenarios {
   with_tool(() => {
     expected = CommandResult {
       stdout: """
-        2024-05-04 10:00:00 a.jpg (phone) at 51.5000,-0.1200
-        2024-05-04 10:05:00 b.jpg (camera)
+        Occasion 2024-05-04 10:00 to 10:05, 2 pictures
+          10:00:00 a.jpg (phone) at 51.5000,-0.1200
+          10:05:00 b.jpg (camera)
         Undated, 1 picture
           scan.jpg
 

@@ -1,30 +1,54 @@
 // The list that the owner reads.
 import printf
+import ./albums { Album }
 import ./clocks
 import ./rolls { Picture, Roll }
+import ./spans { Span }
 
-pub fn render(roll: Roll) -> Text {
-  var out = ""
-  for picture in roll.pictures {
-    add_line(edit out, 0, "{clocks.date_text(picture.local)} {picture_text(picture)}")
-  }
-
-  if not roll.undated.is_empty() {
-    add_line(edit out, 0, "Undated, {roll.undated.size.with_noun("picture", "pictures")}")
-    for name in roll.undated { add_line(edit out, 1, name) }
-  }
-
-  out
+pub fn render(roll: Roll, album: Album) -> Text {
+  var report = Report { pictures: roll.pictures, album }
+  for occasion in album.occasions { report.add_occasion(0, occasion) }
+  report.add_undated(roll.undated)
+  report.text
 }
+
+type Report { pictures: [Picture], album: read Album, text: Text = "" }
 
 // Names come from the table, so they mustn't be able to start a line or drive the terminal.
-fn add_line(edit out: Text, depth: Size, line: Str) {
-  out.add("{"  ".repeat(depth)}{printf.replace_control_chars(line)}\n")
+fn Report.add_line(edit self, depth: Size, line: Str) {
+  @text.add("{"  ".repeat(depth)}{printf.replace_control_chars(line)}\n")
 }
 
-fn picture_text(picture: Picture) -> Text {
-  var text = "{clocks.second_text(picture.local)} {picture.name}"
-  if not picture.device.is_empty() { text.add(" ({picture.device})") }
-  if picture.place is some(place) { text.add(" at {place.text()}") }
-  text
+fn Report.add_occasion(edit self, depth: Size, occasion: Span) {
+  times = times_text(@pictures[occasion.start].local, @pictures[occasion.end - 1].local)
+  @add_line(depth, "Occasion {times}, {count_text(occasion.size())}")
+  for at in occasion.start..occasion.end { @add_picture(depth + 1, at) }
 }
+
+fn Report.add_picture(edit self, depth: Size, at: Size) {
+  picture = @pictures[at]
+  var line = "{clocks.second_text(picture.local)} {picture.name}"
+  if not picture.device.is_empty() { line.add(" ({picture.device})") }
+  if picture.place is some(place) { line.add(" at {place.text()}") }
+  @add_line(depth, line)
+}
+
+fn Report.add_undated(edit self, names: [Text]) {
+  if names.is_empty() { return }
+  @add_line(0, "Undated, {count_text(names.size)}")
+  for name in names { @add_line(1, name) }
+}
+
+fn count_text(pictures: Size) -> Text { pictures.with_noun("picture", "pictures") }
+
+// Leaves out what the end would only repeat.
+fn times_text(first: Moment, last: Moment) -> Text {
+  start = "{clocks.date_text(first)} {clocks.minute_text(first)}"
+  end = "{clocks.date_text(last)} {clocks.minute_text(last)}"
+  if start == end { return start }
+  is_one_day = clocks.date_text(first) == clocks.date_text(last)
+  "{start} to {if is_one_day { clocks.minute_text(last) } else { end }}"
+}
+
+expect times_text(Moment.epoch(), Moment.epoch() + 59s) == "1970-01-01 00:00"
+expect times_text(Moment.epoch(), Moment.epoch() + 25h) == "1970-01-01 00:00 to 1970-01-02 01:00"

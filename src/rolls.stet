@@ -46,3 +46,8 @@ pub fn Roll.new(take records: List<Record>, take undated: List<Text>) -> Roll {
   pictures.sort_by(picture => picture.time)
   Roll { pictures, undated: undated.sorted() }
 }
+
+// The pause after each picture but the last.
+pub fn pauses(pictures: [Picture]) -> List<Duration> {
+  List.filled_by(max(pictures.size - 1, 0), at => pictures[at + 1].time - pictures[at].time)
+}

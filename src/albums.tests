@@ -1,0 +1,21 @@
+import ./samples { Shot, bounds, day, roll_of, shot }
+
+fn occasions_of(shots: [Shot]) -> List<(Int, Int)> { bounds(arrange(roll_of(shots)).occasions) }
+
+test "an empty roll has no occasions, and a single picture has one" {
+  expect occasions_of([]) == []
+  expect occasions_of([shot(9h)]) == [(0, 1)]
+}
+
+test "lunch and dinner are two occasions" {
+  expect occasions_of([shot(13h), shot(13h + 2m), shot(18h), shot(18h + 1m)]) == [(0, 2), (2, 4)]
+}
+
+test "a slow day out is one occasion, and the next day is another" {
+  expect occasions_of([shot(9h), shot(11h), shot(14h), shot(18h), shot(day + 9h)])
+    == [(0, 4), (4, 5)]
+}
+
+test "a party goes on past midnight" {
+  expect occasions_of([shot(22h), shot(day - 1s), shot(day), shot(day + 2h)]) == [(0, 4)]
+}

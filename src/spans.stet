@@ -1,0 +1,40 @@
+// Runs of neighboring pictures. Occasions and trips are both made by cutting the roll.
+
+// The pictures from `start` up to, but not including, `end`.
+pub data Span { start: Size, end: Size } where start < end
+
+pub fn Span.size(self) -> Size { @end - @start }
+pub fn Span.has(self, at: Int) -> Bool { @start <= at < @end }
+
+// Cuts before each position that `starts` marks. The first position starts a span in any case.
+pub fn cut(starts: [Bool]) -> List<Span> {
+  claim every at in 0..starts.size { result.count(span => span.has(at)) == 1 }
+  claim every span in result { is_piece(span, starts) }
+
+  var spans = List<Span>(), start = 0
+  for end in 1..starts.size + 1 {
+    invariant start < end and (start < starts.size or end > starts.size)
+    invariant if end > starts.size { start == starts.size }
+    invariant every at in 0..starts.size {
+      spans.count(span => span.has(at)) == if at < start { 1 } else { 0 }
+    }
+
+    if end == starts.size or starts[end] {
+      spans.push(Span { start, end })
+      start = end
+    }
+  }
+
+  spans
+}
+
+// The span runs from one cut to the next.
+pub spec fn is_piece(span: Span, starts: [Bool]) -> Bool {
+  span.end <= starts.size
+    and (span.start == 0 or starts[span.start])
+    and (span.end == starts.size or starts[span.end])
+    and every at in span.start + 1..span.end { not starts[at] }
+}
+
+expect cut([]) == []
+expect cut([false, false, true]) == [Span { start: 0, end: 2 }, Span { start: 2, end: 3 }]
