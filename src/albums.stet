@@ -1,16 +1,38 @@
 // Puts a roll's pictures into groups.
+import ./bursts
 import ./occasions
 import ./rolls { Roll }
 import ./spans { Span }
 
 // The groups are in order of time, and refer to pictures by their positions in the roll.
-pub data Album { occasions: List<Span> }
+pub data Album { occasions: List<Occasion> }
+
+// `leaders` has, for each of the pictures, the first picture of its burst.
+pub data Occasion { span: Span, leaders: List<Size> }
 
 pub fn arrange(roll: Roll) -> Album {
   // Every dated picture is in exactly one occasion.
   claim every at in 0..roll.pictures.size {
-    result.occasions.count(occasion => occasion.has(at)) == 1
+    result.occasions.count(occasion => occasion.span.has(at)) == 1
   }
 
-  Album { occasions: spans.cut(occasions.propose(roll.pictures)) }
+  // A burst stays inside its occasion.
+  claim every occasion in result.occasions {
+    occasion.leaders.size == occasion.span.size()
+      and every leader in occasion.leaders { occasion.span.has(leader) }
+  }
+
+  pictures = roll.pictures
+  pieces = spans.cut(occasions.propose(pictures))
+  Album {
+    occasions: pieces.map(span => Occasion { span, leaders: bursts.find_leaders(pictures, span) }),
+  }
+}
+
+// Each burst's pictures. A picture that stands alone is a burst of one.
+pub fn Occasion.bursts(self) -> List<List<Size>> {
+  List
+    .filled_by(@span.size(), i => Size(@span.start + i))
+    .group_by(at => @leaders[at - @span.start])
+    .values()
 }

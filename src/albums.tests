@@ -1,6 +1,8 @@
 import ./samples { Shot, bounds, day, roll_of, shot }
 
-fn occasions_of(shots: [Shot]) -> List<(Int, Int)> { bounds(arrange(roll_of(shots)).occasions) }
+fn occasions_of(shots: [Shot]) -> List<(Int, Int)> {
+  bounds(arrange(roll_of(shots)).occasions.map(occasion => occasion.span))
+}
 
 test "an empty roll has no occasions, and a single picture has one" {
   expect occasions_of([]) == []
@@ -18,4 +20,9 @@ test "a slow day out is one occasion, and the next day is another" {
 
 test "a party goes on past midnight" {
   expect occasions_of([shot(22h), shot(day - 1s), shot(day), shot(day + 2h)]) == [(0, 4)]
+}
+
+test "an occasion lists its bursts in the order in which they began" {
+  album = arrange(roll_of([shot(0s), shot(day), shot(day + 1s, device: "phone"), shot(day + 2s)]))
+  expect album.occasions[1].bursts() == [[1, 3], [2]]
 }

@@ -4,6 +4,7 @@ import server/scenarios { CommandResult, run_command, start_command }
 const small_roll = """
   file,time,device,lat,lon
   b.jpg,2024-05-04 10:05:00,camera,,
+  c.jpg,2024-05-04 10:05:01,camera,,
   scan.jpg,,,,
   a.jpg,2024-05-04 10:00:00,phone,51.5,-0.12
   """
@@ -20,9 +21,11 @@ test "a table is read from a file or from standard input" with scenarios {
   with_tool(() => {
     expected = CommandResult {
       stdout: """
-        Occasion 2024-05-04 10:00 to 10:05, 2 pictures
+        Occasion 2024-05-04 10:00 to 10:05, 3 pictures
           10:00:00 a.jpg (phone) at 51.5000,-0.1200
-          10:05:00 b.jpg (camera)
+          Burst 10:05:00, 2 pictures
+            10:05:00 b.jpg (camera)
+            10:05:01 c.jpg (camera)
         Undated, 1 picture
           scan.jpg
 

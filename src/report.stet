@@ -1,9 +1,8 @@
 // The list that the owner reads.
 import printf
-import ./albums { Album }
+import ./albums { Album, Occasion }
 import ./clocks
 import ./rolls { Picture, Roll }
-import ./spans { Span }
 
 pub fn render(roll: Roll, album: Album) -> Text {
   var report = Report { pictures: roll.pictures, album }
@@ -19,10 +18,21 @@ fn Report.add_line(edit self, depth: Size, line: Str) {
   @text.add("{"  ".repeat(depth)}{printf.replace_control_chars(line)}\n")
 }
 
-fn Report.add_occasion(edit self, depth: Size, occasion: Span) {
-  times = times_text(@pictures[occasion.start].local, @pictures[occasion.end - 1].local)
-  @add_line(depth, "Occasion {times}, {count_text(occasion.size())}")
-  for at in occasion.start..occasion.end { @add_picture(depth + 1, at) }
+fn Report.add_occasion(edit self, depth: Size, occasion: Occasion) {
+  span = occasion.span
+  times = times_text(@pictures[span.start].local, @pictures[span.end - 1].local)
+  @add_line(depth, "Occasion {times}, {count_text(span.size())}")
+  for burst in occasion.bursts() {
+    if burst is [only] { @add_picture(depth + 1, only) } else { @add_burst(depth + 1, burst) }
+  }
+}
+
+fn Report.add_burst(edit self, depth: Size, burst: [Size]) {
+  @add_line(
+    depth,
+    "Burst {clocks.second_text(@pictures[burst[0]].local)}, {count_text(burst.size)}",
+  )
+  for at in burst { @add_picture(depth + 1, at) }
 }
 
 fn Report.add_picture(edit self, depth: Size, at: Size) {
