@@ -31,8 +31,37 @@ pub fn arrange(roll: Roll) -> Album {
 
 // Each burst's pictures. A picture that stands alone is a burst of one.
 pub fn Occasion.bursts(self) -> List<List<Size>> {
-  List
-    .filled_by(@span.size(), i => Size(@span.start + i))
-    .group_by(at => @leaders[at - @span.start])
-    .values()
+  claim every burst in result {
+    every at in burst { @span.has(at) }
+  }
+
+  claim every at in @span.start..@span.end {
+    any burst in result { burst.has(at) }
+  }
+
+  // Two pictures share a burst just when they have the same leader.
+  claim every i, burst in result {
+    every j, other in result {
+      every a in burst {
+        every b in other { (i == j) == (@leader(a) == @leader(b)) }
+      }
+    }
+  }
+
+  members = List.filled_by(@span.size(), i => Size(@span.start + i))
+  prove every at in @span.start..@span.end { members[at - @span.start] == at and members.has(at) }
+  groups = members.group_by(at => @leader(at))
+  prove every leader, burst in groups {
+    every at in burst { @leader(at) == leader }
+  }
+
+  spec keys = groups.keys()
+  bursts = groups.values()
+  prove every i, burst in bursts {
+    every at in burst { @leader(at) == keys[i] }
+  }
+
+  bursts
 }
+
+pub fn Occasion.leader(self, at: Size) -> Size { @leaders[at - @span.start] }

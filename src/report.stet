@@ -2,6 +2,7 @@
 import printf
 import ./albums { Album, Occasion }
 import ./clocks
+import ./covers
 import ./rolls { Picture, Roll }
 
 pub fn render(roll: Roll, album: Album) -> Text {
@@ -21,17 +22,15 @@ fn Report.add_line(edit self, depth: Size, line: Str) {
 fn Report.add_occasion(edit self, depth: Size, occasion: Occasion) {
   span = occasion.span
   times = times_text(@pictures[span.start].local, @pictures[span.end - 1].local)
-  @add_line(depth, "Occasion {times}, {count_text(span.size())}")
+  @add_line(depth, "Occasion {times}, {@contents_text(span.size(), covers.of_occasion(occasion))}")
   for burst in occasion.bursts() {
     if burst is [only] { @add_picture(depth + 1, only) } else { @add_burst(depth + 1, burst) }
   }
 }
 
 fn Report.add_burst(edit self, depth: Size, burst: [Size]) {
-  @add_line(
-    depth,
-    "Burst {clocks.second_text(@pictures[burst[0]].local)}, {count_text(burst.size)}",
-  )
+  start = clocks.second_text(@pictures[burst[0]].local)
+  @add_line(depth, "Burst {start}, {@contents_text(burst.size, covers.of_burst(burst))}")
   for at in burst { @add_picture(depth + 1, at) }
 }
 
@@ -47,6 +46,10 @@ fn Report.add_undated(edit self, names: [Text]) {
   if names.is_empty() { return }
   @add_line(0, "Undated, {count_text(names.size)}")
   for name in names { @add_line(1, name) }
+}
+
+fn Report.contents_text(self, count: Size, cover: Size) -> Text {
+  "{count_text(count)}, cover {@pictures[cover].name}"
 }
 
 fn count_text(pictures: Size) -> Text { pictures.with_noun("picture", "pictures") }

@@ -1,0 +1,32 @@
+// The picture that represents a group. There are no pixels to judge, so this goes by where the
+// photographer spent the most frames.
+import ./albums { Occasion }
+
+// The action usually peaks in the middle.
+pub fn of_burst(burst: [Size]) -> Size {
+  require not burst.is_empty()
+  claim burst.has(result)
+
+  burst[burst.size / 2]
+}
+
+pub fn of_occasion(occasion: Occasion) -> Size {
+  claim occasion.span.has(result)
+
+  bursts = occasion.bursts()
+  of_burst(bursts[largest(bursts.map(burst => burst.size))])
+}
+
+// Of several that tie, this is the one nearest the middle.
+fn largest(sizes: [Size]) -> Size {
+  require not sizes.is_empty()
+  claim result < sizes.size and every size in sizes { size <= sizes[result] }
+
+  scores = List.filled_by(sizes.size, at => (sizes[at], -(at - sizes.size / 2).abs()))
+  scores.find_max_by(score => score) else panic("there's at least one")
+}
+
+expect of_burst([4, 6, 7]) == 6
+expect largest([3, 1, 1, 2, 1]) == 0
+expect largest([1, 1, 1, 1, 1]) == 2
+expect largest([2, 1, 1, 2, 1]) == 3
