@@ -1,11 +1,16 @@
 // Puts a roll's pictures into groups.
 import ./bursts
+import ./lending
 import ./occasions
-import ./rolls { Roll }
+import ./rolls { Fix, Roll }
 import ./spans { Span }
 
 // The groups are in order of time, and refer to pictures by their positions in the roll.
-pub data Album { occasions: List<Occasion> }
+pub data Album {
+  occasions: List<Occasion>,
+  // For each picture, the one whose location it borrows.
+  lenders: List<Fix?>,
+}
 
 // `leaders` has, for each of the pictures, the first picture of its burst.
 pub data Occasion { span: Span, leaders: List<Size> }
@@ -22,10 +27,17 @@ pub fn arrange(roll: Roll) -> Album {
       and every leader in occasion.leaders { occasion.span.has(leader) }
   }
 
+  // No location is borrowed against the evidence.
+  claim every at, lender in result.lenders {
+    if lender is some(fix) { lending.is_sound(fix, roll.pictures[at], roll.pictures) }
+  }
+
   pictures = roll.pictures
+  lenders = lending.find_lenders(roll)
   pieces = spans.cut(occasions.propose(pictures))
   Album {
     occasions: pieces.map(span => Occasion { span, leaders: bursts.find_leaders(pictures, span) }),
+    lenders,
   }
 }
 

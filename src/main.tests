@@ -24,8 +24,8 @@ test "a table is read from a file or from standard input" with scenarios {
         Occasion 2024-05-04 10:00 to 10:05, 3 pictures, cover c.jpg
           10:00:00 a.jpg (phone) at 51.5000,-0.1200
           Burst 10:05:00, 2 pictures, cover c.jpg
-            10:05:00 b.jpg (camera)
-            10:05:01 c.jpg (camera)
+            10:05:00 b.jpg (camera) near 51.5000,-0.1200, from a.jpg
+            10:05:01 c.jpg (camera) near 51.5000,-0.1200, from a.jpg
         Undated, 1 picture
           scan.jpg
 

@@ -1,16 +1,55 @@
 // Points on the Earth.
 
-pub type Place { latitude: F64, longitude: F64 }
+pub const km = 1000
+const earth_radius = 6371 * km
+
+// Meters from the Earth's center. Distances need no special case for the poles or the date line.
+type Coordinate = Int where -earth_radius <= it <= earth_radius
+
+type Degrees = Decimal(4)
+
+// The degrees are for printing.
+pub type Place {
+  latitude: Degrees,
+  longitude: Degrees,
+  x: Coordinate,
+  y: Coordinate,
+  z: Coordinate,
+}
 
 // Returns none unless the degrees are in range, which a NaN isn't.
 pub fn Place.of(latitude: F64, longitude: F64) -> Place? {
   if not (latitude.abs() <= 90.0 and longitude.abs() <= 180.0) { return none }
-  Place { latitude, longitude }
+  north = latitude.to_radians()
+  east = longitude.to_radians()
+  Place {
+    latitude: rounded(latitude),
+    longitude: rounded(longitude),
+    x: coordinate(north.cos() * east.cos()),
+    y: coordinate(north.cos() * east.sin()),
+    z: coordinate(north.sin()),
+  }
 }
 
-pub fn Place.text(self) -> Text { "{@latitude.to_fixed(4)},{@longitude.to_fixed(4)}" }
+fn rounded(degrees: F64) -> Degrees {
+  Degrees.units((degrees * 10_000.0).round().to_int() else panic("the degrees are in range"))
+}
 
-expect Place.of(-90.0, 180.0)?.text() == "-90.0000,180.0000"
-expect Place.of(90.1, 0.0) is none
-expect Place.of(0.0, -180.1) is none
-expect Place.of(F64.nan(), 0.0) is none
+fn coordinate(share_of_radius: F64) -> Coordinate {
+  meters = (share_of_radius * F64(earth_radius)).round()
+  meters.to_int(-earth_radius, earth_radius) else panic("a sine or a cosine is at most 1")
+}
+
+// This measures in a straight line, which is within 0.1% of the way over the ground up to 900 km.
+pub fn Place.is_within(self, meters: Int, other: Place) -> Bool {
+  require 0 <= meters <= 100_000 * km
+
+  @squared_distance(other) <= meters * meters
+}
+
+fn Place.squared_distance(self, other: Place) -> Int {
+  (x, y, z) = (@x - other.x, @y - other.y, @z - other.z)
+  x * x + y * y + z * z
+}
+
+pub fn Place.text(self) -> Text { "{@latitude},{@longitude}" }

@@ -39,6 +39,10 @@ fn Report.add_picture(edit self, depth: Size, at: Size) {
   var line = "{clocks.second_text(picture.local)} {picture.name}"
   if not picture.device.is_empty() { line.add(" ({picture.device})") }
   if picture.place is some(place) { line.add(" at {place.text()}") }
+  if @album.lenders[at] is some(lender) {
+    line.add(" near {lender.place.text()}, from {@pictures[lender.at].name}")
+  }
+
   @add_line(depth, line)
 }
 

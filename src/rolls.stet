@@ -51,3 +51,35 @@ pub fn Roll.new(take records: List<Record>, take undated: List<Text>) -> Roll {
 pub fn pauses(pictures: [Picture]) -> List<Duration> {
   List.filled_by(max(pictures.size - 1, 0), at => pictures[at + 1].time - pictures[at].time)
 }
+
+// A picture that has a location of its own. `at` is its position in the roll.
+pub data Fix { at: Size, time: Moment, place: Place }
+
+pub fn Roll.fixes(self) -> List<Fix> {
+  claim are_fixes_in_order(result)
+  claim every fix in result { is_fix_of(fix, @pictures) }
+  claim every at, picture in @pictures {
+    if picture.place is not none {
+      any fix in result { fix.at == at }
+    }
+  }
+
+  var fixes = List<Fix>()
+  for at, picture in @pictures {
+    if picture.place is some(place) { fixes.push(Fix { at, time: picture.time, place }) }
+  }
+
+  fixes
+}
+
+pub spec fn is_fix_of(fix: Fix, pictures: [Picture]) -> Bool {
+  fix.at < pictures.size
+    and pictures[fix.at].time == fix.time
+    and pictures[fix.at].place == fix.place
+}
+
+pub spec fn are_fixes_in_order(fixes: [Fix]) -> Bool {
+  every j in 0..fixes.size {
+    every i in 0..j { fixes[i].at < fixes[j].at and fixes[i].time <= fixes[j].time }
+  }
+}

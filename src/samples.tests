@@ -6,11 +6,21 @@ import ./spans { Span }
 
 pub const day = 24h
 
+pub fn place(latitude: F64, longitude: F64) -> Place {
+  Place.of(latitude, longitude) else panic("a test's places are on the Earth")
+}
+
+pub const london: Place = place(51.5074, -0.1278)
+pub const soho: Place = place(51.5136, -0.1365)     // 1 km from London
+pub const windsor: Place = place(51.4839, -0.6044)  // 33 km
+pub const paris: Place = place(48.8566, 2.3522)     // 344 km
+pub const sydney: Place = place(-33.8688, 151.2093)
+
 // `after` is the time since a midnight.
 pub data Shot { after: Duration, place: Place? = none, device: Text = "camera" }
 
-pub fn shot(after: Duration, place: Place? = none, device: Str = "camera") -> Shot {
-  Shot { after, place, device }
+pub fn shot(after: Duration, seen: Place? = none, device: Str = "camera") -> Shot {
+  Shot { after, place: seen, device }
 }
 
 // Each picture is named after its position in `shots`.

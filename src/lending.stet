@@ -1,0 +1,85 @@
+// Lends locations to the pictures that have none. A borrowed location is never lent on.
+import ./places { Place, km }
+import ./rolls { Fix, Picture, Roll }
+
+// How far in time a location is lent.
+const reach = 1h
+
+// Within this time of a picture, every location has to agree with the one that it borrows.
+const witness_time = 2h
+const same_place = 5 * km
+
+// Beyond that, a location only has to be reachable. After a day, all of the Earth is.
+const airliner_meters_per_second = 280
+const longest_journey = 24h
+
+// For each picture, the one whose location it borrows.
+pub fn find_lenders(roll: Roll) -> List<Fix?> {
+  claim result.size == roll.pictures.size
+  claim every at, lender in result {
+    if lender is some(fix) { is_sound(fix, roll.pictures[at], roll.pictures) }
+  }
+
+  fixes = roll.fixes()
+  roll.pictures.map(picture => if picture.place is none {
+    find_lender(fixes, picture.time)
+  } else {
+    none
+  })
+}
+
+// The borrower has no location, the lender has its own and is close in time, and no picture in the
+// whole roll conflicts with it.
+pub spec fn is_sound(lender: Fix, borrower: Picture, pictures: [Picture]) -> Bool {
+  borrower.place is none
+    and rolls.is_fix_of(lender, pictures)
+    and (lender.time - borrower.time).abs() <= 1h
+    and every other in pictures {
+      if other.place is some(seen) {
+        agrees(seen, lender.place, (other.time - borrower.time).abs())
+      }
+    }
+}
+
+spec fn agrees(seen: Place, lent: Place, apart: Duration) -> Bool {
+  (apart > 2h or seen.is_within(5000, lent))
+    and (apart <= 2h or apart > 24h or seen.is_within(280 * apart.seconds(), lent))
+}
+
+fn find_lender(fixes: [Fix], time: Moment) -> Fix? {
+  proved require rolls.are_fixes_in_order(fixes)
+  claim if result is some(lender) {
+    fixes.has(lender)
+      and (lender.time - time).abs() <= 1h
+      and every fix in fixes { agrees(fix.place, lender.place, (fix.time - time).abs()) }
+  }
+
+  // It's only refused if the nearest fix is too far off in time, or in conflict.
+  claim if result is none and not fixes.is_empty() {
+    any nearest in fixes {
+      (every fix in fixes { (nearest.time - time).abs() <= (fix.time - time).abs() })
+        and ((nearest.time - time).abs() > 1h or any fix in fixes {
+          not agrees(fix.place, nearest.place, (fix.time - time).abs())
+        })
+    }
+  }
+
+  first = fixes.partition_point(fix => fix.time - time < -longest_journey)
+  end = fixes.partition_point(fix => fix.time - time <= longest_journey)
+  witnesses = fixes[first..end]
+  nearest = try witnesses.min_by(fix => (fix.time - time).abs())
+  if (nearest.time - time).abs() > reach { return none }
+  if witnesses.any(fix => conflicts(fix, nearest.place, time)) { none } else { nearest }
+}
+
+// Whether the fix speaks against the photographer's being in that place at that time.
+fn conflicts(fix: Fix, place: Place, time: Moment) -> Bool {
+  apart = (fix.time - time).abs()
+  range = if apart <= witness_time {
+    same_place
+  } else {
+    apart.seconds() * airliner_meters_per_second
+  }
+
+  not fix.place.is_within(range, place)
+}

@@ -1,0 +1,13 @@
+import ./samples { london, paris, place }
+
+expect Place.of(-90.0, 180.0)?.text() == "-90.0000,180.0000"
+expect Place.of(90.1, 0.0) is none
+expect Place.of(0.0, -180.1) is none
+expect Place.of(F64.nan(), 0.0) is none
+
+expect london.is_within(344 * km, paris) and not london.is_within(343 * km, paris)
+
+test "places are near across the date line and the pole" {
+  expect place(0.0, 179.999).is_within(1 * km, place(0.0, -179.999))
+  expect place(89.999, 0.0).is_within(1 * km, place(89.999, 180.0))
+}
