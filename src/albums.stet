@@ -2,6 +2,7 @@
 import ./bursts
 import ./lending
 import ./occasions
+import ./places { Place }
 import ./rolls { Fix, Roll }
 import ./spans { Span }
 
@@ -12,8 +13,12 @@ pub data Album {
   lenders: List<Fix?>,
 }
 
-// `leaders` has, for each of the pictures, the first picture of its burst.
-pub data Occasion { span: Span, leaders: List<Size> }
+pub data Occasion {
+  span: Span,
+  // For each of its pictures, the first picture of that one's burst.
+  leaders: List<Size>,
+  place: Place?,
+}
 
 pub fn arrange(roll: Roll) -> Album {
   // Every dated picture is in exactly one occasion.
@@ -34,9 +39,14 @@ pub fn arrange(roll: Roll) -> Album {
 
   pictures = roll.pictures
   lenders = lending.find_lenders(roll)
-  pieces = spans.cut(occasions.propose(pictures))
+  whereabouts = List.filled_by(pictures.size, at => pictures[at].place else lenders[at]?.place)
+  pieces = spans.cut(occasions.propose(pictures, whereabouts))
   Album {
-    occasions: pieces.map(span => Occasion { span, leaders: bursts.find_leaders(pictures, span) }),
+    occasions: pieces.map(span => Occasion {
+      span,
+      leaders: bursts.find_leaders(pictures, span),
+      place: places.most_central(whereabouts[span.start..span.end].filter_map(place => place)),
+    }),
     lenders,
   }
 }

@@ -1,4 +1,4 @@
-import ./samples { Shot, bounds, day, roll_of, shot }
+import ./samples { Shot, bounds, day, london, roll_of, shot, soho, windsor }
 
 fn occasions_of(shots: [Shot]) -> List<(Int, Int)> {
   bounds(arrange(roll_of(shots)).occasions.map(occasion => occasion.span))
@@ -25,4 +25,18 @@ test "a party goes on past midnight" {
 test "an occasion lists its bursts in the order in which they began" {
   album = arrange(roll_of([shot(0s), shot(day), shot(day + 1s, device: "phone"), shot(day + 2s)]))
   expect album.occasions[1].bursts() == [[1, 3], [2]]
+}
+
+test "moving to another town ends an occasion, but moving within one doesn't" {
+  expect occasions_of([shot(9h, london), shot(9h + 30m, windsor)]) == [(0, 1), (1, 2)]
+  expect occasions_of([shot(9h, london), shot(9h + 30m, soho)]) == [(0, 2)]
+}
+
+test "pictures taken on the move stay together" {
+  expect occasions_of([shot(9h, london), shot(9h + 29m, windsor)]) == [(0, 2)]
+}
+
+test "a move is in the longest pause between the two places" {
+  expect occasions_of([shot(0m, london), shot(35m), shot(80m), shot(115m, windsor)])
+    == [(0, 2), (2, 4)]
 }

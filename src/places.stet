@@ -52,4 +52,19 @@ fn Place.squared_distance(self, other: Place) -> Int {
   x * x + y * y + z * z
 }
 
+// The most typical of the places. A few stray ones don't pull it away, as they would an average.
+pub fn most_central(places: [Place]) -> Place? {
+  first = try places.first()
+  middle = Place {
+    ..first,
+    x: median(places.map(place => place.x)),
+    y: median(places.map(place => place.y)),
+    z: median(places.map(place => place.z)),
+  }
+
+  places.min_by(place => place.squared_distance(middle))
+}
+
+fn median(coordinates: [Coordinate]) -> Coordinate { coordinates.sorted()[coordinates.size / 2] }
+
 pub fn Place.text(self) -> Text { "{@latitude},{@longitude}" }

@@ -1,4 +1,4 @@
-import ./samples { london, paris, place }
+import ./samples { london, paris, place, soho, sydney }
 
 expect Place.of(-90.0, 180.0)?.text() == "-90.0000,180.0000"
 expect Place.of(90.1, 0.0) is none
@@ -11,3 +11,6 @@ test "places are near across the date line and the pole" {
   expect place(0.0, 179.999).is_within(1 * km, place(0.0, -179.999))
   expect place(89.999, 0.0).is_within(1 * km, place(89.999, 180.0))
 }
+
+expect most_central([]) is none
+expect most_central([sydney, london, soho, london, paris]) == london

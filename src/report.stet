@@ -22,7 +22,11 @@ fn Report.add_line(edit self, depth: Size, line: Str) {
 fn Report.add_occasion(edit self, depth: Size, occasion: Occasion) {
   span = occasion.span
   times = times_text(@pictures[span.start].local, @pictures[span.end - 1].local)
-  @add_line(depth, "Occasion {times}, {@contents_text(span.size(), covers.of_occasion(occasion))}")
+  near = occasion.place.map(place => " near {place.text()}") else ""
+  @add_line(
+    depth,
+    "Occasion {times}{near}, {@contents_text(span.size(), covers.of_occasion(occasion))}",
+  )
   for burst in occasion.bursts() {
     if burst is [only] { @add_picture(depth + 1, only) } else { @add_burst(depth + 1, burst) }
   }

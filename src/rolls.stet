@@ -47,9 +47,13 @@ pub fn Roll.new(take records: List<Record>, take undated: List<Text>) -> Roll {
   Roll { pictures, undated: undated.sorted() }
 }
 
+pub fn pause_before(pictures: [Picture], at: Size) -> Duration {
+  pictures[at].time - pictures[at - 1].time
+}
+
 // The pause after each picture but the last.
 pub fn pauses(pictures: [Picture]) -> List<Duration> {
-  List.filled_by(max(pictures.size - 1, 0), at => pictures[at + 1].time - pictures[at].time)
+  List.filled_by(max(pictures.size - 1, 0), at => pause_before(pictures, at + 1))
 }
 
 // A picture that has a location of its own. `at` is its position in the roll.
