@@ -1,5 +1,6 @@
 // Puts a roll's pictures into groups.
 import ./bursts
+import ./homes { Home }
 import ./lending
 import ./occasions
 import ./places { Place }
@@ -8,6 +9,7 @@ import ./spans { Span }
 
 // The groups are in order of time, and refer to pictures by their positions in the roll.
 pub data Album {
+  homes: List<Home>,
   occasions: List<Occasion>,
   // For each picture, the one whose location it borrows.
   lenders: List<Fix?>,
@@ -42,6 +44,7 @@ pub fn arrange(roll: Roll) -> Album {
   whereabouts = List.filled_by(pictures.size, at => pictures[at].place else lenders[at]?.place)
   pieces = spans.cut(occasions.propose(pictures, whereabouts))
   Album {
+    homes: homes.find(roll.fixes()),
     occasions: pieces.map(span => Occasion {
       span,
       leaders: bursts.find_leaders(pictures, span),

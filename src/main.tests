@@ -21,6 +21,7 @@ test "a table is read from a file or from standard input" with scenarios {
   with_tool(() => {
     expected = CommandResult {
       stdout: """
+        Home 2024-05-04 near 51.5000,-0.1200
         Occasion 2024-05-04 10:00 to 10:05 near 51.5000,-0.1200, 3 pictures, cover c.jpg
           10:00:00 a.jpg (phone) at 51.5000,-0.1200
           Burst 10:05:00, 2 pictures, cover c.jpg

@@ -47,9 +47,22 @@ pub fn Place.is_within(self, meters: Int, other: Place) -> Bool {
   @squared_distance(other) <= meters * meters
 }
 
-fn Place.squared_distance(self, other: Place) -> Int {
+pub fn Place.squared_distance(self, other: Place) -> Int {
   (x, y, z) = (@x - other.x, @y - other.y, @z - other.z)
   x * x + y * y + z * z
+}
+
+// A cube in a grid. Places within one `width` of each other are in the same cell or in neighbors.
+pub type Cell { x: Int, y: Int, z: Int }
+
+pub fn Place.cell(self, width: Int) -> Cell {
+  require width > 0
+
+  Cell { x: @x.floor_div(width), y: @y.floor_div(width), z: @z.floor_div(width) }
+}
+
+pub fn Cell.with_neighbors(self) -> List<Cell> {
+  List.filled_by(27, n => Cell { x: @x + n % 3 - 1, y: @y + n / 3 % 3 - 1, z: @z + n / 9 - 1 })
 }
 
 // The most typical of the places. A few stray ones don't pull it away, as they would an average.

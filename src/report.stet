@@ -7,6 +7,7 @@ import ./rolls { Picture, Roll }
 
 pub fn render(roll: Roll, album: Album) -> Text {
   var report = Report { pictures: roll.pictures, album }
+  report.add_homes()
   for occasion in album.occasions { report.add_occasion(0, occasion) }
   report.add_undated(roll.undated)
   report.text
@@ -17,6 +18,14 @@ type Report { pictures: [Picture], album: read Album, text: Text = "" }
 // Names come from the table, so they mustn't be able to start a line or drive the terminal.
 fn Report.add_line(edit self, depth: Size, line: Str) {
   @text.add("{"  ".repeat(depth)}{printf.replace_control_chars(line)}\n")
+}
+
+fn Report.add_homes(edit self) {
+  if @album.homes.is_empty() { @add_line(0, "Home unknown") }
+  for home in @album.homes {
+    dates = dates_text(@pictures[home.first].local, @pictures[home.last].local)
+    @add_line(0, "Home {dates} near {home.place.text()}")
+  }
 }
 
 fn Report.add_occasion(edit self, depth: Size, occasion: Occasion) {
@@ -61,6 +70,11 @@ fn Report.contents_text(self, count: Size, cover: Size) -> Text {
 }
 
 fn count_text(pictures: Size) -> Text { pictures.with_noun("picture", "pictures") }
+
+fn dates_text(first: Moment, last: Moment) -> Text {
+  (start, end) = (clocks.date_text(first), clocks.date_text(last))
+  if start == end { start } else { "{start} to {end}" }
+}
 
 // Leaves out what the end would only repeat.
 fn times_text(first: Moment, last: Moment) -> Text {

@@ -1,0 +1,113 @@
+// Where home was in each period.
+//
+// Home is the area that the photographer keeps being seen in, not the one with the most pictures.
+// Each sighting earns its area some credit, each move costs some, and the history of homes with the
+// most credit wins. Nothing here uses the calendar.
+import ./areas
+import ./places { Place }
+import ./rolls { Fix }
+
+const day = 24h
+
+// A stay in one place earns two days' credit a day, so it takes about 15 weeks to pay for moving
+// there and back.
+const cost_of_moving = day * 120
+
+// An area that's only seen for less than this was a holiday, unless the whole roll is short.
+const shortest_residence = day * 21
+const short_roll = day * 60
+
+// `first` and `last` are the first and last pictures that were located there while it was home.
+pub data Home { place: Place, first: Size, last: Size }
+
+// In order of time. There are none if no area could be home.
+pub fn find(fixes: [Fix]) -> List<Home> {
+  sightings = possible_homes(fixes)
+  var homes = List<Home>()
+  for stay in best_history(sightings).chunks_by(at => sightings[at].area) {
+    home = home_of(stay.map(at => sightings[at].fix))
+
+    // A town on the edge of an area can fall into two of them.
+    if edit homes.last() is some(previous) and previous.place.is_within(areas.radius, home.place) {
+      previous.last = home.last
+    } else {
+      homes.push(home)
+    }
+  }
+
+  homes
+}
+
+// A home lasts until the next one is first seen, and the first also covers the time before it.
+pub fn place_at(homes: [Home], picture: Size) -> Place? {
+  home = homes.last_where(each_home => each_home.first <= picture) else homes.first()
+  home?.place
+}
+
+data Sighting { fix: Fix, area: Size }
+
+fn possible_homes(fixes: [Fix]) -> List<Sighting> {
+  area_of = areas.assign(fixes.map(fix => fix.place))
+  sightings = List.filled_by(fixes.size, at => Sighting { fix: fixes[at], area: area_of[at] })
+  if length_of(sightings) < short_roll { return sightings }
+
+  by_area = sightings.group_by(sighting => sighting.area)
+  sightings.filter(sighting => length_of(by_area[sighting.area]) >= shortest_residence)
+}
+
+fn length_of(sightings: [Sighting]) -> Duration {
+  if sightings.is_empty() {
+    0s
+  } else {
+    sightings[sightings.size - 1].fix.time - sightings[0].fix.time
+  }
+}
+
+// Counts both the months and the days on which an area is seen. The months let a picture at home
+// every few weeks outweigh a holiday, and the days let home outweigh a place that's often visited.
+fn credit(since_last_seen: Duration?) -> Duration {
+  since = since_last_seen else day * 30
+  min(since, day * 30) + min(since, day)
+}
+
+// The best history in which a sighting is at home: its credit, and its previous sighting at home.
+data History { credit: Duration, previous: Size? }
+
+// Returns the positions of the sightings that were at home, by Viterbi's algorithm.
+fn best_history(sightings: [Sighting]) -> List<Size> {
+  var histories = List<History>(), latest_by_area = Map<Size, Size>(), best: Size? = none
+  for at, sighting in sightings {
+    latest = latest_by_area.get(sighting.area)
+    stayed = History { credit: latest.map(i => histories[i].credit) else 0s, previous: latest }
+    moved = History {
+      credit: (best.map(i => histories[i].credit) else 0s) - cost_of_moving,
+      previous: best,
+    }
+
+    var history = if moved.credit > stayed.credit { moved } else { stayed }
+    history.credit += credit(latest.map(i => sighting.fix.time - sightings[i].fix.time))
+
+    if best is not some(leading) or history.credit > histories[leading].credit { best = at }
+    histories.push(history)
+    latest_by_area[sighting.area] = at
+  }
+
+  var path = List<Size>(), next = best
+  while next is some(at) {
+    path.push(at)
+    next = histories[at].previous
+  }
+
+  path.reversed()
+}
+
+// Takes one fix a day, so that a busy afternoon across town doesn't move the house.
+fn home_of(fixes: [Fix]) -> Home {
+  var daily: List<Fix> = [fixes[0]]
+  for fix in fixes {
+    if fix.time - daily[daily.size - 1].time >= day { daily.push(fix) }
+  }
+
+  place = places.most_central(daily.map(fix => fix.place)) else panic("it has the first fix")
+  Home { place, first: fixes[0].at, last: fixes[fixes.size - 1].at }
+}
