@@ -2,10 +2,10 @@
 import ./bursts
 import ./homes { Home }
 import ./lending
-import ./occasions
-import ./places { Place }
+import ./occasions { Occasion }
+import ./places
 import ./rolls { Fix, Roll }
-import ./spans { Span }
+import ./spans
 
 // The groups are in order of time, and refer to pictures by their positions in the roll.
 pub data Album {
@@ -13,13 +13,6 @@ pub data Album {
   occasions: List<Occasion>,
   // For each picture, the one whose location it borrows.
   lenders: List<Fix?>,
-}
-
-pub data Occasion {
-  span: Span,
-  // For each of its pictures, the first picture of that one's burst.
-  leaders: List<Size>,
-  place: Place?,
 }
 
 pub fn arrange(roll: Roll) -> Album {
@@ -53,40 +46,3 @@ pub fn arrange(roll: Roll) -> Album {
     lenders,
   }
 }
-
-// Each burst's pictures. A picture that stands alone is a burst of one.
-pub fn Occasion.bursts(self) -> List<List<Size>> {
-  claim every burst in result {
-    every at in burst { @span.has(at) }
-  }
-
-  claim every at in @span.start..@span.end {
-    any burst in result { burst.has(at) }
-  }
-
-  // Two pictures share a burst just when they have the same leader.
-  claim every i, burst in result {
-    every j, other in result {
-      every a in burst {
-        every b in other { (i == j) == (@leader(a) == @leader(b)) }
-      }
-    }
-  }
-
-  members = List.filled_by(@span.size(), i => Size(@span.start + i))
-  prove every at in @span.start..@span.end { members[at - @span.start] == at and members.has(at) }
-  groups = members.group_by(at => @leader(at))
-  prove every leader, burst in groups {
-    every at in burst { @leader(at) == leader }
-  }
-
-  spec keys = groups.keys()
-  bursts = groups.values()
-  prove every i, burst in bursts {
-    every at in burst { @leader(at) == keys[i] }
-  }
-
-  bursts
-}
-
-pub fn Occasion.leader(self, at: Size) -> Size { @leaders[at - @span.start] }

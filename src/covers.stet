@@ -1,6 +1,6 @@
 // The picture that represents a group. There are no pixels to judge, so this goes by where the
 // photographer spent the most frames.
-import ./albums { Occasion }
+import ./occasions { Occasion }
 
 // The action usually peaks in the middle.
 pub fn of_burst(burst: [Size]) -> Size {

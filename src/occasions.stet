@@ -1,8 +1,53 @@
-// Where one occasion ends and the next begins.
+// Occasions, and where one ends and the next begins.
 import ./clocks
 import ./pace
 import ./places { Place, km }
 import ./rolls { Picture }
+import ./spans { Span }
+
+pub data Occasion {
+  span: Span,
+  // For each of its pictures, the first picture of that one's burst.
+  leaders: List<Size>,
+  place: Place?,
+}
+
+// Each burst's pictures. A picture that stands alone is a burst of one.
+pub fn Occasion.bursts(self) -> List<List<Size>> {
+  claim every burst in result {
+    every at in burst { @span.has(at) }
+  }
+
+  claim every at in @span.start..@span.end {
+    any burst in result { burst.has(at) }
+  }
+
+  // Two pictures share a burst just when they have the same leader.
+  claim every i, burst in result {
+    every j, other in result {
+      every a in burst {
+        every b in other { (i == j) == (@leader(a) == @leader(b)) }
+      }
+    }
+  }
+
+  members = List.filled_by(@span.size(), i => Size(@span.start + i))
+  prove every at in @span.start..@span.end { members[at - @span.start] == at and members.has(at) }
+  groups = members.group_by(at => @leader(at))
+  prove every leader, burst in groups {
+    every at in burst { @leader(at) == leader }
+  }
+
+  spec keys = groups.keys()
+  bursts = groups.values()
+  prove every i, burst in bursts {
+    every at in burst { @leader(at) == keys[i] }
+  }
+
+  bursts
+}
+
+pub fn Occasion.leader(self, at: Size) -> Size { @leaders[at - @span.start] }
 
 // Moving on ends an occasion at any pace. It still takes a pause, so that pictures from a train's
 // window stay together.

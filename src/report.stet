@@ -1,8 +1,9 @@
 // The list that the owner reads.
 import printf
-import ./albums { Album, Occasion }
+import ./albums { Album }
 import ./clocks
 import ./covers
+import ./occasions { Occasion }
 import ./rolls { Picture, Roll }
 
 pub fn render(roll: Roll, album: Album) -> Text {
