@@ -17,6 +17,14 @@ pub fn of_occasion(occasion: Occasion) -> Size {
   of_burst(bursts[largest(bursts.map(burst => burst.size))])
 }
 
+// The occasion with the most subjects, so that one long burst doesn't stand for a whole trip.
+pub fn of_trip(trip: [Occasion]) -> Size {
+  require not trip.is_empty()
+  claim any occasion in trip { occasion.span.has(result) }
+
+  of_occasion(trip[largest(trip.map(occasion => occasion.bursts().size))])
+}
+
 // Of several that tie, this is the one nearest the middle.
 fn largest(sizes: [Size]) -> Size {
   require not sizes.is_empty()

@@ -39,6 +39,34 @@ test "a table is read from a file or from standard input" with scenarios {
   })
 }
 
+const weekend_away = """
+  file,time,lat,lon
+  garden,2024-04-01 10:00,51.5074,-0.1278
+  tower,2024-05-04 23:50,48.8566,2.3522
+  moon,2024-05-05 00:10,,
+  cafe,2024-05-05 09:00,48.8566,2.3522
+  cat,2024-05-06 08:00,51.5074,-0.1278
+  """
+
+test "a trip's occasions are listed under it" with scenarios {
+  with_tool(() => {
+    expect run_command("", input: weekend_away).stdout == """
+      Home 2024-04-01 to 2024-05-06 near 51.5074,-0.1278
+      Occasion 2024-04-01 10:00 near 51.5074,-0.1278, 1 picture, cover garden
+        10:00:00 garden at 51.5074,-0.1278
+      Trip 2024-05-04 to 2024-05-05 near 48.8566,2.3522, 344 km from home, 3 pictures, cover moon
+        Occasion 2024-05-04 23:50 to 2024-05-05 00:10 near 48.8566,2.3522, 2 pictures, cover moon
+          23:50:00 tower at 48.8566,2.3522
+          00:10:00 moon near 48.8566,2.3522, from tower
+        Occasion 2024-05-05 09:00 near 48.8566,2.3522, 1 picture, cover cafe
+          09:00:00 cafe at 48.8566,2.3522
+      Occasion 2024-05-06 08:00 near 51.5074,-0.1278, 1 picture, cover cat
+        08:00:00 cat at 51.5074,-0.1278
+
+      """
+  })
+}
+
 test "input that's wrong or missing gives a message and no list" with scenarios {
   with_tool(() => {
     expect run_command("x") == refusal(2, `"x": no such file or folder`)

@@ -52,6 +52,15 @@ pub fn Place.squared_distance(self, other: Place) -> Int {
   x * x + y * y + z * z
 }
 
+// Over the ground.
+pub fn Place.distance_text(self, other: Place) -> Text {
+  // Using both chords keeps the angle accurate on the far side of the Earth too.
+  opposite = Place { ..other, x: -other.x, y: -other.y, z: -other.z }
+  chord = F64(@squared_distance(other)).sqrt()
+  angle = 2.0 * chord.atan2(F64(@squared_distance(opposite)).sqrt())
+  "{(angle * F64(earth_radius / km)).to_fixed(0).with_commas()} km"
+}
+
 // A cube in a grid. Places within one `width` of each other are in the same cell or in neighbors.
 pub type Cell { x: Int, y: Int, z: Int }
 

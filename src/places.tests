@@ -14,3 +14,6 @@ test "places are near across the date line and the pole" {
 
 expect most_central([]) is none
 expect most_central([sydney, london, soho, london, paris]) == london
+
+expect london.distance_text(sydney) == "16,994 km"
+expect place(10.0, 20.0).distance_text(place(-10.0, -160.0)) == "20,015 km"

@@ -3,13 +3,16 @@ import printf
 import ./albums { Album }
 import ./clocks
 import ./covers
+import ./homes
 import ./occasions { Occasion }
+import ./places
 import ./rolls { Picture, Roll }
+import ./spans { Span }
 
 pub fn render(roll: Roll, album: Album) -> Text {
   var report = Report { pictures: roll.pictures, album }
   report.add_homes()
-  for occasion in album.occasions { report.add_occasion(0, occasion) }
+  report.add_groups()
   report.add_undated(roll.undated)
   report.text
 }
@@ -27,6 +30,30 @@ fn Report.add_homes(edit self) {
     dates = dates_text(@pictures[home.first].local, @pictures[home.last].local)
     @add_line(0, "Home {dates} near {home.place.text()}")
   }
+}
+
+fn Report.add_groups(edit self) {
+  album = @album
+  for run in album.occasions.chunks_by(occasion => album.trip_of(occasion)) {
+    if album.trip_of(run[0]) is some(trip) {
+      @add_trip(trip, run)
+    } else {
+      for occasion in run { @add_occasion(0, occasion) }
+    }
+  }
+}
+
+fn Report.add_trip(edit self, trip: Span, contents: [Occasion]) {
+  var line = "Trip {dates_text(@pictures[trip.start].local, @pictures[trip.end - 1].local)}"
+  if places.most_central(contents.filter_map(occasion => occasion.place)) is some(place) {
+    line.add(" near {place.text()}")
+    if homes.place_at(@album.homes, trip.end - 1) is some(home) {
+      line.add(", {place.distance_text(home)} from home")
+    }
+  }
+
+  @add_line(0, "{line}, {@contents_text(trip.size(), covers.of_trip(contents))}")
+  for occasion in contents { @add_occasion(1, occasion) }
 }
 
 fn Report.add_occasion(edit self, depth: Size, occasion: Occasion) {

@@ -5,6 +5,7 @@ pub data Span { start: Size, end: Size } where start < end
 
 pub fn Span.size(self) -> Size { @end - @start }
 pub fn Span.has(self, at: Int) -> Bool { @start <= at < @end }
+pub fn Span.contains(self, other: Span) -> Bool { @start <= other.start and other.end <= @end }
 
 // Cuts before each position that `starts` marks. The first position starts a span in any case.
 pub fn cut(starts: [Bool]) -> List<Span> {
