@@ -1,10 +1,11 @@
 // Puts a roll's pictures into groups.
 import ./bursts
+import ./edits { Edits, Join, Split }
 import ./homes { Home }
 import ./lending
 import ./occasions { Occasion }
-import ./places
-import ./rolls { Fix, Roll }
+import ./places { Place }
+import ./rolls { Fix, Picture, Roll }
 import ./spans { Span }
 import ./trips
 
@@ -17,7 +18,9 @@ pub data Album {
   lenders: List<Fix?>,
 }
 
-pub fn arrange(roll: Roll) -> Album {
+pub fn arrange(roll: Roll, edits: Edits) -> Album {
+  require edits.joins.all(join => join.span.end <= roll.pictures.size)
+
   // Every dated picture is in exactly one occasion.
   claim every at in 0..roll.pictures.size {
     result.occasions.count(occasion => occasion.span.has(at)) == 1
@@ -43,24 +46,111 @@ pub fn arrange(roll: Roll) -> Album {
     if lender is some(fix) { lending.is_sound(fix, roll.pictures[at], roll.pictures) }
   }
 
+  // Every split and every join stands.
+  claim every split in edits.splits { split_stands(split, result) }
+  claim every join in edits.joins { join_stands(join, result) }
+
+  // Pictures less than half an hour apart share an occasion at any hour, unless the owner parts
+  // them.
+  claim every occasion in result.occasions {
+    if occasion.span.start > 0 and rolls.pause_before(roll.pictures, occasion.span.start) < 30m {
+      any split in edits.splits {
+        split.at == occasion.span.start and split.level is not :burst
+      }
+    }
+  }
+
+  // Six hours without a picture end an occasion, unless the owner joins across them.
+  claim every occasion in result.occasions {
+    every at in occasion.span.start + 1..occasion.span.end {
+      if rolls.pause_before(roll.pictures, at) >= 6h {
+        any join in edits.joins { join.span.straddles(at) and join.level is not :trip }
+      }
+    }
+  }
+
   pictures = roll.pictures
   lenders = lending.find_lenders(roll)
   whereabouts = List.filled_by(pictures.size, at => pictures[at].place else lenders[at]?.place)
-  occasion_starts = occasions.propose(pictures, whereabouts)
-  all_occasions = spans.cut(occasion_starts).map(span => Occasion {
+  starts = edits.overrule(:occasion, occasions.propose(pictures, whereabouts))
+  all_occasions = cut_occasions(pictures, whereabouts, starts, edits)
+  all_homes = homes.find(roll.fixes())
+  all_trips = cut_trips(trips.propose(pictures, all_occasions, all_homes), starts, edits)
+  Album { homes: all_homes, trips: all_trips, occasions: all_occasions, lenders }
+}
+
+fn cut_occasions(
+  pictures: [Picture],
+  whereabouts: [Place?],
+  starts: [Bool],
+  edits: Edits,
+) -> List<Occasion> {
+  require whereabouts.size == pictures.size and starts.size == pictures.size
+  claim every at in 0..starts.size { result.count(occasion => occasion.span.has(at)) == 1 }
+  claim every run: Span {
+    if spans.is_uncut(run, starts) {
+      any occasion in result { occasion.span.contains(run) }
+    }
+  }
+
+  claim every occasion in result {
+    spans.is_piece(occasion.span, starts)
+      and occasion.leaders.size == occasion.span.size()
+      and bursts.obeys(occasion.leaders, occasion.span.start, edits)
+  }
+
+  spans.cut(starts).map(span => Occasion {
     span,
-    leaders: bursts.find_leaders(pictures, span),
+    leaders: bursts.find_leaders(pictures, span, edits),
     place: places.most_central(whereabouts[span.start..span.end].filter_map(place => place)),
   })
+}
+
+fn cut_trips(roles: [trips.Role], occasion_starts: [Bool], edits: Edits) -> List<Span> {
+  require roles.size == occasion_starts.size
+  proved require every at, starts in occasion_starts {
+    if edits.is_split(:trip, at) { starts }
+  }
+
+  claim every trip in result { spans.lies_on_cuts(trip, occasion_starts) }
+  claim every split in edits.splits {
+    if split.level is :trip {
+      every trip in result { not trip.straddles(split.at) }
+    }
+  }
+
+  claim every join in edits.joins {
+    if join.level is :trip and join.span.end <= roles.size {
+      any trip in result { trip.contains(join.span) }
+    }
+  }
 
   // Each piece is a trip, or a single occasion that's on none.
-  all_homes = homes.find(roll.fixes())
-  roles = trips.propose(pictures, all_occasions, all_homes)
-  trip_starts =
-    List.filled_by(pictures.size, at => occasion_starts[at] and roles[at] is not :continues)
-  all_trips = spans.cut(trip_starts).filter(piece => roles[piece.start] is not :outside)
+  proposed = List.filled_by(roles.size, at => occasion_starts[at] and roles[at] is not :continues)
+  pieces = spans.cut(edits.overrule(:trip, proposed))
+  pieces.filter(piece => roles[piece.start] is not :outside or edits.makes_trip(piece))
+}
 
-  Album { homes: all_homes, trips: all_trips, occasions: all_occasions, lenders }
+spec fn split_stands(split: Split, album: Album) -> Bool {
+  (split.level is not :trip or every trip in album.trips { not trip.straddles(split.at) })
+    and every occasion in album.occasions {
+      (split.level is :burst or not occasion.span.straddles(split.at))
+        and every i, leader in occasion.leaders { not leader < split.at <= occasion.span.start + i }
+    }
+}
+
+spec fn join_stands(join: Join, album: Album) -> Bool {
+  match join.level {
+    :trip => any trip in album.trips { trip.contains(join.span) }
+    :occasion => any occasion in album.occasions { occasion.span.contains(join.span) }
+    :burst => any occasion in album.occasions {
+      occasion.span.contains(join.span) and every i, leader in occasion.leaders {
+        if join.span.has(occasion.span.start + i) {
+          leader == occasion.leaders[join.span.start - occasion.span.start]
+        }
+      }
+    }
+  }
 }
 
 pub fn Album.trip_of(self, occasion: Occasion) -> Span? {

@@ -1,7 +1,7 @@
-import ./samples { Shot, bounds, day, london, roll_of, shot, soho, windsor }
+import ./samples { Shot, album_of, bounds, day, london, shot, soho, windsor }
 
 fn occasions_of(shots: [Shot]) -> List<(Int, Int)> {
-  bounds(arrange(roll_of(shots)).occasions.map(occasion => occasion.span))
+  bounds(album_of(shots).occasions.map(occasion => occasion.span))
 }
 
 test "an empty roll has no occasions, and a single picture has one" {
@@ -23,7 +23,7 @@ test "a party goes on past midnight" {
 }
 
 test "an occasion lists its bursts in the order in which they began" {
-  album = arrange(roll_of([shot(0s), shot(day), shot(day + 1s, device: "phone"), shot(day + 2s)]))
+  album = album_of([shot(0s), shot(day), shot(day + 1s, device: "phone"), shot(day + 2s)])
   expect album.occasions[1].bursts() == [[1, 3], [2]]
 }
 

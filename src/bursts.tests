@@ -1,7 +1,7 @@
 import ./samples { Shot, roll_of, shot }
 
 fn leaders_of(shots: [Shot]) -> List<Size> {
-  find_leaders(roll_of(shots).pictures, Span { start: 0, end: shots.size })
+  find_leaders(roll_of(shots).pictures, Span { start: 0, end: shots.size }, Edits.empty())
 }
 
 test "retakes are a burst at a slow pace, and separate pictures at a fast one" {

@@ -3,6 +3,7 @@ import cli
 import io
 import system
 import ./albums
+import ./edits { Edits }
 import ./report
 import ./roll_table
 
@@ -37,7 +38,7 @@ fn run(options: Options) {
   name = file?.text() else "standard input"
   text = read_text(file?.path(), name)
   roll = roll_table.parse(text) catch e { fail mistake_in(name, e) }
-  list = report.render(roll, albums.arrange(roll))
+  list = report.render(roll, albums.arrange(roll, Edits.empty()))
   io.with_stdout(add => add(list)) catch e {
     fail Failure { exit_code: output_lost, message: "the output is incomplete: {e.text()}" }
   }

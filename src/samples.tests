@@ -1,5 +1,7 @@
 // Small rolls for tests.
+import ./albums { Album }
 import ./clocks { Reading }
+import ./edits { Edits }
 import ./places { Place }
 import ./rolls { Record, Roll }
 import ./spans { Span }
@@ -34,5 +36,7 @@ pub fn roll_of(shots: [Shot]) -> Roll {
 
   Roll(records, [])
 }
+
+pub fn album_of(shots: [Shot]) -> Album { albums.arrange(roll_of(shots), Edits.empty()) }
 
 pub fn bounds(groups: [Span]) -> List<(Int, Int)> { groups.map(span => (span.start, span.end)) }

@@ -1,10 +1,9 @@
-import ./albums
-import ./samples { Shot, bounds, day, london, paris, roll_of, shot, sydney, windsor }
+import ./samples { Shot, album_of, bounds, day, london, paris, shot, sydney, windsor }
 
 // The shots come between two pictures at home, so the first of them is picture 1.
 fn trips_of(shots: [Shot]) -> List<(Int, Int)> {
   at_home = [shot(day * -100, london), shot(day * 100, london), shot(day * 101, london)]
-  bounds(albums.arrange(roll_of(shots + at_home)).trips)
+  bounds(album_of(shots + at_home).trips)
 }
 
 test "a nearby town is no trip, and a day abroad is" {
@@ -32,10 +31,10 @@ test "after a move, the old home is a trip and the new one isn't" {
     100,
     week => shot(day * 7 * week, if week < 50 or week == 80 { london } else { paris }),
   )
-  expect bounds(albums.arrange(roll_of(shots)).trips) == [(80, 81)]
+  expect bounds(album_of(shots).trips) == [(80, 81)]
 }
 
 test "without a home, each holiday is a trip" {
   shots = [shot(0s, paris), shot(day, paris), shot(day * 365, sydney)]
-  expect bounds(albums.arrange(roll_of(shots)).trips) == [(0, 2), (2, 3)]
+  expect bounds(album_of(shots).trips) == [(0, 2), (2, 3)]
 }
