@@ -4,6 +4,7 @@ import io
 import system
 import ./albums
 import ./edits { Edits }
+import ./labels { Labels }
 import ./report
 import ./roll_table
 
@@ -38,7 +39,8 @@ fn run(options: Options) {
   name = file?.text() else "standard input"
   text = read_text(file?.path(), name)
   roll = roll_table.parse(text) catch e { fail mistake_in(name, e) }
-  list = report.render(roll, albums.arrange(roll, Edits.empty()))
+  labels = Labels(roll.pictures)
+  list = report.render(roll, labels, albums.arrange(roll, Edits.empty()))
   io.with_stdout(add => add(list)) catch e {
     fail Failure { exit_code: output_lost, message: "the output is incomplete: {e.text()}" }
   }

@@ -4,20 +4,21 @@ import ./albums { Album }
 import ./clocks
 import ./covers
 import ./homes
+import ./labels { Labels }
 import ./occasions { Occasion }
 import ./places
 import ./rolls { Picture, Roll }
 import ./spans { Span }
 
-pub fn render(roll: Roll, album: Album) -> Text {
-  var report = Report { pictures: roll.pictures, album }
+pub fn render(roll: Roll, labels: Labels, album: Album) -> Text {
+  var report = Report { pictures: roll.pictures, labels, album }
   report.add_homes()
   report.add_groups()
   report.add_undated(roll.undated)
   report.text
 }
 
-type Report { pictures: [Picture], album: read Album, text: Text = "" }
+type Report { pictures: [Picture], labels: read Labels, album: read Album, text: Text = "" }
 
 // Names come from the table, so they mustn't be able to start a line or drive the terminal.
 fn Report.add_line(edit self, depth: Size, line: Str) {
@@ -77,11 +78,11 @@ fn Report.add_burst(edit self, depth: Size, burst: [Size]) {
 
 fn Report.add_picture(edit self, depth: Size, at: Size) {
   picture = @pictures[at]
-  var line = "{clocks.second_text(picture.local)} {picture.name}"
+  var line = "{clocks.second_text(picture.local)} {@labels.of(at)}"
   if not picture.device.is_empty() { line.add(" ({picture.device})") }
   if picture.place is some(place) { line.add(" at {place.text()}") }
   if @album.lenders[at] is some(lender) {
-    line.add(" near {lender.place.text()}, from {@pictures[lender.at].name}")
+    line.add(" near {lender.place.text()}, from {@labels.of(lender.at)}")
   }
 
   @add_line(depth, line)
@@ -94,7 +95,7 @@ fn Report.add_undated(edit self, names: [Text]) {
 }
 
 fn Report.contents_text(self, count: Size, cover: Size) -> Text {
-  "{count_text(count)}, cover {@pictures[cover].name}"
+  "{count_text(count)}, cover {@labels.of(cover)}"
 }
 
 fn count_text(pictures: Size) -> Text { pictures.with_noun("picture", "pictures") }

@@ -1,0 +1,31 @@
+// What to call each picture, in the list and in the owner's edits. Cameras reuse their file names,
+// so one that's shared is followed by its time, as in IMG_1.JPG@2024-05-04T10:30:00.
+import ./clocks
+import ./rolls { Picture }
+
+pub type Labels { labels: List<Text>, by_word: Map<Text, List<Size>> }
+
+pub fn Labels.new(pictures: [Picture]) -> Labels {
+  var by_word = Map<Text, List<Size>>(), twins = Map<Text, Int>(), long_labels = List<Text>()
+  for at, picture in pictures {
+    timed = "{picture.name}@{clocks.date_text(picture.local)}T{clocks.second_text(picture.local)}"
+    twins.increment(timed)
+    long = if twins[timed] == 1 { timed } else { "{timed}~{twins[timed]}" }
+    by_word.get_or_insert(picture.name, []).push(at)
+    by_word.get_or_insert(long, []).push(at)
+    long_labels.push(long)
+  }
+
+  labels = List.filled_by(pictures.size, at => {
+    name = pictures[at].name
+    if by_word[name].size == 1 { name } else { long_labels[at] }
+  })
+
+  Labels { labels, by_word }
+}
+
+pub fn Labels.of(self, at: Size) -> Str { @labels[at] }
+
+// The pictures that a word could mean. The long form works even if the name isn't shared, so that
+// an edit can outlast later imports.
+pub fn Labels.find(self, word: Str) -> List<Size> { @by_word.get(word) else [] }
