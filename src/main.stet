@@ -4,17 +4,22 @@ import io
 import system
 import ./albums
 import ./edits { Edits }
+import ./edits_file
 import ./labels { Labels }
 import ./report
 import ./roll_table
+import ./rolls { Roll }
 
 // Groups a table of pictures into trips, occasions and bursts.
 data Options {
   // CSV with the columns file, time, device, lat and lon (default: standard input)
   file: cli.FileOrDash?,
+  // your own lines of "split GROUP PICTURE" and "join GROUP PICTURE PICTURE", where GROUP is trip,
+  // occasion or burst
+  edits: cli.File?,
 }
 
-Options is cli.Cli { file as "TABLE" }
+Options is cli.Cli { file as "TABLE", edits as "--edits FILE" }
 
 data Failure { exit_code: u8, message: Text }
 
@@ -34,13 +39,22 @@ fn mistake_in(name: Str, bad: roll_table.BadLine) -> Failure {
   Failure { exit_code: mistake, message: "{name}, line {bad.line}: {bad.message}" }
 }
 
-fn run(options: Options) {
-  file = options.file?.file()
+fn read_roll(file: cli.File?) -> Roll {
   name = file?.text() else "standard input"
   text = read_text(file?.path(), name)
-  roll = roll_table.parse(text) catch e { fail mistake_in(name, e) }
+  roll_table.parse(text) catch e { fail mistake_in(name, e) }
+}
+
+fn read_edits(file: cli.File, labels: Labels) -> Edits {
+  text = read_text(file.path(), file.text())
+  edits_file.parse(text, labels) catch e { fail mistake_in(file.text(), e) }
+}
+
+fn run(options: Options) {
+  roll = read_roll(options.file?.file())
   labels = Labels(roll.pictures)
-  list = report.render(roll, labels, albums.arrange(roll, Edits.empty()))
+  edits = if options.edits is some(file) { read_edits(file, labels) } else { Edits.empty() }
+  list = report.render(roll, labels, albums.arrange(roll, edits))
   io.with_stdout(add => add(list)) catch e {
     fail Failure { exit_code: output_lost, message: "the output is incomplete: {e.text()}" }
   }

@@ -1,5 +1,5 @@
 // These tests run the real main on a simulated machine.
-import server/scenarios { CommandResult, run_command, start_command }
+import server/scenarios { CommandResult, run_command, start_command, write_file }
 
 const small_roll = """
   file,time,device,lat,lon
@@ -64,6 +64,24 @@ test "a trip's occasions are listed under it" with scenarios {
         08:00:00 cat at 51.5074,-0.1278
 
       """
+  })
+}
+
+test "the owner's edits change the list" with scenarios {
+  with_tool(() => {
+    write_file("edits", "split occasion moon\njoin trip cafe cat\n")
+    list = run_command("--edits edits", input: weekend_away).stdout
+    expect list.contains("Trip 2024-05-04 to 2024-05-06")
+    expect list.contains("\n  Occasion 2024-05-05 00:10")
+  })
+}
+
+test "edits that can't stand give a message and no list" with scenarios {
+  with_tool(() => {
+    expect run_command("roll.csv --edits edits") == refusal(2, `"edits": no such file or folder`)
+    write_file("edits", "join burst a.jpg c.jpg\nsplit trip b.jpg\n")
+    expect run_command("roll.csv --edits edits")
+      == refusal(1, "edits, line 2: this split is inside the join on line 1")
   })
 }
 

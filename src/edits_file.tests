@@ -1,0 +1,41 @@
+import ./roll_table
+
+const roll = """
+  file,time
+  a,2024-05-04 10:00
+  my cat,2024-05-04 11:00
+  twin,2024-05-04 12:00
+  twin,2024-05-04 13:00
+  scan,
+  """
+
+fn edits_of(text: Str) -> Edits { parse(text, Labels(roll_table.parse(roll).pictures)) }
+
+fn problem(text: Str) -> Text {
+  _ = edits_of(text) catch BadLine(e) { return "{e.line}: {e.message}" }
+  "none"
+}
+
+test "edits may have comments, quotes, and a join's pictures in either order" {
+  found = edits_of(
+    "\u{feff}# mine\r\n\r\nsplit burst 'my cat' # blurred\r\njoin trip twin@2024-05-04T12:00:00 a"
+  )
+  expect found.splits == [Split { level: :burst, at: 1, line: 3 }]
+  expect found.joins == [Join { level: :trip, span: Span { start: 0, end: 3 }, line: 4 }]
+}
+
+test "an edit that can't stand is reported with its line" {
+  expect problem("\nsplit trip b") == `2: no dated picture is called "b"`
+  expect problem("join trip a scan") == `1: no dated picture is called "scan"`
+  expect problem("split trip twin")
+    == `1: several pictures are called "twin", such as twin@2024-05-04T12:00:00 and twin@2024-05-04T13:00:00`
+  expect problem("split trip 'my cat'\njoin occasion a 'my cat'")
+    == "1: this split is inside the join on line 2"
+}
+
+test "a line that isn't an edit is reported" {
+  expect problem("split day a") == `1: expected trip, occasion or burst, and not "day"`
+  expect problem("split trip 'a") == "1: a quote isn't closed"
+  expect problem(each("split a", "join trip a", "split trip my cat", "merge trip a a"))
+    == `1: expected "split GROUP PICTURE" or "join GROUP PICTURE PICTURE"`
+}
