@@ -17,9 +17,11 @@ data Options {
   // your own lines of "split GROUP PICTURE" and "join GROUP PICTURE PICTURE", where GROUP is trip,
   // occasion or burst
   edits: cli.File?,
+  // how far down the list goes
+  show: report.Detail = :pictures,
 }
 
-Options is cli.Cli { file as "TABLE", edits as "--edits FILE" }
+Options is cli.Cli { file as "TABLE", edits as "--edits FILE", show as "--show" }
 
 data Failure { exit_code: u8, message: Text }
 
@@ -54,7 +56,7 @@ fn run(options: Options) {
   roll = read_roll(options.file?.file())
   labels = Labels(roll.pictures)
   edits = if options.edits is some(file) { read_edits(file, labels) } else { Edits.empty() }
-  list = report.render(roll, labels, albums.arrange(roll, edits))
+  list = report.render(roll, labels, albums.arrange(roll, edits), options.show)
   io.with_stdout(add => add(list)) catch e {
     fail Failure { exit_code: output_lost, message: "the output is incomplete: {e.text()}" }
   }

@@ -67,6 +67,19 @@ test "a trip's occasions are listed under it" with scenarios {
   })
 }
 
+test "--show leaves out what's smaller" with scenarios {
+  with_tool(() => {
+    expect first_words(run_command("--show trips", input: weekend_away)) == "Home Trip"
+    expect first_words(run_command("roll.csv --show trips")) == "Home Undated,"
+    expect first_words(run_command("roll.csv --show occasions")) == "Home Occasion Undated,"
+    expect first_words(run_command("roll.csv --show bursts")) == "Home Occasion Burst Undated,"
+  })
+}
+
+fn first_words(ran: CommandResult) -> Text {
+  ran.stdout.lines().map(line => line.trim().cut(' ').0).join(" ")
+}
+
 test "the owner's edits change the list" with scenarios {
   with_tool(() => {
     write_file("edits", "split occasion moon\njoin trip cafe cat\n")

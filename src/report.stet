@@ -10,15 +10,26 @@ import ./places
 import ./rolls { Picture, Roll }
 import ./spans { Span }
 
-pub fn render(roll: Roll, labels: Labels, album: Album) -> Text {
-  var report = Report { pictures: roll.pictures, labels, album }
+// The smallest thing that's listed.
+pub type Detail = trips | occasions | bursts | pictures
+
+pub fn render(roll: Roll, labels: Labels, album: Album, detail: Detail) -> Text {
+  var report = Report { pictures: roll.pictures, labels, album, detail }
   report.add_homes()
   report.add_groups()
   report.add_undated(roll.undated)
   report.text
 }
 
-type Report { pictures: [Picture], labels: read Labels, album: read Album, text: Text = "" }
+type Report {
+  pictures: [Picture],
+  labels: read Labels,
+  album: read Album,
+  detail: Detail,
+  text: Text = "",
+}
+
+fn Report.shows(self, detail: Detail) -> Bool { Int(detail) <= Int(@detail) }
 
 // Names come from the table, so they mustn't be able to start a line or drive the terminal.
 fn Report.add_line(edit self, depth: Size, line: Str) {
@@ -58,6 +69,7 @@ fn Report.add_trip(edit self, trip: Span, contents: [Occasion]) {
 }
 
 fn Report.add_occasion(edit self, depth: Size, occasion: Occasion) {
+  if not @shows(:occasions) { return }
   span = occasion.span
   times = times_text(@pictures[span.start].local, @pictures[span.end - 1].local)
   near = occasion.place.map(place => " near {place.text()}") else ""
@@ -71,12 +83,14 @@ fn Report.add_occasion(edit self, depth: Size, occasion: Occasion) {
 }
 
 fn Report.add_burst(edit self, depth: Size, burst: [Size]) {
+  if not @shows(:bursts) { return }
   start = clocks.second_text(@pictures[burst[0]].local)
   @add_line(depth, "Burst {start}, {@contents_text(burst.size, covers.of_burst(burst))}")
   for at in burst { @add_picture(depth + 1, at) }
 }
 
 fn Report.add_picture(edit self, depth: Size, at: Size) {
+  if not @shows(:pictures) { return }
   picture = @pictures[at]
   var line = "{clocks.second_text(picture.local)} {@labels.of(at)}"
   if not picture.device.is_empty() { line.add(" ({picture.device})") }
@@ -91,7 +105,9 @@ fn Report.add_picture(edit self, depth: Size, at: Size) {
 fn Report.add_undated(edit self, names: [Text]) {
   if names.is_empty() { return }
   @add_line(0, "Undated, {count_text(names.size)}")
-  for name in names { @add_line(1, name) }
+  if @shows(:pictures) {
+    for name in names { @add_line(1, name) }
+  }
 }
 
 fn Report.contents_text(self, count: Size, cover: Size) -> Text {
