@@ -1,0 +1,117 @@
+#!/usr/bin/env python3
+"""Makes up years of a photographer's life, and checks that the built program finds it again."""
+import datetime
+import os
+import random
+import subprocess
+import time
+
+# Latitude, longitude, and hours ahead of UTC.
+HOMES = [(51.5074, -0.1278, 0), (52.5200, 13.4050, 1), (45.5152, -122.6784, -8)]
+HOLIDAYS = [(48.86, 2.35, 1), (35.68, 139.69, 9), (-16.8, 179.99, 12), (64.15, -21.94, 0)]
+DAYS_PER_HOME = 1500
+FIRST_DAY = datetime.datetime(2015, 1, 1)
+
+rng = random.Random(1)
+rows, true_occasions, true_trips = [], [], []
+
+
+def add_picture(local, device, place):
+    name = f"{device}/{len(rows)}.jpg"
+    if device != "phone":
+        rows.append(f"{name},{local:%Y:%m:%d %H:%M:%S},{device},,")
+        return name
+    lat = place[0] + rng.uniform(-0.005, 0.005)
+    lon = (place[1] + rng.uniform(-0.005, 0.005) + 180) % 360 - 180
+    rows.append(f"{name},{local:%Y-%m-%dT%H:%M:%S}{place[2]:+03}:00,phone,{lat:.5f},{lon:.5f}")
+    return name
+
+
+def add_occasion(day, hour, place, pace, camera):
+    """Shoots about every `pace` seconds for up to three hours, beginning with the phone."""
+    local = FIRST_DAY + datetime.timedelta(days=day, hours=hour)
+    end = local + datetime.timedelta(seconds=min(pace * rng.uniform(1, 60), 3 * 3600))
+    names = [add_picture(local, "phone", place)]
+    # A pause is at most eight times another, since a far longer one would rightly be a break.
+    while (local := local + datetime.timedelta(seconds=pace * rng.uniform(0.25, 2))) < end:
+        device = camera if rng.random() < 0.8 else "phone"
+        for _ in range(rng.choice([1, 1, 1, 2, 6])):
+            local += datetime.timedelta(seconds=1)
+            names.append(add_picture(local, device, place))
+    true_occasions.append(frozenset(names))
+    return names
+
+
+def live(home, first_day):
+    day = first_day
+    while day < first_day + DAYS_PER_HOME - 30:
+        # An afternoon's stroll, or a party that goes on past midnight.
+        hour, pace = rng.choice([(14, 2400), (10, 600), (23, 300)])
+        add_occasion(day, hour, home, pace, rng.choice(["phone", "compact"]))
+        day += rng.randint(2, 9)
+        if rng.random() < 0.07:
+            place, trip = rng.choice(HOLIDAYS + [h for h in HOMES if h != home]), []
+            for day in range(day, day + rng.randint(1, 12)):
+                trip += add_occasion(day, 9, place, 120, "reflex")
+                trip += add_occasion(day, 15, place, 120, "reflex")
+            true_trips.append(frozenset(trip))
+            day += 3
+
+
+def run(table, *options):
+    with open("roll.csv", "w") as file:
+        file.write("\n".join(["file,time,device,lat,lon", *table]) + "\n")
+    started = time.monotonic()
+    command = [os.environ["PROGRAM"], "roll.csv", *options]
+    output = subprocess.run(command, check=True, stdout=subprocess.PIPE, text=True).stdout
+    print(f"{len(table)} pictures in {time.monotonic() - started:.2f} s")
+    return output
+
+
+def groups(output, kind):
+    """Returns the pictures that are listed under each heading of this kind."""
+    found, open_depth = [], None
+    for line in output.splitlines():
+        words, depth = line.split(), len(line) - len(line.lstrip())
+        if open_depth is not None and depth <= open_depth:
+            open_depth = None
+        if words[0] == kind:
+            found.append((words[-1], []))
+            open_depth = depth
+        elif open_depth is not None and words[0][0].isdigit():
+            found[-1][1].append(words[1])
+    assert all(cover in names for cover, names in found)
+    return [names for _, names in found]
+
+
+for number, home in enumerate(HOMES):
+    live(home, number * DAYS_PER_HOME)
+assert len(rows) >= 50_000, len(rows)
+rng.shuffle(rows)
+output = run(rows)
+
+occasions = groups(output, "Occasion")
+assert sorted(sum(occasions, [])) == sorted(row.split(",")[0] for row in rows)
+assert [frozenset(trip) for trip in groups(output, "Trip")] == true_trips
+assert [frozenset(occasion) for occasion in occasions] == true_occasions
+homes = [line.split()[-1].split(",") for line in output.splitlines() if line.startswith("Home")]
+assert len(homes) == len(HOMES), homes
+for (lat, lon), home in zip(homes, HOMES):
+    assert abs(float(lat) - home[0]) < 0.01 and abs(float(lon) - home[1]) < 0.01, homes
+
+# Join the occasions in pairs, and split each pair after its first picture.
+pairs = [(a, b) for a, b in zip(occasions[::2], occasions[1::2]) if len(a) > 1]
+with open("edits.txt", "w") as file:
+    for a, b in pairs:
+        file.write(f"split occasion {a[1]}\njoin occasion {a[1]} {b[-1]}\n")
+edited = {frozenset(names) for names in groups(run(rows, "--edits", "edits.txt"), "Occasion")}
+assert all(frozenset(a[1:] + b) in edited for a, b in pairs)
+
+# The slowest rolls: every picture a witness for every other, and every picture in a new area.
+crowded = [f"{n},2024-05-04 10:00,{n % 3},{'51.5,-0.1' if n % 2 else ','}" for n in range(50_000)]
+assert run(crowded).count(", from ") == 25_000
+scattered = [
+    f"{n},{FIRST_DAY + datetime.timedelta(hours=n)},,{rng.uniform(-90, 90)},{rng.uniform(-180, 180)}"
+    for n in range(50_000)
+]
+assert sum(map(len, groups(run(scattered), "Occasion"))) == 50_000
