@@ -72,3 +72,33 @@ test "half a location, or one that isn't on the Earth, is refused" {
   expect problem("file,time,lat,lon\na,2024-05-04 10:00,{place}")
     == "2: \"{place}\" isn't a latitude and longitude such as 51.5074,-0.1278"
 }
+
+table Row     | text: Str {
+  phone       | "p,2024-05-04 10:00+02:00,phone,48.8,2.3"
+  phone_later | "q,2024-05-04 10:00+01:00,phone,51.5,-0.1"
+  camera      | "c,2024-05-04 10:00,camera,,"
+  twin        | "c,2024-05-04 10:00,camera,51.5,-0.1"
+  evening     | "e,2024-05-04 20:00,camera,,"
+  scan        | "s,,,,"
+}
+
+fn table_of(rows: [Row]) -> Text {
+  "file,time,device,lat,lon\n" + rows.map(row => row.text).join("\n")
+}
+
+test "no row is lost, and their order doesn't matter" (rows: List<Row>) {
+  roll = parse(table_of(rows))
+  expect roll.pictures.size + roll.undated.size == rows.size
+  expect roll.pictures == parse(table_of(rows.reversed())).pictures
+}
+
+test "rows that differ only in their location keep one order" {
+  expect parse(table_of([:camera, :twin])).pictures == parse(table_of([:twin, :camera])).pictures
+}
+
+test "a damaged table is read or refused, without a panic" (position: u16, new_byte: u8?) {
+  var bytes = table_of(Row.all).into_bytes()
+  at = Int(position) % bytes.size
+  if new_byte is some(byte) { bytes[at] = byte } else { bytes.truncate(at) }
+  if bytes.utf8() is some(text) { _ = problem(text) }
+}

@@ -5,6 +5,9 @@ import ./places { Place }
 // A dated row of the table.
 pub data Record { name: Text, device: Text, reading: clocks.Reading, place: Place? }
 
+// What's left to tell apart two rows with the same time, device and name.
+fn Record.details(self) -> (Duration, Text) { (@reading.offset else -24h, @place?.text() else "") }
+
 pub data Picture {
   name: Text,
   device: Text,
@@ -28,9 +31,10 @@ pub fn Roll.new(take records: List<Record>, take undated: List<Text>) -> Roll {
   claim result.pictures.size == (old records).size
 
   // Ties don't depend on the order of the rows, and IMG_9 comes before IMG_10.
-  records.sort_by(
-    record => (record.reading.local, record.device[..], record.name.size, record.name[..])
-  )
+  records.sort_by(record => {
+    (record.reading.local, record.device[..], record.name.size, record.name[..], record.details())
+  })
+
   offsets = clocks.offsets(records.map(record => record.reading))
   var pictures = List.filled_by(records.size, at => {
     record = records[at]
