@@ -1,0 +1,132 @@
+// Checks the rules on the printed list, for generated rolls and edits.
+import ./albums
+import ./edits { Edits, Join, Level, Split }
+import ./places { Place }
+import ./samples { Shot, day, london, paris, roll_of, shot, soho, sydney }
+
+table Pause | length: Duration {
+  instant   | 1ms
+  frame     | 1s
+  retake    | 8s
+  stroll    | 5m
+  drive     | 40m
+  meal      | 90m
+  afternoon | 5h
+  night     | 9h
+  days      | day * 4
+  months    | day * 70
+}
+
+table Spot | place: Place? {
+  unknown  | none
+  home     | london
+  town     | soho
+  abroad   | paris
+  far      | sydney
+}
+
+type Device = phone | camera
+data Step { pause: Pause, spot: Spot, device: Device }
+
+fn shots_of(steps: [Step], start: Duration = 0s) -> List<Shot> {
+  var shots = List<Shot>(), now = start
+  for step in steps {
+    now += step.pause.length
+    shots.push(shot(now, step.spot.place, step.device.name))
+  }
+
+  shots
+}
+
+// The lines of the list on which the groups around a picture begin.
+data Listed { picture: Int, trip: Int?, occasion: Int, burst: Int? }
+
+fn Listed.shares(self, level: Level, other: Listed) -> Bool {
+  match level {
+    :trip => @trip is not none and @trip == other.trip
+    :occasion => @occasion == other.occasion
+    :burst => @picture == other.picture or (@burst is not none and @burst == other.burst)
+  }
+}
+
+// Reads the list back by its indentation, and checks each heading's count and cover on the way.
+fn print_and_read(shots: [Shot], edits: Edits) -> List<Listed> {
+  roll = roll_of(shots)
+  lines = render(roll, Labels(roll.pictures), albums.arrange(roll, edits), :pictures)
+    .lines()
+    .map(line => "{line}")
+  var listed = List<Listed>(), open = List<Int>()
+  for number, line in lines {
+    open.truncate((line.size - line.trim_start().size) / 2)
+    if name_on(line) is some(picture) {
+      listed.push(Listed {
+        picture,
+        trip: heading(lines, open, "Trip"),
+        occasion: heading(lines, open, "Occasion") else panic("a picture is outside any occasion"),
+        burst: heading(lines, open, "Burst"),
+      })
+    }
+
+    open.push(number)
+  }
+
+  for number, line in lines {
+    (_, some(cover)) = line.cut_text(", cover ") else continue
+    inside = listed.filter(
+      member => member.trip == number or member.occasion == number or member.burst == number
+    )
+    expect line.contains(", {inside.size} picture")
+    expect inside.any(member => "{member.picture}" == cover)
+  }
+
+  listed.sorted_by(member => member.picture)
+}
+
+fn name_on(line: Str) -> Int? {
+  if line.trim()[0].is_digit() { (try line.words().get(1)).to_int() } else { none }
+}
+
+fn heading(lines: [Text], open: [Int], kind: Str) -> Int? {
+  open.first_where(number => lines[number].trim().starts_with(kind))
+}
+
+test "each picture is listed once, and every edit stands" (
+  first: Step,
+  rest: List<Step>,
+  cuts: List<(Level, u8)>,
+  ties: List<(Level, u8, u8)>,
+) {
+  shots = shots_of([first] + rest)
+  count = shots.size
+  joins = ties.map(((level, from, length)) => {
+    start = Int(from) % count
+    Join { level, span: Span { start, end: min(start + 1 + Int(length) % 4, count) }, line: 1 }
+  })
+
+  // A split that contradicts a join is refused, which edits.tests covers.
+  splits = cuts
+    .map(((level, at)) => Split { level, at: Int(at) % count, line: 1 })
+    .filter(split => {
+      _ = Edits([split], joins) catch _ { return false }
+      true
+    })
+
+  listed = print_and_read(shots, Edits(splits, joins))
+  expect listed.map(member => member.picture) == List.filled_by(count, at => at)
+  for join in joins {
+    for member in listed[join.span.start..join.span.end] {
+      expect member.shares(join.level, listed[join.span.start])
+    }
+  }
+
+  for split in splits {
+    for before in listed[..split.at] {
+      expect not listed[split.at..].any(after => after.shares(split.level, before))
+    }
+  }
+}
+
+test "the groups are the same wherever midnight falls" (steps: List<Step>, minutes: u16) {
+  expect print_and_read(shots_of(steps, Int(minutes) * 1m), Edits.empty())
+    == print_and_read(shots_of(steps), Edits.empty())
+}
