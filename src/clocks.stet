@@ -6,8 +6,12 @@ import zone
 // `offset` is how far ahead of UTC the clock was, if the table says.
 pub data Reading { local: Moment, offset: Duration? = none }
 
-// A camera whose clock was never set writes zeros.
-pub fn is_undated(text: Str) -> Bool { text.is_empty() or text.starts_with("0000") }
+const separators = ascii_set(" :-")
+
+// A camera whose clock was never set writes zeros, or leaves the digits blank.
+pub fn is_undated(text: Str) -> Bool {
+  text.trim_chars(separators).is_empty() or text.starts_with("0000")
+}
 
 // Reads ISO 8601, or Exif's form with colons in the date. A date alone is refused: it would pass
 // for midnight, and join the picture to the evening before.

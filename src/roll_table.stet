@@ -7,7 +7,8 @@ import ./rolls { Record, Roll }
 // A mistake in one of the owner's files.
 pub data BadLine { line: Int, message: Text }
 
-// The first heading that the table has is used. The longer ones are exiftool's.
+// If a table has several of these headings, the first filled cell is used. The longer ones are
+// exiftool's.
 table Column | headings: List<Text> {
   file       | ["file", "name", "sourcefile", "filename"]
   time       | ["time", "subsecdatetimeoriginal", "datetimeoriginal"]
@@ -67,7 +68,7 @@ fn check_headings(reader: csv.Reader) {
 // A column that the table leaves out is blank in every row.
 fn cell(reader: csv.Reader, column: Column) -> Str {
   for heading in column.headings {
-    if reader.get(heading) is some(text) { return text.trim() }
+    if reader.get(heading) is some(text) and not text.is_blank() { return text.trim() }
   }
 
   ""

@@ -48,6 +48,15 @@ test "exiftool's table is read as it is" {
   expect picture.place?.text() == "51.5000,-0.1200"
 }
 
+test "a blank cell gives way to another column for the same thing" {
+  roll = parse("file,SubSecDateTimeOriginal,DateTimeOriginal\na,,2024:05:04 10:00:00")
+  expect roll.pictures.size == 1
+}
+
+test "a time with no digits is undated" {
+  expect parse("file,time\na,{each("    :  :     :  :  ", "-")}").undated == ["a"]
+}
+
 test "tabs and semicolons separate cells too" {
   separator = each("\t", ";")
   expect parse("file{separator}time\na{separator}2024-05-04 10:00\n").pictures.size == 1
