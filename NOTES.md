@@ -2,10 +2,12 @@
 
 ## Open questions
 SPEC.md is a brief, so these were decided without the owner.
-- **Are the cameras' clocks right?** They're taken to show the local time. A camera that was left on
-  home time abroad has to be corrected in the table, by giving its times their offset.
+- **Are the cameras' clocks right?** They're taken to show the local time. If one was left on home
+  time abroad, or the phone's times were exported in UTC, the table has to give every time its offset.
 - **What is conflicting evidence?** Any picture, from any device, whose own location puts the
   photographer somewhere else at about that time. In doubt, a picture stays without a location.
+- **Is a second home a trip?** Yes: there's one home at a time, and it's where the pictures say. A
+  cottage that's photographed more often than the house is taken for home.
 - **What if a split falls inside a join?** They can't both stand, so the run is refused.
 
 ## Rules that must always hold
@@ -21,3 +23,14 @@ SPEC.md is a brief, so these were decided without the owner.
 - A time without an offset takes that of the pictures around it. Where those differ, the clock is
   taken to have changed in the longest pause between them. Times are printed as they were written.
 - Pictures with the same time are ordered by device and then by name.
+- A row that can't be read stops the run. That includes a date without a time of day, and a latitude
+  without a longitude.
+- A time in the year 0000, or with no digits, is undated. A location of 0,0 is no location.
+- Pictures that share both a name and a second are told apart by `~2`, `~3` and so on after the time.
+- Only a picture's own location is lent, or counts toward home. Splits and joins don't affect either.
+- An area that's seen over less than 21 days can't be home, unless all the located pictures are within
+  60 days. If no area can, the list says "Home unknown", and every located occasion is on a trip.
+- A new home needs about eight monthly sightings, or four at either end of the roll. With fewer,
+  they're listed as trips. It's home from its first picture, and the earliest home covers all before.
+- An occasion's place is the most central of its pictures' locations, and decides whether it's away.
+- A burst that's split or joined is so for every device that was shooting at the time.

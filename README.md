@@ -1,3 +1,90 @@
 # Outings
 
-Groups a table of photo records into trips, occasions and bursts.
+Suggests albums for a camera roll. It reads a table of capture times, devices and occasional
+locations, and prints trips, occasions and bursts, each with a cover picture. It never opens the
+pictures, and writes no files. Fifty thousand pictures take about a tenth of a second.
+
+Build it with `stet build`, which writes tmp/main.
+
+    $ tmp/main examples/roll.csv
+    Home 2023-12-31 to 2024-05-06 near 51.5074,-0.1278
+    Occasion 2023-12-31 23:40 to 2024-01-01 00:00 near 51.5074,-0.1278, 4 pictures, cover DSC_002.NEF
+      23:40:00 IMG_101.HEIC (phone) at 51.5074,-0.1278
+      Burst 00:00:05, 3 pictures, cover DSC_002.NEF
+        00:00:05 DSC_001.NEF (reflex) near 51.5074,-0.1278, from IMG_101.HEIC
+        00:00:06 DSC_002.NEF (reflex) near 51.5074,-0.1278, from IMG_101.HEIC
+        00:00:07 DSC_003.NEF (reflex) near 51.5074,-0.1278, from IMG_101.HEIC
+    Trip 2024-05-04 to 2024-05-05 near 48.8606,2.3376, 343 km from home, 5 pictures, cover P001.JPG
+      Occasion 2024-05-04 10:00 to 10:21 near 48.8584,2.2945, 3 pictures, cover P001.JPG
+        10:00:00 IMG_102.HEIC (phone) at 48.8584,2.2945
+        10:20:00 P001.JPG (compact) near 48.8584,2.2945, from IMG_102.HEIC
+        10:21:00 P002.JPG (compact) near 48.8584,2.2945, from IMG_102.HEIC
+      Occasion 2024-05-04 20:00, 1 picture, cover P003.JPG
+        20:00:00 P003.JPG (compact)
+      Occasion 2024-05-05 11:00 near 48.8606,2.3376, 1 picture, cover IMG_103.HEIC
+        11:00:00 IMG_103.HEIC (phone) at 48.8606,2.3376
+    Occasion 2024-05-06 08:00 near 51.5074,-0.1278, 1 picture, cover IMG_104.HEIC
+      08:00:00 IMG_104.HEIC (phone) at 51.5074,-0.1278
+    Undated, 1 picture
+      scan.tif
+
+"At" is a picture's own location, and "near …, from …" is a borrowed one. `--show trips`,
+`--show occasions` and `--show bursts` give shorter lists. Without a file, it reads standard input.
+It exits with 1 for a mistake in the table or the edits, 2 for a wrong option or a file that can't be
+read, and 3 if the output was lost.
+
+## The table
+It's CSV in UTF-8, with a header and rows in any order. Other columns are ignored.
+
+| Column | Also called | Holds |
+|-|-|-|
+| `file` | name, SourceFile, FileName | The picture's name. One that's shared is shown as `NAME@2024-05-04T10:30:00`. |
+| `time` | SubSecDateTimeOriginal, DateTimeOriginal | `2024-05-04 10:30:00` or `2024:05:04 10:30:00`, perhaps with a fraction and an offset such as `+02:00`. Blank if it's undated. |
+| `device` | Model | Optional. |
+| `lat`, `lon` | latitude, longitude, lng, GPSLatitude, GPSLongitude | Optional, in signed decimal degrees. |
+
+## Splits and joins
+Keep your corrections in a file, one on each line, and pass it on every run:
+
+    tmp/main examples/roll.csv --edits examples/edits.txt --show bursts
+
+- `split GROUP PICTURE` begins a new group at that picture, and new smaller groups with it.
+- `join GROUP PICTURE PICTURE` puts both, and all the pictures between them, in one group. Joining a
+  trip makes one, even at home.
+
+GROUP is `trip`, `occasion` or `burst`. Quote a name as in a shell, and begin a comment with `#`. A
+split inside a join of the same or a smaller kind of group is refused, and so is a name that doesn't
+mean exactly one dated picture.
+
+## How it decides
+- **An occasion** ends at a pause of twelve times the local pace, which is the median of the nearby
+  pauses outside bursts. That takes at least an hour, and six hours always do. Half an hour is enough
+  after a move of over 25 km.
+- **A burst** is one device's pictures that are at most a tenth of the occasion's pace apart. That
+  limit is kept between 2 and 10 seconds.
+- **A location** is borrowed from the nearest located picture within an hour. It's not borrowed if any
+  picture within two hours is over 5 km from there, or if one within a day is beyond an airliner's
+  reach.
+- **Home** is the area that's seen in the most months and days, however many pictures are taken
+  elsewhere. About 15 weeks in one other place count as a move, or 7 at either end of the roll.
+- **A trip** is a run of occasions over 50 km from the home of that time, with any unlocated ones
+  between them. It ends at an occasion at home, or after 3 days without a located one (10 days, if
+  it's over 500 km away).
+- **A cover** is the middle frame of a burst. An occasion takes its longest burst's, and a trip takes
+  that of its occasion with the most bursts and single pictures.
+
+## What's proved
+These hold for the groups that are made from any roll and any edits that were accepted:
+- Every dated picture is in exactly one occasion, and in one of its bursts or alone. No burst crosses
+  an occasion's edge, and no occasion crosses a trip's.
+- Consecutive pictures under half an hour apart share an occasion, at midnight as at any hour, unless
+  you split them. Six hours apart, they don't, unless you join them.
+- Only a picture without a location borrows one, from a picture within an hour that has its own, and
+  no picture in the roll conflicts with it by the rule above. The distances are only tested.
+- Every split and join stands, and edits are only called contradictory if a split is inside a join.
+- A cover is chosen from the pictures of the burst, the occasion or the occasions that it's for.
+
+## What's only tested
+Reading the table and the edits, time zones, and printing the list. That the groups stay the same
+wherever midnight falls. The choice of breaks, bursts, homes, trips and covers, on examples and on a
+made-up life of over 50,000 pictures. It hasn't been tried on a real camera roll.
