@@ -14,6 +14,7 @@ pub fn find_leaders(pictures: [Picture], occasion: Span, edits: Edits) -> List<S
   limit = pace.burst_limit(rolls.pauses(pictures[occasion.start..occasion.end]))
   var leaders = List<Size>(), latest_by_device = Map<Text, Size>()
   for at in occasion.start..occasion.end {
+    // The bursts so far obey the edits, and none that could go on has a split after it.
     invariant leaders.size == at - occasion.start and obeys(leaders, occasion.start, edits)
     invariant every _, latest in latest_by_device {
       occasion.start <= latest < at and every split in edits.splits { not latest < split.at < at }
