@@ -34,9 +34,19 @@ fn with_iso_date(text: Str) -> Text {
 // them, so that the change doesn't land in the middle of an occasion.
 pub fn offsets(readings: [Reading]) -> List<Duration> {
   claim result.size == readings.size
+  claim every at, reading in readings {
+    if reading.offset is some(own) { result[at] == own }
+  }
 
   var found = List.filled(readings.size, 0s), previous: Size? = none
   for at, reading in readings {
+    invariant previous is not some(known) or known < at
+    invariant every i in 0..at {
+      if readings[i].offset is some(own) {
+        found[i] == own and previous is some(known) and i <= known
+      }
+    }
+
     offset = reading.offset else continue
     change = previous.map(known => longest_pause(known, at, i => readings[i].local)) else 0
     for i in change..=at { found[i] = offset }

@@ -1,3 +1,5 @@
+import ./rolls { Picture }
+
 fn problem(text: Str) -> Text {
   _ = parse(text) catch e { return "{e.line}: {e.message}" }
   "none"
@@ -99,6 +101,20 @@ test "no row is lost, and their order doesn't matter" (rows: List<Row>) {
   roll = parse(table_of(rows))
   expect roll.pictures.size + roll.undated.size == rows.size
   expect roll.pictures == parse(table_of(rows.reversed())).pictures
+}
+
+test "each row is read as it would be alone" (rows: List<Row>) {
+  roll = parse(table_of(rows))
+  for row in Row.all {
+    alone = parse(table_of([row]))
+    found = if alone.pictures is [only] {
+      roll.pictures.count(picture => Picture { ..picture, time: only.time } == only)
+    } else {
+      roll.undated.count(name => name == alone.undated[0])
+    }
+
+    expect found == rows.count(other => other == row)
+  }
 }
 
 test "rows that differ only in their location keep one order" {

@@ -30,6 +30,19 @@ pub spec fn is_in_order(pictures: [Picture]) -> Bool {
 pub fn Roll.new(take records: List<Record>, take undated: List<Text>) -> Roll {
   claim result.pictures.size == (old records).size
 
+  // No row is lost or repeated, and each keeps its name, its device, its clock and its location.
+  claim is_permutation(result.pictures.map(row_of_picture), (old records).map(row_of_record))
+  claim is_permutation(result.undated, old undated)
+
+  // A time that has an offset is taken at its word.
+  claim every record in old records {
+    any picture in result.pictures { is_picture_of(picture, record) }
+  }
+
+  claim every picture in result.pictures {
+    any record in old records { is_picture_of(picture, record) }
+  }
+
   // Ties don't depend on the order of the rows, and IMG_9 comes before IMG_10.
   records.sort_by(record => {
     (record.reading.local, record.device[..], record.name.size, record.name[..], record.details())
@@ -47,8 +60,28 @@ pub fn Roll.new(take records: List<Record>, take undated: List<Text>) -> Roll {
     }
   })
 
+  prove pictures.map(row_of_picture) == records.map(row_of_record)
+  proof permutation_map(records, old records, row_of_record)
+  spec unsorted = pictures
   pictures.sort_by(picture => picture.time)
+  proof permutation_map(pictures, unsorted, row_of_picture)
   Roll { pictures, undated: undated.sorted() }
+}
+
+// What the table says of a picture, apart from its offset.
+spec data Row { name: Text, device: Text, local: Moment, place: Place? }
+
+spec fn row_of_record(record: Record) -> Row {
+  Row { name: record.name, device: record.device, local: record.reading.local, place: record.place }
+}
+
+spec fn row_of_picture(picture: Picture) -> Row {
+  Row { name: picture.name, device: picture.device, local: picture.local, place: picture.place }
+}
+
+spec fn is_picture_of(picture: Picture, record: Record) -> Bool {
+  row_of_picture(picture) == row_of_record(record)
+    and (record.reading.offset is not some(offset) or picture.time == picture.local - offset)
 }
 
 pub fn pause_before(pictures: [Picture], at: Size) -> Duration {
