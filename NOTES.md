@@ -22,7 +22,7 @@ SPEC.md is a brief, so these were decided without the owner.
 ## Other rules
 - A time without an offset takes that of the pictures around it. Where those differ, the clock is
   taken to have changed in the longest pause between them. Times are printed as they were written.
-- Pictures with the same time are ordered by device and then by name.
+- Pictures with the same time are ordered by device and then by name, shorter names first.
 - A row that can't be read stops the run. That includes a date without a time of day, and a latitude
   without a longitude.
 - A time in the year 0000, or with no digits, is undated. A location of 0,0 is no location.

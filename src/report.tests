@@ -130,3 +130,30 @@ test "the groups are the same wherever midnight falls" (steps: List<Step>, minut
   expect print_and_read(shots_of(steps, Int(minutes) * 1m), Edits.empty())
     == print_and_read(shots_of(steps), Edits.empty())
 }
+
+table Zone | offset: Duration {
+  utc      | 0h
+  summer   | 1h
+  nepal    | 345m
+  pacific  | -8h
+}
+
+// The same moment, on a clock that's set to the zone.
+fn in_zone(taken: Shot, zone: Zone) -> Shot {
+  Shot { ..taken, after: taken.after + zone.offset, offset: zone.offset }
+}
+
+// A step with `at_once` is at the same instant as the one before it.
+data ZonedStep { step: Step, zone: Zone, at_once: Bool }
+
+test "the groups are the same whatever zones the times are written in" (steps: List<ZonedStep>) {
+  var plain = List<Shot>(), zoned = List<Shot>(), now = 0s
+  for ZonedStep { step, zone, at_once } in steps {
+    if not at_once { now += step.pause.length }
+    taken = shot(now, step.spot.place, step.device.name)
+    plain.push(taken)
+    zoned.push(in_zone(taken, zone))
+  }
+
+  expect print_and_read(zoned, Edits.empty()) == print_and_read(plain, Edits.empty())
+}

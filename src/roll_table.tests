@@ -27,6 +27,16 @@ test "a flight west keeps its order, though the clock goes back" {
   expect roll.pictures.map(picture => picture.name) == ["takeoff", "landing"]
 }
 
+test "pictures at one instant go by device and name, whatever their clocks showed" {
+  roll = parse("""
+    file,time,device
+    third,2024-05-04 08:00Z,phone
+    IMG_10,2024-05-04 09:00+01:00,camera
+    IMG_9,2024-05-04 10:00+02:00,camera
+    """)
+  expect roll.pictures.map(picture => picture.name) == ["IMG_9", "IMG_10", "third"]
+}
+
 test "a camera takes the phone's offset, and changes it in the longest pause" {
   roll = parse("""
     file,time

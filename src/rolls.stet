@@ -43,7 +43,7 @@ pub fn Roll.new(take records: List<Record>, take undated: List<Text>) -> Roll {
     any record in old records { is_picture_of(picture, record) }
   }
 
-  // Ties don't depend on the order of the rows, and IMG_9 comes before IMG_10.
+  // Offsets are lent in order of the clocks. Ties don't depend on the order of the rows.
   records.sort_by(record => {
     (record.reading.local, record.device[..], record.name.size, record.name[..], record.details())
   })
@@ -63,7 +63,13 @@ pub fn Roll.new(take records: List<Record>, take undated: List<Text>) -> Roll {
   prove pictures.map(row_of_picture) == records.map(row_of_record)
   proof permutation_map(records, old records, row_of_record)
   spec unsorted = pictures
-  pictures.sort_by(picture => picture.time)
+
+  // Clocks in different zones can show one instant, so ties are settled again. IMG_9 comes before
+  // IMG_10.
+  pictures.sort_by(picture => {
+    (picture.time, picture.device[..], picture.name.size, picture.name[..])
+  })
+
   proof permutation_map(pictures, unsorted, row_of_picture)
   Roll { pictures, undated: undated.sorted() }
 }

@@ -18,8 +18,13 @@ pub const windsor: Place = place(51.4839, -0.6044)  // 33 km
 pub const paris: Place = place(48.8566, 2.3522)     // 344 km
 pub const sydney: Place = place(-33.8688, 151.2093)
 
-// `after` is the time since a midnight.
-pub data Shot { after: Duration, place: Place? = none, device: Text = "camera" }
+// `after` is the time since a midnight, on the device's own clock.
+pub data Shot {
+  after: Duration,
+  place: Place? = none,
+  device: Text = "camera",
+  offset: Duration? = none,
+}
 
 pub fn shot(after: Duration, seen: Place? = none, device: Str = "camera") -> Shot {
   Shot { after, place: seen, device }
@@ -30,7 +35,7 @@ pub fn roll_of(shots: [Shot]) -> Roll {
   records = List.filled_by(shots.size, at => Record {
     name: "{at}",
     device: shots[at].device,
-    reading: Reading { local: Moment.epoch() + shots[at].after },
+    reading: Reading { local: Moment.epoch() + shots[at].after, offset: shots[at].offset },
     place: shots[at].place,
   })
 
