@@ -22,6 +22,15 @@ test "a party goes on past midnight" {
   expect occasions_of([shot(22h), shot(day - 1s), shot(day), shot(day + 2h)]) == [(0, 4)]
 }
 
+test "a camera's evening stays whole at any hour, between pictures from two zones" {
+  start = each(0..24) * 1h
+  before = Shot { after: start, device: "phone", offset: each(-8h, 9h) }
+  dusk = start + day * each(2, 5)
+  evening = List.filled_by(4, at => shot(dusk + at * 20m))
+  after = Shot { after: start + day * 7, device: "phone", offset: 1h }
+  expect occasions_of([before] + evening + [after]) == [(0, 1), (1, 5), (5, 6)]
+}
+
 test "an occasion lists its bursts in the order in which they began" {
   album = album_of([shot(0s), shot(day), shot(day + 1s, device: "phone"), shot(day + 2s)])
   expect album.occasions[1].bursts() == [[1, 3], [2]]

@@ -68,6 +68,9 @@ pub fn offsets(readings: [Reading]) -> List<Duration> {
 pub fn longest_pause(first: Size, last: Size, time_at: fn(Size) -> Moment) -> Size {
   require first < last
   claim first < result <= last
+  claim every at in first + 1..last + 1 {
+    time_at(at) - time_at(at - 1) <= time_at(result) - time_at(result - 1)
+  }
 
   var longest = first + 1
   for at in first + 1..=last {

@@ -157,3 +157,14 @@ test "the groups are the same whatever zones the times are written in" (steps: L
 
   expect print_and_read(zoned, Edits.empty()) == print_and_read(plain, Edits.empty())
 }
+
+// A step without a zone has no offset, and takes one from the pictures around it.
+test "the groups are the same wherever midnight falls, when offsets are lent" (
+  steps: List<(Step, Zone?)>,
+  minutes: u16,
+) {
+  var shots = shots_of(steps.map(((step, _)) => step))
+  for at, (_, zone) in steps { shots[at].offset = zone?.offset }
+  later = shots.map(taken => Shot { ..taken, after: taken.after + Int(minutes) * 1m })
+  expect print_and_read(later, Edits.empty()) == print_and_read(shots, Edits.empty())
+}

@@ -1,0 +1,55 @@
+table Pause | length: Duration {
+  instant   | 0s
+  stroll    | 20m
+  afternoon | 5h
+  night     | 9h
+  days      | 50h
+}
+
+table Zone | offset: Duration {
+  summer   | 1h
+  nepal    | 345m
+  pacific  | -8h
+}
+
+// The rule in NOTES.md, for one reading at a time.
+fn plain_offset(readings: [Reading], at: Size) -> Duration {
+  if readings[at].offset is some(own) { return own }
+  positions = List.filled_by(readings.size, i => i)
+  known = positions.filter(i => readings[i].offset is not none)
+  source = match (known.last_where(i => i < at), known.first_where(i => i > at)) {
+    (some(before), some(after)) => {
+      change = positions[before + 1..after + 1].max_by(i => {
+        (readings[i].local - readings[i - 1].local, -i)
+      }) else panic("there's a pause between them")
+
+      if at < change { before } else { after }
+    }
+    (some(only), none) | (none, some(only)) => only
+    (none, none) => return 0s
+  }
+
+  readings[source].offset else panic("it's known")
+}
+
+test "offsets are lent by the plain rule, at any hour" (minutes: u16, steps: List<(Pause, Zone?)>) {
+  var readings = List<Reading>(), local = Moment.epoch() + Int(minutes) * 1m
+  for (pause, zone) in steps {
+    local += pause.length
+    readings.push(Reading { local, offset: zone?.offset })
+  }
+
+  expect offsets(readings) == List.filled_by(readings.size, at => plain_offset(readings, at))
+}
+
+test "a second passes across midnight, and no more" {
+  (before, after) = each(
+    ("2023:12:31 23:59:59", "2024:01:01 00:00:00"),
+    ("2024-02-28T23:59:59+09:00", "2024-02-29T00:00:00+09:00"),
+    ("2024-02-29T23:59:59 -08:00", "2024-02-29T24:00:00 -08:00"),
+    ("1969-12-31 23:59:59", "1970-01-01 00:00:00"),
+    ("9999-12-30 23:59:59Z", "9999-12-31 00:00:00Z"),
+  )
+  first = parse(before) else panic("it's a time")
+  expect parse(after) == Reading { ..first, local: first.local + 1s }
+}
