@@ -46,6 +46,12 @@ pub fn arrange(roll: Roll, edits: Edits) -> Album {
     if lender is some(fix) { lending.is_sound(fix, roll.pictures[at], roll.pictures) }
   }
 
+  // A location is borrowed from the nearest picture that has one, unless there's a reason not to.
+  claim result.lenders.size == roll.pictures.size
+  claim every at, lender in result.lenders {
+    lending.is_best(lender, roll.pictures[at], roll.pictures)
+  }
+
   // Every split and every join stands.
   claim every split in edits.splits { split_stands(split, result) }
   claim every join in edits.joins { join_stands(join, result) }

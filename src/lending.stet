@@ -20,6 +20,8 @@ pub fn find_lenders(roll: Roll) -> List<Fix?> {
     if lender is some(fix) { is_sound(fix, roll.pictures[at], roll.pictures) }
   }
 
+  claim every at, lender in result { is_best(lender, roll.pictures[at], roll.pictures) }
+
   fixes = roll.fixes()
   roll.pictures.map(picture => if picture.place is none {
     find_lender(fixes, picture.time)
@@ -41,6 +43,30 @@ pub spec fn is_sound(lender: Fix, borrower: Picture, pictures: [Picture]) -> Boo
     }
 }
 
+// The lender is the nearest located picture. A picture only goes without a location if there's none
+// within an hour, or if a picture conflicts with the nearest.
+pub spec fn is_best(lender: Fix?, borrower: Picture, pictures: [Picture]) -> Bool {
+  if lender is some(fix) { return is_nearest(fix.time, borrower, pictures) }
+  borrower.place is not none
+    or (every other in pictures {
+      other.place is none or (other.time - borrower.time).abs() > 1h
+    })
+    or any nearest in pictures {
+      nearest.place is some(lent)
+        and is_nearest(nearest.time, borrower, pictures)
+        and any other in pictures {
+          other.place is some(seen) and not agrees(seen, lent, (other.time - borrower.time).abs())
+        }
+    }
+}
+
+// No located picture is closer to the borrower than this time is.
+spec fn is_nearest(time: Moment, borrower: Picture, pictures: [Picture]) -> Bool {
+  every other in pictures {
+    other.place is none or (time - borrower.time).abs() <= (other.time - borrower.time).abs()
+  }
+}
+
 spec fn agrees(seen: Place, lent: Place, apart: Duration) -> Bool {
   (apart > 2h or seen.is_within(5000, lent))
     and (apart <= 2h or apart > 24h or seen.is_within(280 * apart.seconds(), lent))
@@ -52,6 +78,10 @@ fn find_lender(fixes: [Fix], time: Moment) -> Fix? {
     fixes.has(lender)
       and (lender.time - time).abs() <= 1h
       and every fix in fixes { agrees(fix.place, lender.place, (fix.time - time).abs()) }
+  }
+
+  claim if result is some(lender) {
+    every fix in fixes { (lender.time - time).abs() <= (fix.time - time).abs() }
   }
 
   // It's only refused if the nearest fix is too far off in time, or in conflict.
