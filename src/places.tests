@@ -12,6 +12,31 @@ test "places are near across the date line and the pole" {
   expect place(89.999, 0.0).is_within(1 * km, place(89.999, 180.0))
 }
 
+// The claims about lending and trips measure by `is_within` too, so this measures another way.
+fn haversine_meters(from: (F64, F64), to: (F64, F64)) -> F64 {
+  north = ((to.0 - from.0).to_radians() / 2.0).sin()
+  east = ((to.1 - from.1).to_radians() / 2.0).sin()
+  share = north * north + from.0.to_radians().cos() * to.0.to_radians().cos() * east * east
+  2.0 * 6_371_000.0 * share.sqrt().asin()
+}
+
+test "distances up to 900 km are within 0.1% of the way over the ground" (
+  start: (i8, i8),
+  step: (i8, i8),
+  is_short: Bool,
+) {
+  degrees_per_step = if is_short { 0.0005 } else { 0.04 }
+  from = (F64(start.0) * 0.65, F64(start.1) * 1.35)
+  to = (from.0 + F64(step.0) * degrees_per_step, from.1 + F64(step.1) * degrees_per_step)
+  meters = haversine_meters(from, to).round().to_int() else panic("it's a distance")
+  (here, there) = (place(from.0, from.1), place(to.0, to.1))
+
+  // Each coordinate is rounded to a meter.
+  error = meters / 1000 + 3
+  expect here.is_within(meters + error, there)
+  expect meters < error or not here.is_within(meters - error, there)
+}
+
 expect most_central([]) is none
 expect most_central([sydney, london, soho, london, paris]) == london
 
