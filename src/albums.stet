@@ -41,6 +41,11 @@ pub fn arrange(roll: Roll, edits: Edits) -> Album {
       and every leader in occasion.leaders { occasion.span.has(leader) }
   }
 
+  // A burst is one device's pictures, seconds apart, unless the owner joined them.
+  claim every occasion in result.occasions {
+    bursts.are_bursts(occasion.leaders, occasion.span.start, roll.pictures, edits)
+  }
+
   // No location is borrowed against the evidence.
   claim every at, lender in result.lenders {
     if lender is some(fix) { lending.is_sound(fix, roll.pictures[at], roll.pictures) }
@@ -92,6 +97,7 @@ fn cut_occasions(
   edits: Edits,
 ) -> List<Occasion> {
   require whereabouts.size == pictures.size and starts.size == pictures.size
+  proved require rolls.is_in_order(pictures)
   claim every at in 0..starts.size { result.count(occasion => occasion.span.has(at)) == 1 }
   claim every run: Span {
     if spans.is_uncut(run, starts) {
@@ -103,6 +109,7 @@ fn cut_occasions(
     spans.is_piece(occasion.span, starts)
       and occasion.leaders.size == occasion.span.size()
       and bursts.obeys(occasion.leaders, occasion.span.start, edits)
+      and bursts.are_bursts(occasion.leaders, occasion.span.start, pictures, edits)
   }
 
   spans.cut(starts).map(span => Occasion {

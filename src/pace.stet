@@ -38,6 +38,8 @@ fn local_pace(pauses: [Duration], at: Size) -> Duration {
 // The longest pause inside a burst, in an occasion with these pauses. Eight seconds is a retake on
 // a slow walk, and a new subject at a race.
 pub fn burst_limit(pauses: [Duration]) -> Duration {
+  claim 2s <= result <= 10s
+
   sample = pauses.filter(pause => pause > longest_burst_pause)
   if sample.is_empty() { return longest_burst_pause }
   (median(sample) / 10).clamp(2s, longest_burst_pause)
