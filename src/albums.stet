@@ -9,14 +9,16 @@ import ./rolls { Fix, Picture, Roll }
 import ./spans { Span }
 import ./trips
 
-// The groups are in order of time, and refer to pictures by their positions in the roll.
-pub data Album {
-  homes: List<Home>,
-  trips: List<Span>,
-  occasions: List<Occasion>,
+// The groups refer to pictures by their positions in the roll.
+pub type Album {
+  pub readonly homes: List<Home>,
+  pub readonly trips: List<Span>,
+  pub readonly occasions: List<Occasion>,
   // For each picture, the one whose location it borrows.
-  lenders: List<Fix?>,
+  pub readonly lenders: List<Fix?>,
 }
+  claim spans.are_in_order(@trips)
+  claim occasions.are_in_order(@occasions)
 
 pub fn arrange(roll: Roll, edits: Edits) -> Album {
   require edits.joins.all(join => join.span.end <= roll.pictures.size)
@@ -99,6 +101,7 @@ fn cut_occasions(
   require whereabouts.size == pictures.size and starts.size == pictures.size
   proved require rolls.is_in_order(pictures)
   claim every at in 0..starts.size { result.count(occasion => occasion.span.has(at)) == 1 }
+  claim occasions.are_in_order(result)
   claim every run: Span {
     if spans.is_uncut(run, starts) {
       any occasion in result { occasion.span.contains(run) }
@@ -125,6 +128,7 @@ fn cut_trips(roles: [trips.Role], occasion_starts: [Bool], edits: Edits) -> List
     if edits.is_split(:trip, at) { starts }
   }
 
+  claim spans.are_in_order(result)
   claim every trip in result { spans.lies_on_cuts(trip, occasion_starts) }
   claim every split in edits.splits {
     if split.level is :trip {
@@ -167,6 +171,11 @@ spec fn join_stands(join: Join, album: Album) -> Bool {
 }
 
 pub fn Album.trip_of(self, occasion: Occasion) -> Span? {
+  claim if result is some(found) { @trips.has(found) and found.contains(occasion.span) }
+  claim every trip in @trips {
+    if trip.contains(occasion.span) { result == trip }
+  }
+
   next = try @trips.get(@trips.partition_point(trip => trip.end <= occasion.span.start))
   if next.contains(occasion.span) { next } else { none }
 }

@@ -49,6 +49,12 @@ pub fn Occasion.bursts(self) -> List<List<Size>> {
 
 pub fn Occasion.leader(self, at: Size) -> Size { @leaders[at - @span.start] }
 
+pub spec fn are_in_order(all_occasions: [Occasion]) -> Bool {
+  every j in 0..all_occasions.size {
+    every i in 0..j { all_occasions[i].span.end <= all_occasions[j].span.start }
+  }
+}
+
 // Moving on ends an occasion at any pace. It still takes a pause, so that pictures from a train's
 // window stay together.
 const move_distance = 25 * km

@@ -14,6 +14,7 @@ pub fn Span.straddles(self, at: Int) -> Bool { @start < at < @end }
 pub fn cut(starts: [Bool]) -> List<Span> {
   claim every at in 0..starts.size { result.count(span => span.has(at)) == 1 }
   claim every span in result { is_piece(span, starts) }
+  claim are_in_order(result)
   claim every run: Span {
     if is_uncut(run, starts) {
       any span in result { span.contains(run) }
@@ -45,6 +46,13 @@ pub fn cut(starts: [Bool]) -> List<Span> {
   }
 
   spans
+}
+
+// Each span ends before the next begins, so none overlap.
+pub spec fn are_in_order(spans: [Span]) -> Bool {
+  every j in 0..spans.size {
+    every i in 0..j { spans[i].end <= spans[j].start }
+  }
 }
 
 // The span runs from one cut to the next.
