@@ -37,6 +37,20 @@ pub fn arrange(roll: Roll, edits: Edits) -> Album {
     }
   }
 
+  // An occasion away from home is on a trip, whatever the edits.
+  claim every occasion in result.occasions {
+    if trips.is_away(occasion, result.homes) {
+      any trip in result.trips { trip.contains(occasion.span) }
+    }
+  }
+
+  // An occasion at home is only on a trip if the owner joined one of its pictures to it.
+  claim every occasion in result.occasions {
+    if trips.is_at_home(occasion, result.homes) and not is_made_trip(occasion.span, edits) {
+      every trip in result.trips { not trip.overlaps(occasion.span) }
+    }
+  }
+
   // A burst stays inside its occasion.
   claim every occasion in result.occasions {
     occasion.leaders.size == occasion.span.size()
@@ -128,6 +142,30 @@ fn cut_trips(roles: [trips.Role], occasion_starts: [Bool], edits: Edits) -> List
     if edits.is_split(:trip, at) { starts }
   }
 
+  proved require every at, starts in occasion_starts {
+    if edits.is_joined(:occasion, at) { not starts }
+  }
+
+  proved require every join in edits.joins { join.span.end <= roles.size }
+  proved require trips.are_runs(roles)
+  proved require every at, role in roles {
+    if role is :begins { at == 0 or occasion_starts[at] }
+  }
+
+  claim every at, role in roles {
+    if role is not :outside {
+      any trip in result { trip.has(at) }
+    }
+  }
+
+  claim every occasion: Span {
+    if spans.is_piece(occasion, occasion_starts)
+        and trips.is_outside(occasion, roles)
+        and not is_made_trip(occasion, edits) {
+      every trip in result { not trip.overlaps(occasion) }
+    }
+  }
+
   claim spans.are_in_order(result)
   claim every trip in result { spans.lies_on_cuts(trip, occasion_starts) }
   claim every split in edits.splits {
@@ -146,6 +184,11 @@ fn cut_trips(roles: [trips.Role], occasion_starts: [Bool], edits: Edits) -> List
   proposed = List.filled_by(roles.size, at => occasion_starts[at] and roles[at] is not :continues)
   pieces = spans.cut(edits.overrule(:trip, proposed))
   pieces.filter(piece => roles[piece.start] is not :outside or edits.makes_trip(piece))
+}
+
+// The owner joined a trip that has one of these pictures.
+spec fn is_made_trip(span: Span, edits: Edits) -> Bool {
+  any join in edits.joins { join.level is :trip and join.span.overlaps(span) }
 }
 
 spec fn split_stands(split: Split, album: Album) -> Bool {

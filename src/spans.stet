@@ -6,6 +6,7 @@ pub data Span { start: Size, end: Size } where start < end
 pub fn Span.size(self) -> Size { @end - @start }
 pub fn Span.has(self, at: Int) -> Bool { @start <= at < @end }
 pub fn Span.contains(self, other: Span) -> Bool { @start <= other.start and other.end <= @end }
+pub spec fn Span.overlaps(self, other: Span) -> Bool { @start < other.end and other.start < @end }
 
 // Whether it has both this picture and the one before it.
 pub fn Span.straddles(self, at: Int) -> Bool { @start < at < @end }

@@ -3,6 +3,7 @@ import ./homes { Home }
 import ./occasions { Occasion }
 import ./places { km }
 import ./rolls { Picture }
+import ./spans { Span }
 
 const away_distance = 50 * km
 const far_distance = 500 * km
@@ -22,10 +23,58 @@ pub type Role = outside | begins | continues
 // A trip begins and ends with an occasion that's known to be away, and takes in those between that
 // have no location.
 pub fn propose(pictures: [Picture], all_occasions: [Occasion], all_homes: [Home]) -> List<Role> {
+  proved require occasions.are_in_order(all_occasions)
   claim result.size == pictures.size
+  claim are_runs(result)
+  claim every at, role in result {
+    if role is :begins {
+      any occasion in all_occasions { occasion.span.start == at }
+    }
+  }
+
+  claim every occasion in all_occasions {
+    if is_away(occasion, all_homes) {
+      result.get(occasion.span.start) is some(:begins | :continues)
+    }
+  }
+
+  claim every occasion in all_occasions {
+    if is_at_home(occasion, all_homes) { is_outside(occasion.span, result) }
+  }
 
   var roles = List.filled(pictures.size, Role.outside), last_away: (Size, Distance)? = none
-  for occasion in all_occasions {
+  for done, occasion in all_occasions {
+    invariant roles.size == pictures.size and are_runs(roles)
+    invariant every at, role in roles {
+      role is :outside or (done > 0 and at < all_occasions[done - 1].span.end)
+    }
+
+    invariant every at, role in roles {
+      if role is :begins {
+        any i in 0..done { all_occasions[i].span.start == at }
+      }
+    }
+
+    invariant every i in 0..done {
+      if is_away(all_occasions[i], all_homes) {
+        roles.get(all_occasions[i].span.start) is some(:begins | :continues)
+      }
+    }
+
+    invariant every i in 0..done {
+      if is_at_home(all_occasions[i], all_homes) { is_outside(all_occasions[i].span, roles) }
+    }
+
+    invariant if last_away is some((last, _)) {
+      done > 0
+        and last < all_occasions[done - 1].span.end
+        and last < roles.size
+        and roles[last] is not :outside
+        and every i in 0..done {
+          not is_at_home(all_occasions[i], all_homes) or all_occasions[i].span.end <= last
+        }
+    }
+
     distance = distance_from_home(occasion, all_homes) else continue
     if distance is :at_home {
       last_away = none
@@ -55,4 +104,33 @@ fn distance_from_home(occasion: Occasion, all_homes: [Home]) -> Distance? {
   home = homes.place_at(all_homes, occasion.span.end - 1) else return :far
   if place.is_within(away_distance, home) { return :at_home }
   if place.is_within(far_distance, home) { :away } else { :far }
+}
+
+// The occasion has a place, and it's over this far from the home of that time, if there was one.
+spec fn is_beyond(meters: Int, occasion: Occasion, all_homes: [Home]) -> Bool {
+  occasion.place is some(place)
+    and (homes.place_at(all_homes, occasion.span.end - 1) is not some(home)
+      or place.squared_distance(home) > meters * meters)
+}
+
+pub spec fn is_away(occasion: Occasion, all_homes: [Home]) -> Bool {
+  is_beyond(50_000, occasion, all_homes)
+}
+
+// An occasion without a place is neither away nor at home.
+pub spec fn is_at_home(occasion: Occasion, all_homes: [Home]) -> Bool {
+  occasion.place is not none and not is_away(occasion, all_homes)
+}
+
+// Only a picture that follows one on a trip continues it.
+pub spec fn are_runs(roles: [Role]) -> Bool {
+  every at, role in roles {
+    if role is :continues { at > 0 and roles[at - 1] is not :outside }
+  }
+}
+
+pub spec fn is_outside(span: Span, roles: [Role]) -> Bool {
+  every at, role in roles {
+    if span.has(at) { role is :outside }
+  }
 }
