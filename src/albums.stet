@@ -51,6 +51,24 @@ pub fn arrange(roll: Roll, edits: Edits) -> Album {
     }
   }
 
+  // An occasion without a place is only on a trip that's under way, or if the owner joined it.
+  claim every k, occasion in result.occasions {
+    if occasion.place is none
+        and not trips.goes_on(k, roll.pictures, result.occasions, result.homes)
+        and not is_made_trip(occasion.span, edits) {
+      every trip in result.trips { not trip.overlaps(occasion.span) }
+    }
+  }
+
+  // An occasion shares a trip with the one before just when the rule or the owner says so.
+  claim every k, occasion in result.occasions {
+    (any trip in result.trips { trip.straddles(occasion.span.start) }) == shares_trip(
+      occasion.span.start,
+      trips.goes_on(k, roll.pictures, result.occasions, result.homes),
+      edits,
+    )
+  }
+
   // A burst stays inside its occasion.
   claim every occasion in result.occasions {
     occasion.leaders.size == occasion.span.size()
@@ -166,6 +184,12 @@ fn cut_trips(roles: [trips.Role], occasion_starts: [Bool], edits: Edits) -> List
     }
   }
 
+  claim every at, role in roles {
+    if at == 0 or occasion_starts[at] {
+      (any trip in result { trip.straddles(at) }) == shares_trip(at, role is :continues, edits)
+    }
+  }
+
   claim spans.are_in_order(result)
   claim every trip in result { spans.lies_on_cuts(trip, occasion_starts) }
   claim every split in edits.splits {
@@ -189,6 +213,12 @@ fn cut_trips(roles: [trips.Role], occasion_starts: [Bool], edits: Edits) -> List
 // The owner joined a trip that has one of these pictures.
 spec fn is_made_trip(span: Span, edits: Edits) -> Bool {
   any join in edits.joins { join.level is :trip and join.span.overlaps(span) }
+}
+
+// Whether the first picture of an occasion belongs on one trip with the picture before it.
+spec fn shares_trip(at: Int, goes_on: Bool, edits: Edits) -> Bool {
+  (any join in edits.joins { join.level is :trip and join.span.straddles(at) })
+    or (goes_on and every split in edits.splits { split.level is not :trip or split.at != at })
 }
 
 spec fn split_stands(split: Split, album: Album) -> Bool {

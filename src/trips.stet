@@ -42,6 +42,18 @@ pub fn propose(pictures: [Picture], all_occasions: [Occasion], all_homes: [Home]
     if is_at_home(occasion, all_homes) { is_outside(occasion.span, result) }
   }
 
+  claim every k, occasion in all_occasions {
+    (result.get(occasion.span.start) is some(:continues))
+      == goes_on(k, pictures, all_occasions, all_homes)
+  }
+
+  claim every k, occasion in all_occasions {
+    is_away(occasion, all_homes)
+      or goes_on(k, pictures, all_occasions, all_homes)
+      or is_outside(occasion.span, result)
+  }
+
+  spec var located = -1
   var roles = List.filled(pictures.size, Role.outside), last_away: (Size, Distance)? = none
   for done, occasion in all_occasions {
     invariant roles.size == pictures.size and are_runs(roles)
@@ -65,17 +77,42 @@ pub fn propose(pictures: [Picture], all_occasions: [Occasion], all_homes: [Home]
       if is_at_home(all_occasions[i], all_homes) { is_outside(all_occasions[i].span, roles) }
     }
 
-    invariant if last_away is some((last, _)) {
-      done > 0
-        and last < all_occasions[done - 1].span.end
+    invariant every j in 0..done {
+      every i in 0..j {
+        if are_linked(i, j, pictures, all_occasions, all_homes) {
+          every k in i + 1..j + 1 { roles.get(all_occasions[k].span.start) is some(:continues) }
+        }
+      }
+    }
+
+    invariant every k in 0..done {
+      goes_on(k, pictures, all_occasions, all_homes)
+        or roles.get(all_occasions[k].span.start) is not some(:continues)
+    }
+
+    invariant every k in 0..done {
+      goes_on(k, pictures, all_occasions, all_homes)
+        or is_away(all_occasions[k], all_homes)
+        or is_outside(all_occasions[k].span, roles)
+    }
+
+    // `last_away` describes the last located occasion, if that was away.
+    invariant -1 <= located < done
+      and every k in located + 1..done { all_occasions[k].place is none }
+    invariant if last_away is some((last, before)) {
+      located >= 0
+        and last == all_occasions[located].span.end - 1
         and last < roles.size
         and roles[last] is not :outside
-        and every i in 0..done {
-          not is_at_home(all_occasions[i], all_homes) or all_occasions[i].span.end <= last
-        }
+        and is_away(all_occasions[located], all_homes)
+        and (before is :far) == is_far(all_occasions[located], all_homes)
+    } else {
+      located < 0 or is_at_home(all_occasions[located], all_homes)
     }
 
     distance = distance_from_home(occasion, all_homes) else continue
+    spec previous = located
+    spec located = done
     if distance is :at_home {
       last_away = none
       continue
@@ -85,6 +122,7 @@ pub fn propose(pictures: [Picture], all_occasions: [Occasion], all_homes: [Home]
     var first = span.start
     if last_away is some((last, before))
         and pictures[span.start].time - pictures[last].time <= longest_silence(before, distance) {
+      prove are_linked(previous, done, pictures, all_occasions, all_homes)
       first = last
     } else {
       roles[first] = :begins
@@ -117,9 +155,45 @@ pub spec fn is_away(occasion: Occasion, all_homes: [Home]) -> Bool {
   is_beyond(50_000, occasion, all_homes)
 }
 
+spec fn is_far(occasion: Occasion, all_homes: [Home]) -> Bool {
+  is_beyond(500_000, occasion, all_homes)
+}
+
 // An occasion without a place is neither away nor at home.
 pub spec fn is_at_home(occasion: Occasion, all_homes: [Home]) -> Bool {
   occasion.place is not none and not is_away(occasion, all_homes)
+}
+
+// Occasions i and j are both away, with no located one between them, and at most 3 days apart, or
+// 10 if both are far.
+spec fn are_linked(
+  i: Int,
+  j: Int,
+  pictures: [Picture],
+  all_occasions: [Occasion],
+  all_homes: [Home],
+) -> Bool {
+  earlier = all_occasions.get(i) else return false
+  later = all_occasions.get(j) else return false
+  left = pictures.get(earlier.span.end - 1) else return false
+  arrived = pictures.get(later.span.start) else return false
+  are_far = is_far(earlier, all_homes) and is_far(later, all_homes)
+  is_away(earlier, all_homes)
+    and is_away(later, all_homes)
+    and (every k in i + 1..j { all_occasions[k].place is none })
+    and arrived.time - left.time <= if are_far { 240h } else { 72h }
+}
+
+// A trip goes on from the occasion before into occasion k, unless the owner splits it.
+pub spec fn goes_on(
+  k: Int,
+  pictures: [Picture],
+  all_occasions: [Occasion],
+  all_homes: [Home],
+) -> Bool {
+  any i in 0..k {
+    any j in k..all_occasions.size { are_linked(i, j, pictures, all_occasions, all_homes) }
+  }
 }
 
 // Only a picture that follows one on a trip continues it.
