@@ -37,6 +37,9 @@ pub fn arrange(roll: Roll, edits: Edits) -> Album {
     }
   }
 
+  // An occasion's place is one that its pictures have or borrow, and it has one if any of them do.
+  claim every occasion in result.occasions { is_placed(occasion, roll.pictures, result.lenders) }
+
   // An occasion away from home is on a trip, whatever the edits.
   claim every occasion in result.occasions {
     if trips.is_away(occasion, result.homes) {
@@ -134,6 +137,14 @@ fn cut_occasions(
   proved require rolls.is_in_order(pictures)
   claim every at in 0..starts.size { result.count(occasion => occasion.span.has(at)) == 1 }
   claim occasions.are_in_order(result)
+  claim every occasion in result {
+    if occasion.place is none {
+      every at in occasion.span.start..occasion.span.end { whereabouts[at] is none }
+    } else {
+      any at in occasion.span.start..occasion.span.end { whereabouts[at] == occasion.place }
+    }
+  }
+
   claim every run: Span {
     if spans.is_uncut(run, starts) {
       any occasion in result { occasion.span.contains(run) }
@@ -208,6 +219,16 @@ fn cut_trips(roles: [trips.Role], occasion_starts: [Bool], edits: Edits) -> List
   proposed = List.filled_by(roles.size, at => occasion_starts[at] and roles[at] is not :continues)
   pieces = spans.cut(edits.overrule(:trip, proposed))
   pieces.filter(piece => roles[piece.start] is not :outside or edits.makes_trip(piece))
+}
+
+spec fn is_placed(occasion: Occasion, pictures: [Picture], lenders: [Fix?]) -> Bool {
+  span = occasion.span
+  span.end <= pictures.size == lenders.size
+    and if occasion.place is some(place) {
+      any at in span.start..span.end { pictures[at].place == place or lenders[at]?.place == place }
+    } else {
+      every at in span.start..span.end { pictures[at].place is none and lenders[at] is none }
+    }
 }
 
 // The owner joined a trip that has one of these pictures.

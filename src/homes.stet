@@ -40,6 +40,14 @@ pub fn find(fixes: [Fix]) -> List<Home> {
 
 // A home lasts until the next one is first seen, and the first also covers the time before it.
 pub fn place_at(homes: [Home], picture: Size) -> Place? {
+  claim (result is none) == homes.is_empty()
+  claim every i, current in homes {
+    if (i == 0 or current.first <= picture)
+        and every later in homes[i + 1..] { picture < later.first } {
+      result == current.place
+    }
+  }
+
   home = homes.last_where(each_home => each_home.first <= picture) else homes.first()
   home?.place
 }

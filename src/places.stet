@@ -76,6 +76,8 @@ pub fn Cell.with_neighbors(self) -> List<Cell> {
 
 // The most typical of the places. A few stray ones don't pull it away, as they would an average.
 pub fn most_central(places: [Place]) -> Place? {
+  claim if result is some(central) { places.has(central) } else { places.is_empty() }
+
   first = try places.first()
   middle = Place {
     ..first,
