@@ -10,7 +10,7 @@ pub data Occasion {
   // For each of its pictures, the first picture of that one's burst.
   leaders: List<Size>,
   place: Place?,
-}
+} where leaders.size == span.size()
 
 // Each burst's pictures. A picture that stands alone is a burst of one.
 pub fn Occasion.bursts(self) -> List<List<Size>> {
@@ -21,6 +21,9 @@ pub fn Occasion.bursts(self) -> List<List<Size>> {
   claim every at in @span.start..@span.end {
     any burst in result { burst.has(at) }
   }
+
+  // No burst is empty or lists a picture twice.
+  claim every burst in result { burst.size > 0 and is_rising(burst) }
 
   // Two pictures share a burst just when they have the same leader.
   claim every i, burst in result {
@@ -38,6 +41,8 @@ pub fn Occasion.bursts(self) -> List<List<Size>> {
     every at in burst { @leader(at) == leader }
   }
 
+  prove is_rising(members)
+  prove every _, burst in groups { is_rising(burst) }
   spec keys = groups.keys()
   bursts = groups.values()
   prove every i, burst in bursts {
@@ -45,6 +50,12 @@ pub fn Occasion.bursts(self) -> List<List<Size>> {
   }
 
   bursts
+}
+
+spec fn is_rising(positions: [Size]) -> Bool {
+  every j in 0..positions.size {
+    every i in 0..j { positions[i] < positions[j] }
+  }
 }
 
 pub fn Occasion.leader(self, at: Size) -> Size { @leaders[at - @span.start] }
