@@ -38,8 +38,8 @@ fn shots_of(steps: [Step], start: Duration = 0s) -> List<Shot> {
   shots
 }
 
-// The lines of the list on which the groups around a picture begin.
-data Listed { picture: Int, trip: Int?, occasion: Int, burst: Int? }
+// The lines of the list on which the groups around a picture begin, and what follows its device.
+data Listed { picture: Int, trip: Int?, occasion: Int, burst: Int?, location: Text }
 
 fn Listed.shares(self, level: Level, other: Listed) -> Bool {
   match level {
@@ -64,6 +64,7 @@ fn print_and_read(shots: [Shot], edits: Edits) -> List<Listed> {
         trip: heading(lines, open, "Trip"),
         occasion: heading(lines, open, "Occasion") else panic("a picture is outside any occasion"),
         burst: heading(lines, open, "Burst"),
+        location: line.cut(')').1 else panic("each shot has a device"),
       })
     }
 
@@ -90,14 +91,8 @@ fn heading(lines: [Text], open: [Int], kind: Str) -> Int? {
   open.first_where(number => lines[number].trim().starts_with(kind))
 }
 
-test "each picture is listed once, and every edit stands" (
-  first: Step,
-  rest: List<Step>,
-  cuts: List<(Level, u8)>,
-  ties: List<(Level, u8, u8)>,
-) {
-  shots = shots_of([first] + rest)
-  count = shots.size
+// Fits generated edits to a roll of `count` pictures.
+fn edits_of(count: Size, cuts: [(Level, u8)], ties: [(Level, u8, u8)]) -> Edits {
   joins = ties.map(((level, from, length)) => {
     start = Int(from) % count
     Join { level, span: Span { start, end: min(start + 1 + Int(length) % 4, count) }, line: 1 }
@@ -111,17 +106,55 @@ test "each picture is listed once, and every edit stands" (
       true
     })
 
-  listed = print_and_read(shots, Edits(splits, joins))
+  Edits(splits, joins)
+}
+
+test "each picture is listed once, and every edit stands" (
+  first: Step,
+  rest: List<Step>,
+  cuts: List<(Level, u8)>,
+  ties: List<(Level, u8, u8)>,
+) {
+  shots = shots_of([first] + rest)
+  count = shots.size
+  edits = edits_of(count, cuts, ties)
+  listed = print_and_read(shots, edits)
   expect listed.map(member => member.picture) == List.filled_by(count, at => at)
-  for join in joins {
+  for join in edits.joins {
     for member in listed[join.span.start..join.span.end] {
       expect member.shares(join.level, listed[join.span.start])
     }
   }
 
-  for split in splits {
+  for split in edits.splits {
     for before in listed[..split.at] {
       expect not listed[split.at..].any(after => after.shares(split.level, before))
+    }
+  }
+}
+
+// The claims are about the album, so this carries them over to what the owner reads.
+test "the list has just the album's groups and locations" (
+  first: Step,
+  rest: List<Step>,
+  cuts: List<(Level, u8)>,
+  ties: List<(Level, u8, u8)>,
+) {
+  shots = shots_of([first] + rest)
+  edits = edits_of(shots.size, cuts, ties)
+  album = albums.arrange(roll_of(shots), edits)
+  listed = print_and_read(shots, edits)
+  leaders = album.occasions.flat_map(occasion => occasion.leaders)
+  for at, member in listed {
+    own = shots[at].place.map(place => " at {place.text()}")
+    borrowed = album.lenders[at].map(fix => " near {fix.place.text()}, from {fix.at}")
+    expect member.location == (own else borrowed else "")
+
+    for to, other in listed {
+      expect member.shares(:trip, other) == album.trips.any(trip => trip.has(at) and trip.has(to))
+      expect member.shares(:occasion, other)
+        == album.occasions.any(occasion => occasion.span.has(at) and occasion.span.has(to))
+      expect member.shares(:burst, other) == (leaders[at] == leaders[to])
     }
   }
 }
