@@ -39,3 +39,37 @@ test "a line that isn't an edit is reported" {
   expect problem(each("split a", "join trip a", "split trip my cat", "merge trip a a"))
     == `1: expected "split GROUP PICTURE" or "join GROUP PICTURE PICTURE"`
 }
+
+table Named | word: Str                  | at: Size {
+  plain     | "a"                        | 0
+  quoted    | "'my cat'"                 | 1
+  timed     | "twin@2024-05-04T13:00:00" | 3
+}
+
+type Line = split(Level, Named) | join(Level, Named, Named) | comment
+
+test "no edit in the file is lost or changed" (lines: List<Line>) {
+  var text = "", splits = List<Split>(), joins = List<Join>()
+  for index, content in lines {
+    line = index + 1
+    match content {
+      :split(level, picture) => {
+        text.add("split {level.name} {picture.word}\n")
+        splits.push(Split { level, at: picture.at, line })
+      }
+      :join(level, one, other) => {
+        text.add("join {level.name} {one.word} {other.word}\n")
+        (first, last) = if one.at < other.at { (one, other) } else { (other, one) }
+        joins.push(Join { level, span: Span { start: first.at, end: last.at + 1 }, line })
+      }
+      :comment => text.add("# split trip a\n")
+    }
+  }
+
+  expected = Edits(splits, joins) catch Contradiction { split, join } {
+    expect problem(text) == "{split.line}: this split is inside the join on line {join.line}"
+    return
+  }
+
+  expect edits_of(text) == expected
+}
