@@ -7,12 +7,18 @@ pub type Labels { labels: List<Text>, by_word: Map<Text, List<Size>> }
 
 pub fn Labels.new(pictures: [Picture]) -> Labels {
   var by_word = Map<Text, List<Size>>(), twins = Map<Text, Int>(), long_labels = List<Text>()
+  for at, picture in pictures { by_word.get_or_insert(picture.name, []).push(at) }
   for at, picture in pictures {
     timed = "{picture.name}@{clocks.date_text(picture.local)}T{clocks.second_text(picture.local)}"
-    twins.increment(timed)
-    long = if twins[timed] == 1 { timed } else { "{timed}~{twins[timed]}" }
-    by_word.get_or_insert(picture.name, []).push(at)
-    by_word.get_or_insert(long, []).push(at)
+
+    // It may be taken by a twin, or be another picture's own name.
+    var long = copy timed
+    while by_word.has(long) {
+      twins.increment(timed)
+      long = "{timed}~{twins[timed] + 1}"
+    }
+
+    by_word[long] = [at]
     long_labels.push(long)
   }
 

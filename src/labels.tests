@@ -16,3 +16,30 @@ test "each picture has a label that means it alone" {
   expect labels.find("b") == [1, 2, 3]
   expect labels.find("c") == []
 }
+
+table Name   | text: Str {
+  plain      | "a"
+  other      | "b"
+  like_timed | "a@2024-05-04T10:00:00"
+  like_twin  | "a@2024-05-04T10:00:00~2"
+}
+
+fn labels_of(rows: [(Name, Bool)]) -> Labels {
+  lines =
+    rows.map(((name, is_later)) => "{name.text},2024-05-04 {if is_later { 11 } else { 10 }}:00")
+  Labels(roll_table.parse("file,time\n" + lines.join("\n")).pictures)
+}
+
+test "the label that's printed can be used in an edit, whatever the names" (
+  rows: List<(Name, Bool)>,
+) {
+  labels = labels_of(rows)
+  for at in 0..rows.size { expect labels.find(labels.of(at)) == [at] }
+}
+
+test "a long label gives way to a picture that has it for a name" {
+  labels = labels_of([(:plain, false), (:plain, false), (:like_timed, false)])
+  expect labels.of(0) == "a@2024-05-04T10:00:00~2"
+  expect labels.of(1) == "a@2024-05-04T10:00:00~3"
+  expect labels.of(2) == "a@2024-05-04T10:00:00"
+}
