@@ -1,4 +1,4 @@
-import ./samples { Shot, album_of, bounds, day, london, shot, soho, windsor }
+import ./samples { Shot, album_of, bounds, day, london, place, shot, soho, windsor }
 
 fn occasions_of(shots: [Shot]) -> List<(Int, Int)> {
   bounds(album_of(shots).occasions.map(occasion => occasion.span))
@@ -48,4 +48,16 @@ test "pictures taken on the move stay together" {
 test "a move is in the longest pause between the two places" {
   expect occasions_of([shot(0m, london), shot(35m), shot(80m), shot(115m, windsor)])
     == [(0, 2), (2, 4)]
+}
+
+test "a move is over 25 km" {
+  equator = place(0.0, 10.0)
+  expect occasions_of([shot(0m, equator), shot(30m, place(0.224, 10.0))]) == [(0, 2)]
+  expect occasions_of([shot(0m, equator), shot(30m, place(0.226, 10.0))]) == [(0, 1), (1, 2)]
+}
+
+test "a borrowed location says which side of a move a picture is on" {
+  // The longest pause is the first, but the picture after it was still in London.
+  shots = [shot(0m, london), shot(55m), shot(105m), shot(145m), shot(185m, windsor)]
+  expect occasions_of(shots) == [(0, 2), (2, 5)]
 }

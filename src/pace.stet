@@ -72,3 +72,18 @@ test "another day's pace doesn't count" {
 test "only the nearest pauses count" {
   expect not is_break(List.filled(50, 1m) + List.filled(6, 30m) + [2h], 56)
 }
+
+test "ten pauses count, on either side" {
+  is_after = each(false, true)
+  for (nearest_first, breaks) in [
+    (List.filled(5, 1m) + List.filled(5, 30m) + List.filled(5, 1m), false),
+    (List.filled(4, 30m) + List.filled(6, 1m) + List.filled(5, 30m), true),
+  ] {
+    pauses = [2h] + nearest_first
+    expect breaks == if is_after { is_break(pauses, 0) } else { is_break(pauses.reversed(), 15) }
+  }
+}
+
+test "an hour is enough at a fast pace, even with one pause to go by" {
+  expect is_break([1m, 1h], 1)
+}
