@@ -62,3 +62,11 @@ test "a split may be at either edge of a join" {
   album = edited([split_at(:trip, 1), split_at(:trip, 3)], [join_of(:occasion, 1, 2)])
   expect occasion_starts(album) == [0, 1, 3, 4, 6, 8]
 }
+
+test "edits don't change the homes or what's lent" {
+  roll = roll_of([shot(0s, london), shot(1m), shot(2m), shot(day, paris), shot(day + 1m)])
+  level = each(Level.all)
+  plain = albums.arrange(roll, Edits.empty())
+  album = albums.arrange(roll, Edits([split_at(level, 1)], [join_of(level, 2, 3)]))
+  expect album.homes == plain.homes and album.lenders == plain.lenders
+}

@@ -31,6 +31,35 @@ test "three months away is a trip, and half a year is a move" {
     == [london, paris, london]
 }
 
+// The homes, if these pictures from Paris come before, between or after two years in London.
+fn homes_with_paris(length: Int, step: Int, years_before: Int) -> List<Place> {
+  start = 365 * years_before
+  homes_of(
+    stay(london, 0, start, 7)
+      + stay(paris, start, start + length, step)
+      + stay(london, start + length, 730 + length, 7)
+  )
+}
+
+test "a move takes about 15 weeks, or eight monthly sightings" {
+  (short, long, step) = each((7 * 15, 7 * 16, 1), (30 * 7, 30 * 8, 30))
+  expect homes_with_paris(short, step, 1) == [london]
+  expect homes_with_paris(long, step, 1) == [london, paris, london]
+}
+
+test "at either end of the roll, it takes 7 weeks, or four monthly sightings" {
+  (short, long, step) = each((7 * 6, 7 * 7, 1), (30 * 3, 30 * 4, 30))
+  expect homes_with_paris(short, step, each(0, 2)) == [london]
+  expect homes_with_paris(long, step, 0) == [paris, london]
+  expect homes_with_paris(long, step, 2) == [london, paris]
+}
+
+test "an area has to be seen over 21 days, unless the roll is under 60" {
+  expect homes_of([shot(0s, paris), shot(day * 21, paris), shot(day * 60, sydney)]) == [paris]
+  expect homes_of([shot(1s, paris), shot(day * 21, paris), shot(day * 60 + 1s, sydney)]) == []
+  expect homes_of([shot(1s, paris), shot(day * 21, paris), shot(day * 60, sydney)]) == [paris]
+}
+
 test "a move is dated by the first picture there, despite visits before and after" {
   first_year = stay(london, 0, 200, 5) + stay(paris, 200, 203) + stay(london, 205, 365, 5)
   second_year = stay(paris, 365, 500, 5) + stay(london, 500, 507) + stay(paris, 510, 730, 5)
@@ -50,5 +79,25 @@ test "one busy day doesn't move the house" {
 
 test "a town that falls into two areas is one home" {
   (west, edge, beyond) = (place(0.0, 10.0), place(0.0, 10.22), place(0.0, 10.23))
-  expect homes_of([shot(0s, west)] + stay(edge, 1, 300) + stay(beyond, 300, 600)) == [edge]
+  roll = roll_of([shot(0s, west)] + stay(edge, 1, 300) + stay(beyond, 300, 600))
+  expect find(roll.fixes()) == [Home { place: edge, first: 0, last: 599 }]
+}
+
+test "homes follow each other, and each is where its own pictures were" (
+  stays: List<(u8, u8, u8)>,
+) {
+  towns = [london, soho, windsor, paris, sydney]
+  var shots = List<Shot>(), today = 0
+  for (town, days, step) in stays {
+    shots += stay(towns[Int(town) % towns.size], today, today + Int(days), 7 + Int(step) % 40)
+    today += Int(days)
+  }
+
+  homes = find(roll_of(shots).fixes())
+  for i, home in homes {
+    expect shots[home.first..home.last + 1].any(taken => taken.place == home.place)
+    if i > 0 {
+      expect homes[i - 1].last < home.first and homes[i - 1].place != home.place
+    }
+  }
 }
