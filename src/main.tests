@@ -67,6 +67,45 @@ test "a trip's occasions are listed under it" with scenarios {
   })
 }
 
+// In UTC, all but one of these are on another day, and midnight falls during breakfast.
+const trip_east = """
+  file,time,device,lat,lon
+  porch,2024-04-01 20:00-07:00,phone,45.5152,-122.6784
+  arrival,2024-05-04 01:00+09:00,phone,35.68,139.69
+  tea,2024-05-04 08:59:58,camera,,
+  tea,2024-05-04 08:59:59,camera,,
+  rice,2024-05-04 09:10+09:00,phone,35.68,139.69
+  dawn,2024-05-05 05:00+09:00,phone,35.68,139.69
+  taxi,2024-05-05 05:10+09:00,phone,35.68,139.69
+  gate,2024-05-05 05:20+09:00,phone,35.68,139.69
+  bed,2024-05-06 22:00-07:00,phone,45.5152,-122.6784
+  """
+
+test "times are printed as they were written, whatever their offsets" with scenarios {
+  with_tool(() => {
+    expect run_command("", input: trip_east).stdout == """
+      Home 2024-04-01 to 2024-05-06 near 45.5152,-122.6784
+      Occasion 2024-04-01 20:00 near 45.5152,-122.6784, 1 picture, cover porch
+        20:00:00 porch (phone) at 45.5152,-122.6784
+      Trip 2024-05-04 to 2024-05-05 near 35.6800,139.6900, 7,794 km from home, 7 pictures, cover taxi
+        Occasion 2024-05-04 01:00 near 35.6800,139.6900, 1 picture, cover arrival
+          01:00:00 arrival (phone) at 35.6800,139.6900
+        Occasion 2024-05-04 08:59 to 09:10 near 35.6800,139.6900, 3 pictures, cover tea@2024-05-04T08:59:59
+          Burst 08:59:58, 2 pictures, cover tea@2024-05-04T08:59:59
+            08:59:58 tea@2024-05-04T08:59:58 (camera) near 35.6800,139.6900, from rice
+            08:59:59 tea@2024-05-04T08:59:59 (camera) near 35.6800,139.6900, from rice
+          09:10:00 rice (phone) at 35.6800,139.6900
+        Occasion 2024-05-05 05:00 to 05:20 near 35.6800,139.6900, 3 pictures, cover taxi
+          05:00:00 dawn (phone) at 35.6800,139.6900
+          05:10:00 taxi (phone) at 35.6800,139.6900
+          05:20:00 gate (phone) at 35.6800,139.6900
+      Occasion 2024-05-06 22:00 near 45.5152,-122.6784, 1 picture, cover bed
+        22:00:00 bed (phone) at 45.5152,-122.6784
+
+      """
+  })
+}
+
 test "--show leaves out what's smaller" with scenarios {
   with_tool(() => {
     expect first_words(run_command("--show trips", input: weekend_away)) == "Home Trip"

@@ -164,6 +164,15 @@ test "the groups are the same wherever midnight falls" (steps: List<Step>, minut
     == print_and_read(shots_of(steps), Edits.empty())
 }
 
+test "a trip's distance is from the home of its time" {
+  roll = roll_of(List.filled_by(100, week => {
+    shot(day * 7 * week, if week < 50 or week == 80 { london } else { paris })
+  }))
+
+  list = render(roll, Labels(roll.pictures), albums.arrange(roll, Edits.empty()), :trips)
+  expect list.contains("near 51.5074,-0.1278, 344 km from home")
+}
+
 table Zone | offset: Duration {
   utc      | 0h
   summer   | 1h

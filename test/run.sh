@@ -29,5 +29,14 @@ expect_text err 'bad.csv, line 2'
 expect_exit 2 "$PROGRAM" missing
 expect_text err 'no such file or folder'
 
+expect_exit 2 "$PROGRAM" --show days roll.csv
+expect_text err '--show'
+
+# A list that was cut short mustn't pass for the whole one.
+if [ -w /dev/full ]; then
+  expect_exit 3 sh -c '"$PROGRAM" roll.csv > /dev/full'
+  expect_text err 'the output is incomplete'
+fi
+
 expect_exit 0 "$PROGRAM" --help
 expect_text out usage
