@@ -181,6 +181,7 @@ fn cut_trips(roles: [trips.Role], occasion_starts: [Bool], edits: Edits) -> List
     if role is :begins { at == 0 or occasion_starts[at] }
   }
 
+  // No edit takes a picture off a trip, and only a join puts one on.
   claim every at, role in roles {
     if role is not :outside {
       any trip in result { trip.has(at) }

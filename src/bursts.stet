@@ -29,6 +29,7 @@ pub fn find_leaders(pictures: [Picture], occasion: Span, edits: Edits) -> List<S
         or (latest_by_device.get(pictures[earlier].device) is some(latest) and earlier <= latest)
     }
 
+    // The parts of `are_bursts`, for the pictures so far.
     invariant every leader in leaders { leaders[leader - occasion.start] == leader }
     invariant every i in occasion.start..at {
       has_one_device(i, leaders, occasion.start, pictures, edits)

@@ -40,7 +40,7 @@ pub fn offsets(readings: [Reading]) -> List<Duration> {
 
   var found = List.filled(readings.size, 0s), previous: Size? = none
   for at, reading in readings {
-    invariant previous is not some(known) or known < at
+    // The readings so far keep their own offsets, and `previous` is the last that has one.
     invariant every i in 0..at {
       if readings[i].offset is some(own) {
         found[i] == own and previous is some(known) and i <= known

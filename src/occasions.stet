@@ -37,19 +37,9 @@ pub fn Occasion.bursts(self) -> List<List<Size>> {
   members = List.filled_by(@span.size(), i => Size(@span.start + i))
   prove every at in @span.start..@span.end { members[at - @span.start] == at and members.has(at) }
   groups = members.group_by(at => @leader(at))
-  prove every leader, burst in groups {
-    every at in burst { @leader(at) == leader }
-  }
-
   prove is_rising(members)
   prove every _, burst in groups { is_rising(burst) }
-  spec keys = groups.keys()
-  bursts = groups.values()
-  prove every i, burst in bursts {
-    every at in burst { @leader(at) == keys[i] }
-  }
-
-  bursts
+  groups.values()
 }
 
 spec fn is_rising(positions: [Size]) -> Bool {

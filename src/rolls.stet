@@ -62,7 +62,6 @@ pub fn Roll.new(take records: List<Record>, take undated: List<Text>) -> Roll {
 
   prove pictures.map(row_of_picture) == records.map(row_of_record)
   proof permutation_map(records, old records, row_of_record)
-  spec unsorted = pictures
 
   // Clocks in different zones can show one instant, so ties are settled again. IMG_9 comes before
   // IMG_10.
@@ -70,7 +69,6 @@ pub fn Roll.new(take records: List<Record>, take undated: List<Text>) -> Roll {
     (picture.time, picture.device[..], picture.name.size, picture.name[..])
   })
 
-  proof permutation_map(pictures, unsorted, row_of_picture)
   Roll { pictures, undated: undated.sorted() }
 }
 

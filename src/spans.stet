@@ -24,8 +24,6 @@ pub fn cut(starts: [Bool]) -> List<Span> {
 
   var spans = List<Span>(), start = 0
   for end in 1..starts.size + 1 {
-    invariant start < end and (start < starts.size or end > starts.size)
-    invariant if end > starts.size { start == starts.size }
     invariant every at in 0..starts.size {
       spans.count(span => span.has(at)) == if at < start { 1 } else { 0 }
     }
@@ -38,12 +36,6 @@ pub fn cut(starts: [Bool]) -> List<Span> {
 
   prove every at in 0..starts.size {
     any span in spans { span.has(at) }
-  }
-
-  prove every run: Span {
-    if is_uncut(run, starts) {
-      any span in spans { span.has(run.start) }
-    }
   }
 
   spans

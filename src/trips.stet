@@ -32,6 +32,7 @@ pub fn propose(pictures: [Picture], all_occasions: [Occasion], all_homes: [Home]
     }
   }
 
+  // An occasion away is on a trip, and one at home isn't.
   claim every occasion in all_occasions {
     if is_away(occasion, all_homes) {
       result.get(occasion.span.start) is some(:begins | :continues)
@@ -42,6 +43,7 @@ pub fn propose(pictures: [Picture], all_occasions: [Occasion], all_homes: [Home]
     if is_at_home(occasion, all_homes) { is_outside(occasion.span, result) }
   }
 
+  // A trip goes on between two occasions that are linked, and nowhere else.
   claim every k, occasion in all_occasions {
     (result.get(occasion.span.start) is some(:continues))
       == goes_on(k, pictures, all_occasions, all_homes)
@@ -53,30 +55,15 @@ pub fn propose(pictures: [Picture], all_occasions: [Occasion], all_homes: [Home]
       or is_outside(occasion.span, result)
   }
 
-  spec var located = -1
+  spec var located = -1  // The last occasion so far that has a place.
   var roles = List.filled(pictures.size, Role.outside), last_away: (Size, Distance)? = none
   for done, occasion in all_occasions {
-    invariant roles.size == pictures.size and are_runs(roles)
+    // Nothing is marked past the occasions that are done.
     invariant every at, role in roles {
       role is :outside or (done > 0 and at < all_occasions[done - 1].span.end)
     }
 
-    invariant every at, role in roles {
-      if role is :begins {
-        any i in 0..done { all_occasions[i].span.start == at }
-      }
-    }
-
-    invariant every i in 0..done {
-      if is_away(all_occasions[i], all_homes) {
-        roles.get(all_occasions[i].span.start) is some(:begins | :continues)
-      }
-    }
-
-    invariant every i in 0..done {
-      if is_at_home(all_occasions[i], all_homes) { is_outside(all_occasions[i].span, roles) }
-    }
-
+    // Those occasions continue a trip just where a link spans them.
     invariant every j in 0..done {
       every i in 0..j {
         if are_linked(i, j, pictures, all_occasions, all_homes) {
@@ -88,12 +75,6 @@ pub fn propose(pictures: [Picture], all_occasions: [Occasion], all_homes: [Home]
     invariant every k in 0..done {
       goes_on(k, pictures, all_occasions, all_homes)
         or roles.get(all_occasions[k].span.start) is not some(:continues)
-    }
-
-    invariant every k in 0..done {
-      goes_on(k, pictures, all_occasions, all_homes)
-        or is_away(all_occasions[k], all_homes)
-        or is_outside(all_occasions[k].span, roles)
     }
 
     // `last_away` describes the last located occasion, if that was away.
@@ -111,7 +92,6 @@ pub fn propose(pictures: [Picture], all_occasions: [Occasion], all_homes: [Home]
     }
 
     distance = distance_from_home(occasion, all_homes) else continue
-    spec previous = located
     spec located = done
     if distance is :at_home {
       last_away = none
@@ -122,7 +102,6 @@ pub fn propose(pictures: [Picture], all_occasions: [Occasion], all_homes: [Home]
     var first = span.start
     if last_away is some((last, before))
         and pictures[span.start].time - pictures[last].time <= longest_silence(before, distance) {
-      prove are_linked(previous, done, pictures, all_occasions, all_homes)
       first = last
     } else {
       roles[first] = :begins
