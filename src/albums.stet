@@ -101,7 +101,7 @@ pub fn arrange(roll: Roll, edits: Edits) -> Album {
   // Pictures less than half an hour apart share an occasion at any hour, unless the owner parts
   // them.
   claim every occasion in result.occasions {
-    if occasion.span.start > 0 and rolls.pause_before(roll.pictures, occasion.span.start) < 30m {
+    if occasion.span.start > 0 and time_before(occasion.span.start, roll) < 30m {
       any split in edits.splits {
         split.at == occasion.span.start and split.level is not :burst
       }
@@ -111,7 +111,7 @@ pub fn arrange(roll: Roll, edits: Edits) -> Album {
   // Six hours without a picture end an occasion, unless the owner joins across them.
   claim every occasion in result.occasions {
     every at in occasion.span.start + 1..occasion.span.end {
-      if rolls.pause_before(roll.pictures, at) >= 6h {
+      if time_before(at, roll) >= 6h {
         any join in edits.joins { join.span.straddles(at) and join.level is not :trip }
       }
     }
@@ -220,6 +220,11 @@ fn cut_trips(roles: [trips.Role], occasion_starts: [Bool], edits: Edits) -> List
   proposed = List.filled_by(roles.size, at => occasion_starts[at] and roles[at] is not :continues)
   pieces = spans.cut(edits.overrule(:trip, proposed))
   pieces.filter(piece => roles[piece.start] is not :outside or edits.makes_trip(piece))
+}
+
+// This isn't the code's `pause_before`, so that a slip there can't change the claims too.
+spec fn time_before(at: Size, roll: Roll) -> Duration {
+  roll.pictures[at].time - roll.pictures[at - 1].time
 }
 
 spec fn is_placed(occasion: Occasion, pictures: [Picture], lenders: [Fix?]) -> Bool {
