@@ -25,7 +25,8 @@ SPEC.md is a brief, so these were decided without the owner.
 - Pictures with the same time are ordered by device and then by name, shorter names first.
 - A row that can't be read stops the run. That includes a date without a time of day, and a latitude
   without a longitude.
-- A time in the year 0000, or with no digits, is undated. A location of 0,0 is no location.
+- A time in the year 0000, or with nothing but spaces, colons and dashes, is undated. A word such as
+  "noon" is a row that can't be read. A location of 0,0 is no location.
 - Pictures that share both a name and a second are told apart by `~2`, `~3` and so on after the time.
   A label that's another picture's own name is skipped.
 - Only a picture's own location is lent, or counts toward home. Splits and joins don't affect either.
@@ -34,4 +35,5 @@ SPEC.md is a brief, so these were decided without the owner.
 - A new home needs about eight monthly sightings, or four at either end of the roll. With fewer,
   they're listed as trips. It's home from its first picture, and the earliest home covers all before.
 - An occasion's place is the most central of its pictures' locations, and decides whether it's away.
-- A burst that's split or joined is so for every device that was shooting at the time.
+- A burst that's split or joined is so for every device that was shooting at the time. A join takes
+  its pictures into the burst of its first one, even out of a burst that another device had begun.

@@ -74,17 +74,42 @@ mean exactly one dated picture.
   that of its occasion with the most bursts and single pictures.
 
 ## What's proved
-These hold for the groups that are made from any roll and any edits that were accepted:
+The proofs begin with the rows and the edits as they were read, and end with the groups in memory.
+They hold for any roll and any edits that were accepted, in a run that doesn't crash.
+- Each dated row becomes exactly one picture, with its name, device, clock time and own location.
+  The pictures are in order of time, and a time that has an offset is placed by that offset.
 - Every dated picture is in exactly one occasion, and in one of its bursts or alone. No burst crosses
-  an occasion's edge, and no occasion crosses a trip's.
+  an occasion's edge, and no occasion crosses a trip's. Occasions and trips are in order, trips don't
+  overlap, and looking up an occasion's trip finds the one that it's in.
 - Consecutive pictures under half an hour apart share an occasion, at midnight as at any hour, unless
-  you split them. Six hours apart, they don't, unless you join them.
-- Only a picture without a location borrows one, from a picture within an hour that has its own, and
-  no picture in the roll conflicts with it by the rule above. The distances are only tested.
-- Every split and join stands, and edits are only called contradictory if a split is inside a join.
-- A cover is chosen from the pictures of the burst, the occasion or the occasions that it's for.
+  you split them. Six hours apart, they don't, unless you join them. Pauses in between are only tested.
+- A burst is one device's pictures, each within 10 seconds of an earlier one, except where you joined
+  them. In an occasion, one device's pictures within 2 seconds share a burst, unless an edit comes
+  between them. Where the limit falls between 2 and 10 seconds is only tested.
+- Only a picture without a location borrows one, from the nearest located picture, which is within an
+  hour, and no picture in the roll conflicts with it by the rule above. It only goes without if
+  there's none within an hour, or if a nearest one is in conflict.
+- An occasion has a place just when one of its pictures has or borrows a location, and it's one of
+  those. That it's the most central is only tested.
+- An occasion over 50 km from the home of its time is on a trip, and one that's nearer isn't, unless
+  you joined it to one. Apart from your edits, a trip goes on from one occasion away to the next just
+  when the rule above says so, and takes in no unlocated occasions but those between them. Finding the
+  homes is only tested.
+- Every split and join stands, and edits are called contradictory just when a split is inside a join
+  of the same or a smaller kind of group.
+- A cover is chosen from the pictures of the burst, the occasion or the occasions that it's for. Which
+  of them it is, is only tested.
+
+These measure distances as the program does, so the distances themselves are only tested.
 
 ## What's only tested
-Reading the table and the edits, time zones, and printing the list. That the groups stay the same
-wherever midnight falls. The choice of breaks, bursts, homes, trips and covers, on examples and on a
-made-up life of over 50,000 pictures. It hasn't been tried on a real camera roll.
+- **On generated input:** that no row or edit is lost in reading, and that each printed label means
+  one picture. Which offset a time without one takes, against a plain version of the rule. That the
+  groups stay the same wherever midnight falls, with or without offsets, and whatever zones the times
+  are written in. Distances, against the haversine formula. That the printed list has just the groups
+  and the pictures' locations that the proofs are about, with the right counts, and each cover inside
+  its group.
+- **On examples:** the formats of times and places, the messages and exit codes, the order of pictures
+  at one instant, the printed times, and the choice of breaks, homes and covers.
+- **On a made-up life** of over 50,000 pictures: that the built program finds its occasions, trips and
+  homes again. It hasn't been tried on a real camera roll.
