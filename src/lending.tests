@@ -31,6 +31,15 @@ test "nothing is lent if the next place couldn't have been reached from there" {
   expect lenders_of([shot(0m, london), shot(1m), shot(day, sydney)])[1] == 0
 }
 
+test "a morning that comes twice, on a flight over the date line, lends nothing to a camera" {
+  shots = [
+    Shot { after: 10h, place: sydney, device: "phone", offset: 10h },
+    shot(10h + 20m),
+    Shot { after: 10h + 30m, place: samples.place(34.05, -118.24), device: "phone", offset: -7h },
+  ]
+  expect lenders_of(shots) == [none, none, none]
+}
+
 type Spot = london | soho | windsor
 
 test "a picture taken on the way between two towns borrows from neither" (
