@@ -36,11 +36,17 @@ pub spec fn is_sound(lender: Fix, borrower: Picture, pictures: [Picture]) -> Boo
   borrower.place is none
     and rolls.is_fix_of(lender, pictures)
     and (lender.time - borrower.time).abs() <= 1h
-    and every other in pictures {
-      if other.place is some(seen) {
-        agrees(seen, lender.place, (other.time - borrower.time).abs())
-      }
-    }
+    and every other in pictures { not speaks_against(other, lender.place, borrower) }
+}
+
+// A borrower without an offset may have been in the other picture's zone, whichever one it was
+// given, so their clocks count too.
+spec fn speaks_against(other: Picture, lent: Place, borrower: Picture) -> Bool {
+  other.place is some(seen)
+    and (not agrees(seen, lent, (other.time - borrower.time).abs())
+      or (not borrower.has_offset
+        and (other.local - borrower.local).abs() <= 2h
+        and not seen.is_within(5000, lent)))
 }
 
 // The lender is the nearest located picture. A picture only goes without a location if there's none
@@ -54,9 +60,7 @@ pub spec fn is_best(lender: Fix?, borrower: Picture, pictures: [Picture]) -> Boo
     or any nearest in pictures {
       nearest.place is some(lent)
         and is_nearest(nearest.time, borrower, pictures)
-        and any other in pictures {
-          other.place is some(seen) and not agrees(seen, lent, (other.time - borrower.time).abs())
-        }
+        and any other in pictures { speaks_against(other, lent, borrower) }
     }
 }
 

@@ -12,8 +12,10 @@ pub data Picture {
   name: Text,
   device: Text,
   time: Moment,
-  // What its clock showed, as if in UTC. This is for printing, and no rule may depend on it.
+  // What its clock showed, as if in UTC. No rule may depend on its hour or its date.
   local: Moment,
+  // Without an offset of its own, `time` is a guess.
+  has_offset: Bool,
   // Where the device itself said that it was.
   place: Place?,
 }
@@ -56,6 +58,7 @@ pub fn Roll.new(take records: List<Record>, take undated: List<Text>) -> Roll {
       device: record.device,
       time: record.reading.local - offsets[at],
       local: record.reading.local,
+      has_offset: record.reading.offset is not none,
       place: record.place,
     }
   })
@@ -85,6 +88,7 @@ spec fn row_of_picture(picture: Picture) -> Row {
 
 spec fn is_picture_of(picture: Picture, record: Record) -> Bool {
   row_of_picture(picture) == row_of_record(record)
+    and picture.has_offset == (record.reading.offset is not none)
     and (record.reading.offset is not some(offset) or picture.time == picture.local - offset)
 }
 
