@@ -64,7 +64,7 @@ mean exactly one dated picture.
   limit is kept between 2 and 10 seconds.
 - **A location** is borrowed from the nearest located picture within an hour. It's not borrowed if any
   picture within two hours is over 5 km from there, or if one within a day is beyond an airliner's
-  reach.
+  reach. For a time without an offset, the two hours also count by the clocks as they're written.
 - **Home** is the area that's seen in the most months and days, however many pictures are taken
   elsewhere. About 15 weeks in one other place count as a move, or 7 at either end of the roll.
 - **A trip** is a run of occasions over 50 km from the home of that time, with any unlocated ones

@@ -23,11 +23,38 @@ pub fn find_lenders(roll: Roll) -> List<Fix?> {
   claim every at, lender in result { is_best(lender, roll.pictures[at], roll.pictures) }
 
   fixes = roll.fixes()
-  roll.pictures.map(picture => if picture.place is none {
-    find_lender(fixes, picture.time)
-  } else {
-    none
-  })
+  by_clock = fixes.sorted_by(fix => fix.local)
+  List.filled_by(roll.pictures.size, at => lender_for(roll.pictures, at, fixes, by_clock))
+}
+
+fn lender_for(pictures: [Picture], at: Size, fixes: [Fix], by_clock: [Fix]) -> Fix? {
+  require at < pictures.size
+  proved require are_fixes_of(fixes, pictures) and rolls.are_fixes_in_order(fixes)
+  proved require are_fixes_of(by_clock, pictures) and are_by_clock(by_clock)
+  claim if result is some(fix) { is_sound(fix, pictures[at], pictures) }
+  claim is_best(result, pictures[at], pictures)
+
+  picture = pictures[at]
+  if picture.place is not none { return none }
+  lender = try find_lender(fixes, picture.time)
+  prove is_nearest(lender.time, picture, pictures)
+  if picture.has_offset or clocks_agree(by_clock, lender.place, picture.local) { return lender }
+  prove any other in pictures { speaks_against(other, lender.place, picture) }
+  prove is_nearest(pictures[lender.at].time, picture, pictures)
+  none
+}
+
+// They're just the located pictures.
+spec fn are_fixes_of(fixes: [Fix], pictures: [Picture]) -> Bool {
+  (every fix in fixes { rolls.is_fix_of(fix, pictures) }) and every at, picture in pictures {
+    picture.place is none or any fix in fixes { fix.at == at }
+  }
+}
+
+spec fn are_by_clock(fixes: [Fix]) -> Bool {
+  every j in 0..fixes.size {
+    every i in 0..j { fixes[i].local <= fixes[j].local }
+  }
 }
 
 // The borrower has no location, the lender has its own and is close in time, and no picture in the
@@ -116,4 +143,17 @@ fn conflicts(fix: Fix, place: Place, time: Moment) -> Bool {
   }
 
   not fix.place.is_within(range, place)
+}
+
+// Whether the fixes whose clocks showed about this time are all in that place. A clock can show one
+// time twice, as after a flight over the date line.
+fn clocks_agree(by_clock: [Fix], place: Place, local: Moment) -> Bool {
+  proved require are_by_clock(by_clock)
+  claim result == every fix in by_clock {
+    (fix.local - local).abs() > 2h or fix.place.is_within(5000, place)
+  }
+
+  first = by_clock.partition_point(fix => fix.local - local < -witness_time)
+  end = by_clock.partition_point(fix => fix.local - local <= witness_time)
+  by_clock[first..end].all(fix => fix.place.is_within(same_place, place))
 }

@@ -38,6 +38,9 @@ test "a morning that comes twice, on a flight over the date line, lends nothing 
     Shot { after: 10h + 30m, place: samples.place(34.05, -118.24), device: "phone", offset: -7h },
   ]
   expect lenders_of(shots) == [none, none, none]
+
+  // With its own offset, there's no doubt.
+  expect lenders_of([shots[0], Shot { ..shots[1], offset: 10h }, shots[2]]) == [none, 0, none]
 }
 
 type Spot = london | soho | windsor

@@ -102,7 +102,7 @@ pub fn pauses(pictures: [Picture]) -> List<Duration> {
 }
 
 // A picture that has a location of its own. `at` is its position in the roll.
-pub data Fix { at: Size, time: Moment, place: Place }
+pub data Fix { at: Size, time: Moment, local: Moment, place: Place }
 
 pub fn Roll.fixes(self) -> List<Fix> {
   claim are_fixes_in_order(result)
@@ -115,7 +115,9 @@ pub fn Roll.fixes(self) -> List<Fix> {
 
   var fixes = List<Fix>()
   for at, picture in @pictures {
-    if picture.place is some(place) { fixes.push(Fix { at, time: picture.time, place }) }
+    if picture.place is some(place) {
+      fixes.push(Fix { at, time: picture.time, local: picture.local, place })
+    }
   }
 
   fixes
@@ -124,6 +126,7 @@ pub fn Roll.fixes(self) -> List<Fix> {
 pub spec fn is_fix_of(fix: Fix, pictures: [Picture]) -> Bool {
   fix.at < pictures.size
     and pictures[fix.at].time == fix.time
+    and pictures[fix.at].local == fix.local
     and pictures[fix.at].place == fix.place
 }
 
