@@ -31,6 +31,11 @@ test "nothing is lent if the next place couldn't have been reached from there" {
   expect lenders_of([shot(0m, london), shot(1m), shot(day, sydney)])[1] == 0
 }
 
+test "an airliner takes 17 hours from London to Sydney, since it can't go through the Earth" {
+  expect lenders_of([shot(0m, london), shot(1m), shot(16h, sydney)])[1] is none
+  expect lenders_of([shot(0m, london), shot(1m), shot(17h, sydney)])[1] == 0
+}
+
 test "a morning that comes twice, on a flight over the date line, lends nothing to a camera" {
   shots = [
     Shot { after: 10h, place: sydney, device: "phone", offset: 10h },
