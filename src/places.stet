@@ -43,6 +43,7 @@ fn coordinate(share_of_radius: F64) -> Coordinate {
 // This measures in a straight line, which is within 0.1% of the way over the ground up to 900 km.
 pub fn Place.is_within(self, meters: Int, other: Place) -> Bool {
   require 0 <= meters <= 100_000 * km
+  proved require meters <= 900 * km
 
   @squared_distance(other) <= meters * meters
 }
