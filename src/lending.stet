@@ -99,8 +99,9 @@ spec fn is_nearest(time: Moment, borrower: Picture, pictures: [Picture]) -> Bool
 }
 
 spec fn agrees(seen: Place, lent: Place, apart: Duration) -> Bool {
-  (apart > 2h or seen.is_within(5000, lent))
-    and (apart <= 2h or apart > 24h or seen.is_within(280 * apart.seconds(), lent))
+  seen.is_within(5000, lent)
+    or apart > 24h
+    or (apart > 2h and seen.meters_to(lent) <= F64(280 * apart.seconds()))
 }
 
 fn find_lender(fixes: [Fix], time: Moment) -> Fix? {
@@ -135,14 +136,10 @@ fn find_lender(fixes: [Fix], time: Moment) -> Fix? {
 
 // Whether the fix speaks against the photographer's being in that place at that time.
 fn conflicts(fix: Fix, place: Place, time: Moment) -> Bool {
+  if fix.place.is_within(same_place, place) { return false }
   apart = (fix.time - time).abs()
-  range = if apart <= witness_time {
-    same_place
-  } else {
-    apart.seconds() * airliner_meters_per_second
-  }
-
-  not fix.place.is_within(range, place)
+  range = F64(apart.seconds() * airliner_meters_per_second)
+  not (apart > witness_time and fix.place.meters_to(place) <= range)
 }
 
 // Whether the fixes whose clocks showed about this time are all in that place. A clock can show one

@@ -42,7 +42,7 @@ fn coordinate(share_of_radius: F64) -> Coordinate {
 
 // This measures in a straight line, which is within 0.1% of the way over the ground up to 900 km.
 pub fn Place.is_within(self, meters: Int, other: Place) -> Bool {
-  require 0 <= meters <= 100_000 * km
+  require 0 <= meters <= 900 * km
   proved require meters <= 900 * km
 
   @squared_distance(other) <= meters * meters
@@ -53,13 +53,17 @@ pub fn Place.squared_distance(self, other: Place) -> Int {
   x * x + y * y + z * z
 }
 
-// Over the ground.
-pub fn Place.distance_text(self, other: Place) -> Text {
+// Over the ground, at any distance. This is slower than `is_within`.
+pub fn Place.meters_to(self, other: Place) -> F64 {
   // Using both chords keeps the angle accurate on the far side of the Earth too.
   opposite = Place { ..other, x: -other.x, y: -other.y, z: -other.z }
   chord = F64(@squared_distance(other)).sqrt()
   angle = 2.0 * chord.atan2(F64(@squared_distance(opposite)).sqrt())
-  "{(angle * F64(earth_radius / km)).to_fixed(0).with_commas()} km"
+  angle * F64(earth_radius)
+}
+
+pub fn Place.distance_text(self, other: Place) -> Text {
+  "{(@meters_to(other) / F64(km)).to_fixed(0).with_commas()} km"
 }
 
 // A cube in a grid. Places within one `width` of each other are in the same cell or in neighbors.

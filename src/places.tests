@@ -37,6 +37,15 @@ test "distances up to 900 km are within 0.1% of the way over the ground" (
   expect meters < error or not here.is_within(meters - error, there)
 }
 
+test "the way over the ground is right at any distance" (start: (i8, i8), end: (i8, i8)) {
+  from = (F64(start.0) * 0.7, F64(start.1) * 1.4)
+  to = (F64(end.0) * 0.7, F64(end.1) * 1.4)
+  meters = place(from.0, from.1).meters_to(place(to.0, to.1))
+
+  // Each coordinate is rounded to a meter.
+  expect (meters - haversine_meters(from, to)).abs() <= 3.0
+}
+
 expect most_central([]) is none
 expect most_central([sydney, london, soho, london, paris]) == london
 
