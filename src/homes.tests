@@ -73,6 +73,11 @@ test "a place that's visited every week isn't home" {
   expect homes_of(stay(windsor, 0, 700, 7) + stay(london, 1, 700, 3)) == [london]
 }
 
+test "an outing to each side of town doesn't hand home to the cottage" {
+  outings = [shot(-day, place(51.6874, -0.1278)), shot(day * 351, place(51.4474, -0.1278))]
+  expect homes_of(outings + stay(london, 0, 700, 7) + stay(paris, 3, 700, 14)) == [london]
+}
+
 test "one busy day doesn't move the house" {
   expect homes_of(List.filled(100, shot(0s, soho)) + stay(london, 1, 9)) == [london]
 }
