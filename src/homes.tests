@@ -78,6 +78,27 @@ test "an outing to each side of town doesn't hand home to the cottage" {
   expect homes_of(outings + stay(london, 0, 700, 7) + stay(paris, 3, 700, 14)) == [london]
 }
 
+// Up to 28 km north or south of London, and as far east or west.
+fn near_london(north: i8, east: i8) -> Place {
+  place(51.5074 + F64(north) / 500.0, -0.1278 + F64(east) / 310.0)
+}
+
+test "a few outings don't change where home is" (outings: List<(u16, i8, i8)>) {
+  // Home is a town of about 6 km across, and the first outing comes before any picture there.
+  var shots = stay(paris, 3, 700, 14)
+  for week in 0..100 {
+    shots.push(shot(day * 7 * week, near_london(i8(week % 5 * 6 - 12), i8(week % 3 * 12 - 12))))
+  }
+
+  for i, (number, north, east) in outings.first_items(8) {
+    shots.push(
+      shot(if i == 0 { -day } else { day * (Int(number) % 700) }, near_london(north, east))
+    )
+  }
+
+  expect homes_of(shots) is [home] and home.is_within(5000, london)
+}
+
 test "one busy day doesn't move the house" {
   expect homes_of(List.filled(100, shot(0s, soho)) + stay(london, 1, 9)) == [london]
 }
