@@ -4,7 +4,7 @@
 // Each sighting earns its area some credit, each move costs some, and the history of homes with the
 // most credit wins. Nothing here uses the calendar.
 import ./areas
-import ./places { Place }
+import ./places { Place, km }
 import ./rolls { Fix }
 
 const day = 24h
@@ -55,12 +55,22 @@ pub fn place_at(homes: [Home], picture: Size) -> Place? {
 data Sighting { fix: Fix, area: Size }
 
 fn possible_homes(fixes: [Fix]) -> List<Sighting> {
-  area_of = areas.assign(fixes.map(fix => fix.place))
-  sightings = List.filled_by(fixes.size, at => Sighting { fix: fixes[at], area: area_of[at] })
+  sightings = sightings_of(fixes)
   if length_of(sightings) < short_roll { return sightings }
 
   by_area = sightings.group_by(sighting => sighting.area)
   sightings.filter(sighting => length_of(by_area[sighting.area]) >= shortest_residence)
+}
+
+// The neighborhoods that are seen on the most days become the areas' centers. If an outing did,
+// the edge of its area could run through home, and halve its credit.
+fn sightings_of(fixes: [Fix]) -> List<Sighting> {
+  neighborhoods = fixes.group_by(fix => fix.place.cell(5 * km)).values()
+  ranked = neighborhoods.sorted_by(seen => -one_a_day(seen).size).flat_map(seen => seen)
+  area_of = areas.assign(ranked.map(fix => fix.place))
+  List
+    .filled_by(ranked.size, at => Sighting { fix: ranked[at], area: area_of[at] })
+    .sorted_by(sighting => sighting.fix.at)
 }
 
 fn length_of(sightings: [Sighting]) -> Duration {
@@ -111,11 +121,15 @@ fn best_history(sightings: [Sighting]) -> List<Size> {
 
 // Takes one fix a day, so that a busy afternoon across town doesn't move the house.
 fn home_of(fixes: [Fix]) -> Home {
-  var daily: List<Fix> = [fixes[0]]
+  place = places.most_central(one_a_day(fixes).map(fix => fix.place)) else panic("a home has a fix")
+  Home { place, first: fixes[0].at, last: fixes[fixes.size - 1].at }
+}
+
+fn one_a_day(fixes: [Fix]) -> List<Fix> {
+  var daily = List<Fix>()
   for fix in fixes {
-    if fix.time - daily[daily.size - 1].time >= day { daily.push(fix) }
+    if daily.last() is not some(latest) or fix.time - latest.time >= day { daily.push(fix) }
   }
 
-  place = places.most_central(daily.map(fix => fix.place)) else panic("it has the first fix")
-  Home { place, first: fixes[0].at, last: fixes[fixes.size - 1].at }
+  daily
 }

@@ -106,7 +106,11 @@ test "one busy day doesn't move the house" {
 test "a town that falls into two areas is one home" {
   (west, edge, beyond) = (place(0.0, 10.0), place(0.0, 10.22), place(0.0, 10.23))
   roll = roll_of([shot(0s, west)] + stay(edge, 1, 300) + stay(beyond, 300, 600))
-  expect find(roll.fixes()) == [Home { place: edge, first: 0, last: 599 }]
+  expect find(roll.fixes()) == [Home { place: beyond, first: 0, last: 599 }]
+
+  // An earlier home in the west is the center of an area that ends between the two.
+  later = stay(paris, 700, 1000) + stay(edge, 1000, 1300) + stay(beyond, 1300, 1600)
+  expect homes_of(stay(west, 0, 700) + later) == [west, paris, edge]
 }
 
 test "homes follow each other, and each is where its own pictures were" (
