@@ -69,6 +69,13 @@ test "a move is dated by the first picture there, despite visits before and afte
   expect place_at(homes, first_year.size) == paris
 }
 
+test "a weekend of house hunting isn't the move" {
+  before = stay(london, 0, 350) + stay(paris, 350, 352) + stay(london, 352, 366)
+  homes = find(roll_of(before + stay(paris, 366, 700)).fixes())
+  expect homes.map(home => (home.place, home.first, home.last))
+    == [(london, 0, 365), (paris, 366, 699)]
+}
+
 test "a place that's visited every week isn't home" {
   expect homes_of(stay(windsor, 0, 700, 7) + stay(london, 1, 700, 3)) == [london]
 }
