@@ -76,6 +76,32 @@ test "a weekend of house hunting isn't the move" {
     == [(london, 0, 365), (paris, 366, 699)]
 }
 
+// Each visit takes up to six days, with a picture on each. The two to five weeks at home between
+// visits have a picture at least once a week, and one on the last day.
+fn life_with_visits(home: Place, visited: Place, start: Int, visits: [(u8, u8, u8)]) -> List<Shot> {
+  var shots = List<Shot>(), today = start
+  for (days_at_home, step, days_away) in visits.first_items(3) {
+    leaving = today + 14 + Int(days_at_home) % 22
+    shots += stay(home, today, leaving - 1, 1 + Int(step) % 7) + stay(home, leaving - 1, leaving)
+    today = leaving + 1 + Int(days_away) % 6
+    shots += stay(visited, leaving, today)
+  }
+
+  shots + stay(home, today, today + 15, 7)
+}
+
+test "short visits before and after a move don't change its date" (
+  visits_before: List<(u8, u8, u8)>,
+  visits_after: List<(u8, u8, u8)>,
+) {
+  before = stay(london, 0, 365, 7) + life_with_visits(london, paris, 365, visits_before)
+  moving_day = before[before.size - 1].after.seconds() / day.seconds() + 1
+  after = life_with_visits(paris, london, moving_day, visits_after) + stay(paris, 650, 1000, 7)
+  homes = find(roll_of(before + after).fixes())
+  expect homes.map(home => (home.place, home.first)) == [(london, 0), (paris, before.size)]
+  expect homes[0].last == before.size - 1
+}
+
 test "a place that's visited every week isn't home" {
   expect homes_of(stay(windsor, 0, 700, 7) + stay(london, 1, 700, 3)) == [london]
 }
