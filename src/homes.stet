@@ -17,15 +17,20 @@ const cost_of_moving = day * 120
 const shortest_residence = day * 21
 const short_roll = day * 60
 
+// If two stays differ by no more than this, either may have been the visit.
+const long_weekend = day * 3
+
 // `first` and `last` are the first and last pictures that were located there while it was home.
 pub data Home { place: Place, first: Size, last: Size }
 
 // In order of time. There are none if no area could be home.
 pub fn find(fixes: [Fix]) -> List<Home> {
   sightings = possible_homes(fixes)
+  arrivals = find_arrivals(sightings)
   var homes = List<Home>()
-  for stay in best_history(sightings).chunks_by(at => sightings[at].area) {
-    home = home_of(stay.map(at => sightings[at].fix))
+  for i, arrival in arrivals {
+    period = sightings[arrival..arrivals.get(i + 1) else sightings.size]
+    home = home_of(period.filter(seen => seen.area == period[0].area).map(seen => seen.fix))
 
     // A town on the edge of an area can fall into two of them.
     if edit homes.last() is some(previous) and previous.place.is_within(areas.radius, home.place) {
@@ -117,6 +122,36 @@ fn best_history(sightings: [Sighting]) -> List<Size> {
   }
 
   path.reversed()
+}
+
+// The position of each home's first sighting.
+//
+// An area's first sighting earns a month of credit, so the best history may move there on an early
+// visit. It was a visit if a clearly longer stay at the old home came next.
+fn find_arrivals(sightings: [Sighting]) -> List<Size> {
+  var arrivals = List<Size>(), old_area: Size? = none
+  for period in best_history(sightings).chunks_by(at => sightings[at].area) {
+    (first, last) = (period[0], period[period.size - 1])
+    area = sightings[first].area
+    in_either = List
+      .filled_by(last + 1 - first, i => Size(first + i))
+      .filter(at => sightings[at].area == area or old_area == sightings[at].area)
+
+    // These take turns, and begin and end at the new home.
+    stays = in_either.chunks_by(at => sightings[at].area)
+    lengths = stays.map(stay => length_of(sightings[stay[0]..stay[stay.size - 1] + 1]))
+    var next = 0
+    while next + 2 < stays.size
+        and lengths[next + 1] - lengths[next] > long_weekend
+        and length_of(sightings[stays[next + 2][0]..last + 1]) >= shortest_residence {
+      next += 2
+    }
+
+    arrivals.push(stays[next][0])
+    old_area = area
+  }
+
+  arrivals
 }
 
 // Takes one fix a day, so that a busy afternoon across town doesn't move the house.

@@ -76,6 +76,24 @@ test "a weekend of house hunting isn't the move" {
     == [(london, 0, 365), (paris, 366, 699)]
 }
 
+test "a long weekend back at the old home doesn't put off the move, and a longer stay does" {
+  days_back = each(4, 5)
+  shots = stay(london, 0, 365) + stay(paris, 365, 366) + stay(london, 385, 385 + days_back)
+  homes = find(roll_of(shots + stay(paris, 400, 700)).fixes())
+  expect homes[1].first == if days_back == 4 { 365 } else { shots.size }
+}
+
+test "a move isn't put off so long that the new home lasts under 21 days" {
+  var shots = stay(london, 0, 100)
+  for month in 0..30 {
+    start = 100 + 30 * month
+    shots += stay(paris, start, start + 8) + stay(london, start + 10, start + 30, 15)
+  }
+
+  expect find(roll_of(shots).fixes()) is [_, new]
+    and shots[new.last].after - shots[new.first].after == day * 37
+}
+
 // Each visit takes up to six days, with a picture on each. The two to five weeks at home between
 // visits have a picture at least once a week, and one on the last day.
 fn life_with_visits(home: Place, visited: Place, start: Int, visits: [(u8, u8, u8)]) -> List<Shot> {
