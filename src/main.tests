@@ -137,6 +137,15 @@ test "edits that can't stand give a message and no list" with scenarios {
   })
 }
 
+test "a second file of edits is refused, and doesn't replace the first" with scenarios {
+  with_tool(() => {
+    write_file("mine", "split occasion b.jpg\n")
+    write_file("more", "split burst c.jpg\n")
+    expect run_command("roll.csv --edits mine --edits more")
+      == refusal(2, "--edits was given twice (see --help)")
+  })
+}
+
 test "input that's wrong or missing gives a message and no list" with scenarios {
   with_tool(() => {
     expect run_command("x") == refusal(2, `"x": no such file or folder`)
