@@ -27,6 +27,7 @@ SPEC.md is a brief, so these were decided without the owner.
   without a longitude.
 - A time in the year 0000, or with nothing but spaces, colons and dashes, is undated. A word such as
   "noon" is a row that can't be read. A location of 0,0 is no location.
+- An option that's given twice is refused, so all the edits go in one file.
 - Pictures that share both a name and a second are told apart by `~2`, `~3` and so on after the time.
   A label that's another picture's own name is skipped.
 - Only a picture's own location is lent, or counts toward home. Splits and joins don't affect either.

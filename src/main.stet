@@ -63,7 +63,7 @@ fn run(options: Options) {
 }
 
 fn main() -> u8 {
-  options = cli.read<Options>("outings") catch e { return cli.report(e) }
+  options = cli.read<Options>("outings", reject_repeats: true) catch e { return cli.report(e) }
   run(options) catch failure {
     return io.report(failure.exit_code, "outings: {system.unquoted_line(failure.message)}")
   }
