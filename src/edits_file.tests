@@ -24,6 +24,10 @@ test "edits may have comments, quotes, and a join's pictures in either order" {
   expect found.joins == [Join { level: :trip, span: Span { start: 0, end: 3 }, line: 4 }]
 }
 
+test "a comment ends with its line, even if that's a lone CR" {
+  expect edits_of("# mine\rsplit trip a\r").splits == [Split { level: :trip, at: 0, line: 2 }]
+}
+
 test "an edit that can't stand is reported with its line" {
   expect problem("\nsplit trip b") == `2: no dated picture is called "b"`
   expect problem("join trip a scan") == `1: no dated picture is called "scan"`
