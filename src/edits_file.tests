@@ -53,20 +53,21 @@ table Named | word: Str                  | at: Size {
 type Line = split(Level, Named) | join(Level, Named, Named) | comment
 
 test "no edit in the file is lost or changed" (lines: List<Line>) {
+  line_end = each("\n", "\r\n", "\r")
   var text = "", splits = List<Split>(), joins = List<Join>()
   for index, content in lines {
     line = index + 1
     match content {
       :split(level, picture) => {
-        text.add("split {level.name} {picture.word}\n")
+        text.add("split {level.name} {picture.word}{line_end}")
         splits.push(Split { level, at: picture.at, line })
       }
       :join(level, one, other) => {
-        text.add("join {level.name} {one.word} {other.word}\n")
+        text.add("join {level.name} {one.word} {other.word}{line_end}")
         (first, last) = if one.at < other.at { (one, other) } else { (other, one) }
         joins.push(Join { level, span: Span { start: first.at, end: last.at + 1 }, line })
       }
-      :comment => text.add("# split trip a\n")
+      :comment => text.add("# split trip a{line_end}")
     }
   }
 
