@@ -7,7 +7,8 @@ import ./spans { Span }
 
 pub fn parse(text: Str, labels: Labels) -> Edits {
   var splits = List<Split>(), joins = List<Join>()
-  for index, content in text.trim_prefix("\u{feff}").lines() {
+  with_lf = text.trim_prefix("\u{feff}").replace("\r\n", "\n").replace("\r", "\n")
+  for index, content in with_lf.lines() {
     line = index + 1
     words = shlex.split(content, skip_comments: true)
       else fail BadLine { line, message: "a quote isn't closed" }
