@@ -65,6 +65,10 @@ test "a blank cell gives way to another column for the same thing" {
   expect roll.pictures.size == 1
 }
 
+test "columns that aren't used may share a heading" {
+  expect problem("file,time,Keyword,Keyword\na,2024-05-04 10:00,cat,garden") == "none"
+}
+
 test "a time with no digits is undated" {
   expect parse("file,time\na,{each("    :  :     :  :  ", "-")}").undated == ["a"]
 }
