@@ -86,6 +86,9 @@ test "a mistake is reported with its line" {
   expect problem("") == "1: there's no column called file"
   expect problem("file,when\n") == "1: there's no column called time"
   expect problem("file,time,lat\n") == "1: there's no column called lon"
+  expect problem("file,time,Time\n") == "1: two columns have the same name"
+  expect problem("file,time\na{each("", ",2024-05-04 10:00,b")}")
+    == "2: a row has a different number of cells than the header"
   expect problem("file,time\n\n,2024-05-04 10:00") == "3: the file has no name"
   expect problem("file,time\na,\"noon") == "2: a quote isn't closed"
   expect problem("file,time\na,noon")
@@ -129,6 +132,24 @@ test "each row is read as it would be alone" (rows: List<Row>) {
 
     expect found == rows.count(other => other == row)
   }
+}
+
+table Other | heading: Str {
+  blank     | ""
+  keyword   | "keyword"
+  shouted   | " KEYWORD"
+  like_time | "time zone"
+}
+
+test "other columns change nothing" (rows: List<Row>, before: List<Other>, after: List<Other>) {
+  var text = ""
+  for number, line in table_of(rows).lines() {
+    left = before.map(other => if number == 0 { "{other.heading}," } else { "1," })
+    right = after.map(other => if number == 0 { ",{other.heading}" } else { ",x" })
+    text.add("{left.join("")}{line}{right.join("")}\n")
+  }
+
+  expect parse(text) == parse(table_of(rows))
 }
 
 test "rows that differ only in their location keep one order" {
