@@ -24,15 +24,19 @@ pub fn parse(text: Str) -> Roll {
 }
 
 fn parse_rows(text: Str) -> Roll {
-  var reader = csv.named_reader(text, csv.guess_separator(text))
-  reader.rename_columns(name => name.trim().lower_ascii())
-  check_headings(reader)
+  var reader = csv.reader(text, csv.guess_separator(text))
+  headings = if reader.next() { reader.row.map(name => name.trim().lower_ascii()) } else { [] }
+  layout = Layout(headings, reader.line)
 
   var records = List<Record>(), undated = List<Text>()
   while reader.next() {
-    name = cell(reader, :file)
-    time = cell(reader, :time)
-    place = parse_place(reader)
+    if reader.row.size != headings.size {
+      fail csv.ParseError { line: reader.line, kind: :wrong_cell_count }
+    }
+
+    name = layout.cell(reader.row, :file)
+    time = layout.cell(reader.row, :time)
+    place = parse_place(layout, reader)
     if name.is_empty() {
       fail BadLine { line: reader.line, message: "the file has no name" }
     }
@@ -47,36 +51,46 @@ fn parse_rows(text: Str) -> Roll {
       message: "\"{time}\" isn't a date and time such as 2024-05-04 10:30:00",
     }
 
-    records.push(Record { name, device: cell(reader, :device), reading, place })
+    records.push(Record { name, device: layout.cell(reader.row, :device), reading, place })
   }
 
   Roll(records, undated)
 }
 
-fn has_column(reader: csv.Reader, column: Column) -> Bool {
-  column.headings.any(heading => reader.names.has(heading))
-}
+// Where each column's cells are in a row, in the order of its headings.
+type Layout { positions: Map<Column, List<Size>> }
 
-fn check_headings(reader: csv.Reader) {
-  var needed: List<Column> = [:file, :time]
-  if has_column(reader, :lat) or has_column(reader, :lon) { needed.extend([:lat, :lon]) }
-  if needed.first_where(column => not has_column(reader, column)) is some(missing) {
-    fail BadLine { line: reader.line, message: "there's no column called {missing.name}" }
+fn Layout.new(headings: [Text], line: Size) -> Layout {
+  var positions = Map<Column, List<Size>>()
+  for column in Column.all {
+    if column.headings.any(heading => headings.count(other => other == heading) > 1) {
+      fail csv.ParseError { line, kind: :duplicate_column }
+    }
+
+    positions[column] = column.headings.filter_map(heading => headings.find(heading))
   }
+
+  var needed: List<Column> = [:file, :time]
+  if positions[:lat].size + positions[:lon].size > 0 { needed.extend([:lat, :lon]) }
+  if needed.first_where(column => positions[column].is_empty()) is some(missing) {
+    fail BadLine { line, message: "there's no column called {missing.name}" }
+  }
+
+  Layout { positions }
 }
 
 // A column that the table leaves out is blank in every row.
-fn cell(reader: csv.Reader, column: Column) -> Str {
-  for heading in column.headings {
-    if reader.get(heading) is some(text) and not text.is_blank() { return text.trim() }
+fn Layout.cell(self, row: [Text], column: Column) -> Str {
+  for at in @positions[column] {
+    if not row[at].is_blank() { return row[at].trim() }
   }
 
   ""
 }
 
-fn parse_place(reader: csv.Reader) -> Place? {
-  lat = cell(reader, :lat)
-  lon = cell(reader, :lon)
+fn parse_place(layout: Layout, reader: csv.Reader) -> Place? {
+  lat = layout.cell(reader.row, :lat)
+  lon = layout.cell(reader.row, :lon)
   if lat.is_empty() and lon.is_empty() { return none }
   if lat.to_float() is some(north) and lon.to_float() is some(east) {
     if north == 0.0 and east == 0.0 { return none }  // Devices write this when they have no fix.
