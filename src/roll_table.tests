@@ -65,6 +65,23 @@ test "a blank cell gives way to another column for the same thing" {
   expect roll.pictures.size == 1
 }
 
+test "a cell that stands for no time gives way too" {
+  nothing = each("-", "0000:00:00 00:00:00")
+  roll = parse("file,SubSecDateTimeOriginal,DateTimeOriginal\na,{nothing},2024:05:04 10:00:00")
+  expect roll.pictures.size == 1
+}
+
+const two_locations = "file,time,lat,lon,GPSLatitude,GPSLongitude\na,2024-05-04 10:00"
+
+test "0,0 gives way to another pair of columns" {
+  expect parse("{two_locations},0,0,51.5,-0.1").pictures[0].place?.text() == "51.5000,-0.1000"
+}
+
+test "half a location isn't made whole from another pair of columns" {
+  expect problem("{two_locations},48.8,,51.5,-0.1")
+    == `2: "48.8," isn't a latitude and longitude such as 51.5074,-0.1278`
+}
+
 test "columns that aren't used may share a heading" {
   expect problem("file,time,Keyword,Keyword\na,2024-05-04 10:00,cat,garden") == "none"
 }
