@@ -82,6 +82,39 @@ test "half a location isn't made whole from another pair of columns" {
     == `2: "48.8," isn't a latitude and longitude such as 51.5074,-0.1278`
 }
 
+table TimeCell | text: Str             | is_time: Bool {
+  blank        | " "                   | false
+  dash         | "-"                   | false
+  zeros        | "0000:00:00 00:00:00" | false
+  morning      | "2024:05:04 10:00:00" | true
+  evening      | "2024-05-04T20:00Z"   | true
+}
+
+table PlaceCells | text: Str        | is_place: Bool {
+  blank          | ","              | false
+  no_fix         | "0,0"            | false
+  greenwich      | "51.4769,0.0000" | true
+  equator        | "0.0000,32.0400" | true
+}
+
+test "a row's time and location are the first that it has, in any of their columns" (
+  times: [TimeCell; 3],
+  locations: [PlaceCells; 3],
+) {
+  roll = parse("""
+    file,time,SubSecDateTimeOriginal,DateTimeOriginal,lat,lng,latitude,longitude,GPSLatitude,GPSLongitude
+    a,{times.map(cell => cell.text).join(",")},{locations.map(cells => cells.text).join(",")}
+    """)
+  time = times.first_where(cell => cell.is_time) else {
+    expect roll.undated == ["a"]
+    return
+  }
+
+  expect roll.pictures.map(picture => some(picture.local)) == [clocks.parse(time.text)?.local]
+  expect (roll.pictures[0].place?.text() else "")
+    == (locations.first_where(cells => cells.is_place)?.text else "")
+}
+
 test "columns that aren't used may share a heading" {
   expect problem("file,time,Keyword,Keyword\na,2024-05-04 10:00,cat,garden") == "none"
 }
