@@ -28,6 +28,8 @@ SPEC.md is a brief, so these were decided without the owner.
 - A time in the year 0000, or with nothing but spaces, colons and dashes, is undated. A word such as
   "noon" is a row that can't be read. A location of 0,0 is no location.
 - An option that's given twice is refused, so all the edits go in one file.
+- Of several columns for one thing, the first that has a value counts, in README.md's order.
+  Latitudes and longitudes go in pairs.
 - Pictures that share both a name and a second are told apart by `~2`, `~3` and so on after the time.
   A label that's another picture's own name is skipped.
 - Only a picture's own location is lent, or counts toward home. Splits and joins don't affect either.

@@ -41,7 +41,7 @@ It's CSV in UTF-8, with a header and rows in any order. Other columns are ignore
 | `file` | name, SourceFile, FileName | The picture's name. One that's shared is shown as `NAME@2024-05-04T10:30:00`. |
 | `time` | SubSecDateTimeOriginal, DateTimeOriginal | `2024-05-04 10:30:00` or `2024:05:04 10:30:00`, perhaps with a fraction and an offset such as `+02:00`. Blank if it's undated. |
 | `device` | Model | Optional. |
-| `lat`, `lon` | latitude, longitude, lng, GPSLatitude, GPSLongitude | Optional, in signed decimal degrees. |
+| `lat`, `lon` | latitude, GPSLatitude; lng, longitude, GPSLongitude | Optional, in signed decimal degrees. |
 
 ## Splits and joins
 Keep your corrections in a file, one on each line, and pass it on every run:

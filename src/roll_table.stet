@@ -7,7 +7,7 @@ import ./rolls { Record, Roll }
 // A mistake in one of the owner's files.
 pub data BadLine { line: Int, message: Text }
 
-// If a table has several of these headings, the first filled cell is used. The longer ones are
+// If a table has several of these headings, the first that has a value is used. The longer ones are
 // exiftool's.
 table Column | headings: List<Text> {
   file       | ["file", "name", "sourcefile", "filename"]
@@ -34,14 +34,11 @@ fn parse_rows(text: Str) -> Roll {
       fail csv.ParseError { line: reader.line, kind: :wrong_cell_count }
     }
 
-    name = layout.cell(reader.row, :file)
-    time = layout.cell(reader.row, :time)
-    place = parse_place(layout, reader)
-    if name.is_empty() {
-      fail BadLine { line: reader.line, message: "the file has no name" }
-    }
-
-    if clocks.is_undated(time) {
+    place = parse_place(layout.cells(reader.row, :lat), layout.cells(reader.row, :lon), reader.line)
+    name = layout.first_filled(reader.row, :file)
+      else fail BadLine { line: reader.line, message: "the file has no name" }
+    times = layout.cells(reader.row, :time)
+    time = times.first_where(cell => not clocks.is_undated(cell)) else {
       undated.push(name)
       continue
     }
@@ -51,7 +48,8 @@ fn parse_rows(text: Str) -> Roll {
       message: "\"{time}\" isn't a date and time such as 2024-05-04 10:30:00",
     }
 
-    records.push(Record { name, device: layout.cell(reader.row, :device), reading, place })
+    device = layout.first_filled(reader.row, :device) else ""
+    records.push(Record { name, device, reading, place })
   }
 
   Roll(records, undated)
@@ -79,26 +77,29 @@ fn Layout.new(headings: [Text], line: Size) -> Layout {
   Layout { positions }
 }
 
-// A column that the table leaves out is blank in every row.
-fn Layout.cell(self, row: [Text], column: Column) -> Str {
-  for at in @positions[column] {
-    if not row[at].is_blank() { return row[at].trim() }
-  }
-
-  ""
+fn Layout.cells(self, row: [Text], column: Column) -> List<Str> {
+  @positions[column].map(at => row[at].trim())
 }
 
-fn parse_place(layout: Layout, reader: csv.Reader) -> Place? {
-  lat = layout.cell(reader.row, :lat)
-  lon = layout.cell(reader.row, :lon)
-  if lat.is_empty() and lon.is_empty() { return none }
-  if lat.to_float() is some(north) and lon.to_float() is some(east) {
-    if north == 0.0 and east == 0.0 { return none }  // Devices write this when they have no fix.
-    if Place.of(north, east) is some(place) { return place }
+fn Layout.first_filled(self, row: [Text], column: Column) -> Text? {
+  @cells(row, column).first_where(cell => not cell.is_empty())
+}
+
+// The columns go in pairs, so that half of one location can't complete another.
+fn parse_place(lats: [Str], lons: [Str], line: Size) -> Place? {
+  for pair in 0..max(lats.size, lons.size) {
+    (lat, lon) = (lats.get(pair) else "", lons.get(pair) else "")
+    if lat.is_empty() and lon.is_empty() { continue }
+    if lat.to_float() is some(north) and lon.to_float() is some(east) {
+      if north == 0.0 and east == 0.0 { continue }  // Devices write this when they have no fix.
+      if Place.of(north, east) is some(place) { return place }
+    }
+
+    fail BadLine {
+      line,
+      message: "\"{lat},{lon}\" isn't a latitude and longitude such as 51.5074,-0.1278",
+    }
   }
 
-  fail BadLine {
-    line: reader.line,
-    message: "\"{lat},{lon}\" isn't a latitude and longitude such as 51.5074,-0.1278",
-  }
+  none
 }
