@@ -161,6 +161,16 @@ test "a name can't forge a line of the list" with scenarios {
   })
 }
 
+test "a name with a direction mark can be copied from the list into an edit" with scenarios {
+  with_tool(() => {
+    roll = "file,time\na,2024-05-04 10:00\n\u{200f}b,2024-05-04 10:01"
+    expect run_command("", input: roll).stdout.contains("10:01:00 \u{fffd}b\n")
+    write_file("edits", "split occasion {each("\u{fffd}b", "\u{200f}b")}")
+    expect first_words(run_command("--edits edits --show occasions", input: roll))
+      == "Home Occasion Occasion"
+  })
+}
+
 test "a reader that goes away ends the tool with 141" with scenarios {
   with_tool(() => {
     process = start_command("roll.csv")
