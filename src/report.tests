@@ -2,6 +2,7 @@
 import ./albums
 import ./edits { Edits, Join, Level, Split }
 import ./places { Place }
+import ./rolls
 import ./samples { Shot, day, london, paris, roll_of, shot, soho, sydney }
 
 table Pause | length: Duration {
@@ -162,6 +163,30 @@ test "the list has just the album's groups and locations" (
 test "the groups are the same wherever midnight falls" (steps: List<Step>, minutes: u16) {
   expect print_and_read(shots_of(steps, Int(minutes) * 1m), Edits.empty())
     == print_and_read(shots_of(steps), Edits.empty())
+}
+
+table Letter    | text: Str {
+  plain         | "a"
+  right_to_left | "\u{200f}"
+  left_to_right | "\u{200e}"
+  line_break    | "\n"
+  replacement   | "\u{fffd}"
+}
+
+test "each picture's label, as it's printed, means that picture alone" (names: List<[Letter; 2]>) {
+  records = List.filled_by(names.size, at => rolls.Record {
+    name: names[at].map(letter => letter.text).join(""),
+    device: "{at.zero_pad(6)}",
+    reading: clocks.Reading { local: Moment.epoch() + at / 2 * 1m },
+    place: none,
+  })
+
+  roll = Roll(records, [])
+  labels = Labels(roll.pictures)
+  list = render(roll, labels, albums.arrange(roll, Edits.empty()), :pictures)
+  printed = list.lines().filter(line => line.ends_with(")")).map(line => line.words().list()[1])
+  expect printed.size == names.size
+  for at, label in printed { expect labels.find(label) == [at] }
 }
 
 test "a trip's distance is from the home of its time" {
