@@ -32,6 +32,7 @@ SPEC.md is a brief, so these were decided without the owner.
   Latitudes and longitudes go in pairs.
 - Pictures that share both a name and a second are told apart by `~2`, `~3` and so on after the time.
   A label that's another picture's own name is skipped.
+- Control characters and direction marks in a name are printed as U+FFFD. An edit may have either.
 - Only a picture's own location is lent, or counts toward home. Splits and joins don't affect either.
 - An area is the 25 km around a neighborhood. Those that are seen on the most days get theirs first.
 - An area that's seen over less than 21 days can't be home, unless all the located pictures are within

@@ -1,15 +1,18 @@
 // What to call each picture, in the list and in the owner's edits. Cameras reuse their file names,
 // so one that's shared is followed by its time, as in IMG_1.JPG@2024-05-04T10:30:00.
+import printf
 import ./clocks
 import ./rolls { Picture }
 
 pub type Labels { labels: List<Text>, by_word: Map<Text, List<Size>> }
 
 pub fn Labels.new(pictures: [Picture]) -> Labels {
+  // Names are told apart as they're printed.
+  names = pictures.map(picture => printf.replace_control_chars(picture.name))
   var by_word = Map<Text, List<Size>>(), twins = Map<Text, Int>(), long_labels = List<Text>()
-  for at, picture in pictures { by_word.get_or_insert(picture.name, []).push(at) }
+  for at, name in names { by_word.get_or_insert(name, []).push(at) }
   for at, picture in pictures {
-    timed = "{picture.name}@{clocks.date_text(picture.local)}T{clocks.second_text(picture.local)}"
+    timed = "{names[at]}@{clocks.date_text(picture.local)}T{clocks.second_text(picture.local)}"
 
     // It may be taken by a twin, or be another picture's own name.
     var long = copy timed
@@ -23,7 +26,7 @@ pub fn Labels.new(pictures: [Picture]) -> Labels {
   }
 
   labels = List.filled_by(pictures.size, at => {
-    name = pictures[at].name
+    name = names[at]
     if by_word[name].size == 1 { name } else { long_labels[at] }
   })
 
@@ -34,4 +37,6 @@ pub fn Labels.of(self, at: Size) -> Str { @labels[at] }
 
 // The pictures that a word could mean. The long form works even if the name isn't shared, so that
 // an edit can outlast later imports.
-pub fn Labels.find(self, word: Str) -> List<Size> { @by_word.get(word) else [] }
+pub fn Labels.find(self, word: Str) -> List<Size> {
+  @by_word.get(printf.replace_control_chars(word)) else []
+}
