@@ -182,3 +182,33 @@ test "homes follow each other, and each is where its own pictures were" (
     }
   }
 }
+
+// The credit of a history, given which sightings were at home.
+fn plain_credit(sightings: [Sighting], at_home: [Size]) -> Duration {
+  var total = 0s
+  for i, at in at_home {
+    here = sightings[at]
+    last_seen = sightings[..at].last_where(earlier => earlier.area == here.area)
+    total += credit(last_seen.map(earlier => here.fix.time - earlier.fix.time))
+    if i > 0 and sightings[at_home[i - 1]].area != here.area { total -= cost_of_moving }
+  }
+
+  total
+}
+
+test "no history has more credit than the best one" (steps: List<(u8, u8, Bool)>) {
+  var shots = List<Shot>(), today = 0, town = 0
+  for (days, next_town, moves) in steps.first_items(11) {
+    today += Int(days) % 40
+    if moves { town = Int(next_town) % 3 }
+    shots.push(shot(day * today, [london, paris, sydney][town]))
+  }
+
+  sightings = sightings_of(roll_of(shots).fixes())
+  positions = List.filled_by(sightings.size, at => Size(at))
+  credits = List.filled_by(2.pow(sightings.size), choice => {
+    plain_credit(sightings, positions.filter(at => choice / 2.pow(at) % 2 == 1))
+  })
+
+  expect plain_credit(sightings, best_history(sightings)) == credits.max()
+}
