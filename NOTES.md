@@ -4,10 +4,20 @@
 SPEC.md is a brief, so these were decided without the owner.
 - **Are the cameras' clocks right?** They're taken to show the local time. If one was left on home
   time abroad, or the phone's times were exported in UTC, the table has to give every time its offset.
+  Otherwise pictures land in the wrong occasion, and can borrow the location of the wrong hour, with
+  no warning. The alternative is an option that gives a device's offset for a period.
+- **Which zone is a time without an offset in, when the clocks around it disagree?** That of its
+  neighbors by the clock, from any device. On a day that comes twice, or beside a camera that writes
+  its home offset, that can cut up an occasion. The alternative is to list such pictures as doubtful.
 - **What is conflicting evidence?** Any picture, from any device, whose own location puts the
   photographer somewhere else at about that time. In doubt, a picture stays without a location.
 - **Is a second home a trip?** Yes: there's one home at a time, and it's where the pictures say. A
-  cottage that's photographed more often than the house is taken for home.
+  cottage that's photographed more often than the house is taken for home. So is a holiday, in
+  a roll of under 60 days that has few days at home. The alternative is to let the owner name a home.
+- **Should a join of bursts take the whole of each burst?** It takes its pictures into the burst of
+  its first one, even out of a burst that another device had begun, whose earlier frames stay behind.
+- **Are two runs of bursts, hours apart, one occasion?** Yes, under six hours, if neither has a pause
+  of over 10 seconds and there's no move, since there's no pace to go by. The alternative is an hour.
 - **What if a split falls inside a join?** They can't both stand, so the run is refused.
 
 ## Rules that must always hold
@@ -41,5 +51,4 @@ SPEC.md is a brief, so these were decided without the owner.
   they're listed as trips. It's home from its first stay that isn't followed by one at the old home
   that's over 3 days longer, but for at least 21 days. The earliest home covers all before.
 - An occasion's place is the most central of its pictures' locations, and decides whether it's away.
-- A burst that's split or joined is so for every device that was shooting at the time. A join takes
-  its pictures into the burst of its first one, even out of a burst that another device had begun.
+- A burst that's split or joined is so for every device that was shooting at the time.

@@ -100,15 +100,18 @@ They hold for any roll and any edits that were accepted, in a run that doesn't c
 - A cover is chosen from the pictures of the burst, the occasion or the occasions that it's for. Which
   of them it is, is only tested.
 
-These measure distances as the program does, so the distances themselves are only tested.
+These measure distances as the program does, so the distances themselves are only tested. They also
+take a time without an offset to be where the program placed it, which is a guess. If it's wrong, two
+pictures that were minutes apart can count as hours apart.
 
 ## What's only tested
 - **On generated input:** that no row or edit is lost in reading, and that each printed label means
-  one picture. Which offset a time without one takes, against a plain version of the rule. That the
-  groups stay the same wherever midnight falls, with or without offsets, and whatever zones the times
-  are written in. Distances, against the haversine formula. That the printed list has just the groups
-  and the pictures' locations that the proofs are about, with the right counts, and each cover inside
-  its group.
+  one picture. That outings don't change where home is, and short visits don't change the date of a
+  move. The search for homes, against trying every history. Which offset a time without one takes,
+  against a plain version of the rule. That the groups stay the same wherever midnight falls, with
+  or without offsets, and whatever zones the times are written in. Distances, against the haversine
+  formula. That the printed list has just the groups and the pictures' locations that the proofs are
+  about, with the right counts, and each cover inside its group.
 - **On examples:** the formats of times and places, the messages and exit codes, the order of pictures
   at one instant, the printed times, and the choice of breaks, homes and covers.
 - **On a made-up life** of over 50,000 pictures: that the built program finds its occasions, trips and
