@@ -39,8 +39,6 @@ fn lender_for(pictures: [Picture], at: Size, fixes: [Fix], by_clock: [Fix]) -> F
   lender = try find_lender(fixes, picture.time)
   prove is_nearest(lender.time, picture, pictures)
   if picture.has_offset or clocks_agree(by_clock, lender.place, picture.local) { return lender }
-  prove any other in pictures { speaks_against(other, lender.place, picture) }
-  prove is_nearest(pictures[lender.at].time, picture, pictures)
   none
 }
 

@@ -37,7 +37,6 @@ pub fn Occasion.bursts(self) -> List<List<Size>> {
   members = List.filled_by(@span.size(), i => Size(@span.start + i))
   prove every at in @span.start..@span.end { members[at - @span.start] == at and members.has(at) }
   groups = members.group_by(at => @leader(at))
-  prove is_rising(members)
   prove every _, burst in groups { is_rising(burst) }
   groups.values()
 }

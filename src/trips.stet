@@ -63,7 +63,7 @@ pub fn propose(pictures: [Picture], all_occasions: [Occasion], all_homes: [Home]
       role is :outside or (done > 0 and at < all_occasions[done - 1].span.end)
     }
 
-    // Those occasions continue a trip just where a link spans them.
+    // Those occasions continue a trip where a link spans them.
     invariant every j in 0..done {
       every i in 0..j {
         if are_linked(i, j, pictures, all_occasions, all_homes) {
@@ -72,6 +72,7 @@ pub fn propose(pictures: [Picture], all_occasions: [Occasion], all_homes: [Home]
       }
     }
 
+    // They continue one nowhere else.
     invariant every k in 0..done {
       goes_on(k, pictures, all_occasions, all_homes)
         or roles.get(all_occasions[k].span.start) is not some(:continues)
