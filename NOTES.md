@@ -49,6 +49,7 @@ SPEC.md is a brief, so these were decided without the owner.
   60 days. If no area can, the list says "Home unknown", and every located occasion is on a trip.
 - A new home needs about eight monthly sightings, or four at either end of the roll. With fewer,
   they're listed as trips. It's home from its first stay that isn't followed by one at the old home
-  that's over 3 days longer, but for at least 21 days. The earliest home covers all before.
+  that's over 3 days longer, unless that would leave it under 21 days. The earliest home covers all
+  before.
 - An occasion's place is the most central of its pictures' locations, and decides whether it's away.
 - A burst that's split or joined is so for every device that was shooting at the time.
