@@ -1,24 +1,9 @@
 # Notes
 
 ## Open questions
-SPEC.md is a brief, so these were decided without the owner.
-- **Are the cameras' clocks right?** They're taken to show the local time. If one was left on home
-  time abroad, or the phone's times were exported in UTC, the table has to give every time its offset.
-  Otherwise pictures land in the wrong occasion, and can borrow the location of the wrong hour, with
-  no warning. The alternative is an option that gives a device's offset for a period.
-- **Which zone is a time without an offset in, when the clocks around it disagree?** That of its
-  neighbors by the clock, from any device. On a day that comes twice, or beside a camera that writes
-  its home offset, that can cut up an occasion. The alternative is to list such pictures as doubtful.
-- **What is conflicting evidence?** Any picture, from any device, whose own location puts the
-  photographer somewhere else at about that time. In doubt, a picture stays without a location.
-- **Is a second home a trip?** Yes: there's one home at a time, and it's where the pictures say. A
-  cottage that's photographed more often than the house is taken for home. So is a holiday, in
-  a roll of under 60 days that has few days at home. The alternative is to let the owner name a home.
-- **Should a join of bursts take the whole of each burst?** It takes its pictures into the burst of
-  its first one, even out of a burst that another device had begun, whose earlier frames stay behind.
-- **Are two runs of bursts, hours apart, one occasion?** Yes, under six hours, if neither has a pause
-  of over 10 seconds and there's no move, since there's no pace to go by. The alternative is an hour.
-- **What if a split falls inside a join?** They can't both stand, so the run is refused.
+- **What if a clock line moves a split into a join?** Every edit is to stand after a clock line is
+  added, but these two can't both, in the corrected order. The run is refused, as for any split
+  inside a join. The alternative is to let one of them give way, against rule 5.
 
 ## Rules that must always hold
 1. Every dated picture of mine is in exactly one occasion.
@@ -28,10 +13,23 @@ SPEC.md is a brief, so these were decided without the owner.
 4. A picture never borrows a location that another picture contradicts, and never loses its own.
 5. My splits and joins always stand. If one can't, I'm told, and get no list that ignores it.
 6. The picture that represents a group is one of that group's.
+7. A clock line moves just the pictures that it covers, once, by just its shift.
+8. Every split and join still means the same pictures after I add a clock line, and still stands.
+9. A home that I name is never overruled by the pictures.
 
 ## Other rules
-- A time without an offset takes that of the pictures around it. Where those differ, the clock is
-  taken to have changed in the longest pause between them. Times are printed as they were written.
+- Clocks are taken to show the local time, unless a clock line corrects them. Times are printed as
+  they were written, or as they were corrected.
+- A time without an offset takes that of the pictures around it by the clock, from any device. Where
+  those differ, the clock is taken to have changed in the longest pause between them. No picture is
+  listed as doubtful.
+- A shifted picture counts as if the table had its corrected time with no offset, but keeps its label.
+  So a neighbor without an offset keeps its clock time, but may take another offset than before.
+- The order of the lines in the edits never matters.
+- A split inside a join of the same or a smaller kind of group is refused.
+- Conflicting evidence is any picture, from any device, whose own location puts the photographer
+  somewhere else at about that time. In doubt, a picture stays without a location.
+- A burst doesn't set the pace, so two lone bursts under six hours apart can share an occasion.
 - Pictures with the same time are ordered by device and then by name, shorter names first.
 - A row that can't be read stops the run. That includes a date without a time of day, and a latitude
   without a longitude.
@@ -44,6 +42,9 @@ SPEC.md is a brief, so these were decided without the owner.
   A label that's another picture's own name is skipped.
 - Control characters and direction marks in a name are printed as U+FFFD. An edit may have either.
 - Only a picture's own location is lent, or counts toward home. Splits and joins don't affect either.
+- There's one home at a time, so a second home is a trip. With any home line, none is learned.
+- A dated home takes over at the first picture, in the corrected order, whose printed date is that day
+  or later. It stays home even if a later picture's clock shows the day before.
 - An area is the 25 km around a neighborhood. Those that are seen on the most days get theirs first.
 - An area that's seen over less than 21 days can't be home, unless all the located pictures are within
   60 days. If no area can, the list says "Home unknown", and every located occasion is on a trip.
@@ -53,3 +54,5 @@ SPEC.md is a brief, so these were decided without the owner.
   before.
 - An occasion's place is the most central of its pictures' locations, and decides whether it's away.
 - A burst that's split or joined is so for every device that was shooting at the time.
+- A join of bursts takes its pictures into the burst of its first one, even out of a burst that
+  another device had begun, whose earlier frames stay behind.
