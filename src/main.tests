@@ -39,6 +39,28 @@ test "a table is read from a file or from standard input" with scenarios {
   })
 }
 
+test "an export that writes a dash for each missing value is listed" with scenarios {
+  with_tool(() => {
+    roll = """
+      SourceFile,DateTimeOriginal,Model,GPSLatitude,GPSLongitude
+      a.jpg,2024:05:04 10:00:00,-,-,-
+      b.jpg,2024:05:04 10:05:00,phone,51.5,-0.12
+      c.jpg,-,-,-,-
+      """
+    expect run_command("", input: roll) == CommandResult {
+      stdout: """
+        Home 2024-05-04 near 51.5000,-0.1200
+        Occasion 2024-05-04 10:00 to 10:05 near 51.5000,-0.1200, 2 pictures, cover b.jpg
+          10:00:00 a.jpg near 51.5000,-0.1200, from b.jpg
+          10:05:00 b.jpg (phone) at 51.5000,-0.1200
+        Undated, 1 picture
+          c.jpg
+
+        """,
+    }
+  })
+}
+
 const weekend_away = """
   file,time,lat,lon
   garden,2024-04-01 10:00,51.5074,-0.1278
