@@ -115,6 +115,24 @@ test "a row's time and location are the first that it has, in any of their colum
     == (locations.first_where(cells => cells.is_place)?.text else "")
 }
 
+// Each cell has its value, or is missing. A row may be refused, as for half a location.
+test "a missing value is read alike as a blank or a dash, in any columns" (missing: [Bool; 8]) {
+  dash = each("-", " - ", `"-"`)
+  values = ["2024-05-04 10:00", "2024:05:04 11:00:00", "phone", "X-T5", "-3", "-0.1", "51.5", "2"]
+  tables = ["", dash].map(nothing => {
+    cells = List.filled_by(values.size, at => if missing[at] { nothing } else { values[at] })
+    "file,time,DateTimeOriginal,device,Model,lat,lon,GPSLatitude,GPSLongitude\na,{cells.join(",")}"
+  })
+
+  expect problem(tables[1]) == problem(tables[0])
+  if problem(tables[0]) == "none" { expect parse(tables[1]) == parse(tables[0]) }
+}
+
+test "a dash is still a file's name, and two are still a device's" {
+  picture = parse("file,name,time,device\n-,a,2024-05-04 10:00,--").pictures[0]
+  expect (picture.name, picture.device) == ("-", "--")
+}
+
 test "columns that aren't used may share a heading" {
   expect problem("file,time,Keyword,Keyword\na,2024-05-04 10:00,cat,garden") == "none"
 }
