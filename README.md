@@ -43,6 +43,8 @@ It's CSV in UTF-8, with a header and rows in any order. Other columns are ignore
 | `device` | Model | Optional. |
 | `lat`, `lon` | latitude, GPSLatitude; lng, longitude, GPSLongitude | Optional, in signed decimal degrees. |
 
+A lone `-` counts as blank, except as a file's name.
+
 ## Splits and joins
 Keep your corrections in a file, one on each line, and pass it on every run:
 

@@ -9,12 +9,12 @@ pub data BadLine { line: Int, message: Text }
 
 // If a table has several of these headings, the first that has a value is used. The longer ones are
 // exiftool's.
-table Column | headings: List<Text> {
-  file       | ["file", "name", "sourcefile", "filename"]
-  time       | ["time", "subsecdatetimeoriginal", "datetimeoriginal"]
-  device     | ["device", "model"]
-  lat        | ["lat", "latitude", "gpslatitude"]
-  lon        | ["lon", "lng", "longitude", "gpslongitude"]
+table Column | may_be_blank: Bool | headings: List<Text> {
+  file       | false              | ["file", "name", "sourcefile", "filename"]
+  time       | true               | ["time", "subsecdatetimeoriginal", "datetimeoriginal"]
+  device     | true               | ["device", "model"]
+  lat        | true               | ["lat", "latitude", "gpslatitude"]
+  lon        | true               | ["lon", "lng", "longitude", "gpslongitude"]
 }
 
 pub fn parse(text: Str) -> Roll {
@@ -77,8 +77,12 @@ fn Layout.new(headings: [Text], line: Size) -> Layout {
   Layout { positions }
 }
 
+// Some exports write a dash for a missing value.
 fn Layout.cells(self, row: [Text], column: Column) -> List<Str> {
-  @positions[column].map(at => row[at].trim())
+  @positions[column].map(at => {
+    cell = row[at].trim()
+    if column.may_be_blank and cell == "-" { "" } else { cell }
+  })
 }
 
 fn Layout.first_filled(self, row: [Text], column: Column) -> Text? {
