@@ -58,6 +58,17 @@ GROUP is `trip`, `occasion` or `burst`. Quote a name as in a shell, and begin a 
 split inside a join of the same or a smaller kind of group is refused, and so is a name that doesn't
 mean exactly one dated picture.
 
+## Naming your home
+If the wrong place is taken for home, name yours in the edits. Then none is learned from the pictures.
+
+    home 51.5,-0.12
+    home 48.86,2.35 2024-06-01
+
+A dated home takes over at the first picture whose printed date is that day or later. The undated
+home, or else the earliest, covers all before. An occasion or a trip is measured from the home at its
+last picture. The list begins with all your homes, even those that no picture falls in. Two homes with
+the same date are refused, and so are two without one, and a place of 0,0.
+
 ## How it decides
 - **An occasion** ends at a pause of twelve times the local pace, which is the median of the nearby
   pauses outside bursts. That takes at least an hour, and six hours always do. Half an hour is enough
@@ -67,8 +78,9 @@ mean exactly one dated picture.
 - **A location** is borrowed from the nearest located picture within an hour. It's not borrowed if any
   picture within two hours is over 5 km from there, or if one within a day is beyond an airliner's
   reach. For a time without an offset, the two hours also count by the clocks as they're written.
-- **Home** is the area that's seen in the most months and days, however many pictures are taken
-  elsewhere. About 15 weeks in one other place count as a move, or 7 at either end of the roll.
+- **Home**, unless you name it, is the area that's seen in the most months and days, however many
+  pictures are taken elsewhere. About 15 weeks in one other place count as a move, or 7 at either end
+  of the roll.
 - **A trip** is a run of occasions over 50 km from the home of that time, with any unlocated ones
   between them. It ends at an occasion at home, or after 3 days without a located one (10 days, if
   it's over 500 km away).

@@ -3,6 +3,7 @@ import ./bursts
 import ./edits { Edits, Join, Split }
 import ./homes { Home }
 import ./lending
+import ./named_homes
 import ./occasions { Occasion }
 import ./places { Place }
 import ./rolls { Fix, Picture, Roll }
@@ -72,6 +73,15 @@ pub fn arrange(roll: Roll, edits: Edits) -> Album {
     )
   }
 
+  // The owner's homes take over on their dates.
+  claim edits.homes.by_date.is_empty()
+    or named_homes.are_followed(edits.homes, roll.pictures, result.homes)
+
+  // Whatever the pictures say, home is never anywhere else.
+  claim edits.homes.by_date.is_empty() or every at in 0..roll.pictures.size {
+    any home in edits.homes.by_date { homes.place_at(result.homes, at) == home.place }
+  }
+
   // A burst stays inside its occasion.
   claim every occasion in result.occasions {
     occasion.leaders.size == occasion.span.size()
@@ -122,7 +132,8 @@ pub fn arrange(roll: Roll, edits: Edits) -> Album {
   whereabouts = List.filled_by(pictures.size, at => pictures[at].place else lenders[at]?.place)
   starts = edits.overrule(:occasion, occasions.propose(pictures, whereabouts))
   all_occasions = cut_occasions(pictures, whereabouts, starts, edits)
-  all_homes = homes.find(roll.fixes())
+  named = edits.homes.in_roll(pictures)
+  all_homes = if named.is_empty() { homes.find(roll.fixes()) } else { named }
   all_trips = cut_trips(trips.propose(pictures, all_occasions, all_homes), starts, edits)
   Album { homes: all_homes, trips: all_trips, occasions: all_occasions, lenders }
 }

@@ -1,4 +1,5 @@
-// The owner's splits and joins, which overrule what the program would choose.
+// The owner's splits, joins and homes, which overrule what the program would choose.
+import ./named_homes { NamedHomes }
 import ./spans { Span }
 
 // From the smallest group to the largest.
@@ -12,7 +13,11 @@ pub data Join { level: Level, span: Span, line: Int }
 
 pub data Contradiction { split: Split, join: Join }
 
-pub type Edits { pub readonly splits: List<Split>, pub readonly joins: List<Join> }
+pub type Edits {
+  pub readonly splits: List<Split>,
+  pub readonly joins: List<Join>,
+  pub readonly homes: NamedHomes,
+}
   claim are_consistent(@splits, @joins)
 
 spec fn are_consistent(splits: [Split], joins: [Join]) -> Bool {
@@ -23,11 +28,13 @@ spec fn are_consistent(splits: [Split], joins: [Join]) -> Bool {
   }
 }
 
-pub fn Edits.empty() -> Edits { Edits { splits: [], joins: [] } }
+pub fn Edits.empty() -> Edits { Edits { splits: [], joins: [], homes: NamedHomes.empty() } }
 
-pub fn Edits.new(splits: [Split], joins: [Join]) -> Edits {
+pub fn Edits.new(splits: [Split], joins: [Join], homes: NamedHomes = NamedHomes.empty()) -> Edits {
   claim succeeds == are_consistent(splits, joins)
-  claim if succeeds { result.splits == splits and result.joins == joins }
+  claim if succeeds {
+    result.splits == splits and result.joins == joins and result.homes == homes
+  }
 
   for split in splits {
     if joins.first_where(join => join.holds(split.level, split.at)) is some(join) {
@@ -35,7 +42,7 @@ pub fn Edits.new(splits: [Split], joins: [Join]) -> Edits {
     }
   }
 
-  Edits { splits, joins }
+  Edits { splits, joins, homes }
 }
 
 // Groups nest, so a split also cuts the smaller groups, and a join also holds the larger ones.

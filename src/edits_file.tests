@@ -40,8 +40,36 @@ test "an edit that can't stand is reported with its line" {
 test "a line that isn't an edit is reported" {
   expect problem("split day a") == `1: expected trip, occasion or burst, and not "day"`
   expect problem("split trip 'a") == "1: a quote isn't closed"
-  expect problem(each("split a", "join trip a", "split trip my cat", "merge trip a a"))
-    == `1: expected "split GROUP PICTURE" or "join GROUP PICTURE PICTURE"`
+  expect problem(
+    each(
+      "split a",
+      "join trip a",
+      "split trip my cat",
+      "merge trip a a",
+      "home",
+      "home 1,2 2024-06-01 a",
+    )
+  ) == `1: expected "split GROUP PICTURE", "join GROUP PICTURE PICTURE" or "home LAT,LON [DATE]"`
+}
+
+test "a home that can't be read is reported" {
+  place = each("51.5", "51.5,", ",3", "-,-", "91,0", "0,181", "nan,1", "1,2,3", "London")
+  expect problem("home {place}")
+    == "1: \"{place}\" isn't a latitude and longitude such as 51.5074,-0.1278"
+  date = each("2023-02-29", "2024-6-1", "2024-06-01T10:00", "June")
+  expect problem("home 1,2 {date}") == "1: \"{date}\" isn't a date such as 2024-06-01"
+}
+
+test "a home may be on the equator or the meridian, but not at 0,0" {
+  expect problem("home {each("0,32.04", "51.48,0")}") == "none"
+  expect problem("home {each("0,0", "-0.0,0.000 2024-06-01")}") == "1: 0,0 is no location"
+}
+
+test "two homes can't have the same date, or both have none, even in one place" {
+  expect problem("home 1,2\nhome 1,2 2024-06-01\nhome 1,2")
+    == "3: the home on line 1 has no date either"
+  expect problem("home 1,2 2024-06-01\nhome 1,2\nhome 3,4 2024-06-01")
+    == "3: the home on line 1 has the same date"
 }
 
 table Named | word: Str                  | at: Size {

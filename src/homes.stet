@@ -3,6 +3,7 @@
 // Home is the area that the photographer keeps being seen in, not the one with the most pictures.
 // Each sighting earns its area some credit, each move costs some, and the history of homes with the
 // most credit wins. Nothing here uses the calendar.
+import time
 import ./areas
 import ./places { Place, km }
 import ./rolls { Fix }
@@ -20,8 +21,12 @@ const short_roll = day * 60
 // If two stays differ by no more than this, either may have been the visit.
 const long_weekend = day * 3
 
-// `first` and `last` are the first and last pictures that were located there while it was home.
-pub data Home { place: Place, first: Size, last: Size }
+// `first` is the picture at which it takes over, or the end of the roll if it never does.
+pub data Home { place: Place, first: Size, source: Source }
+
+// A learned home's `first` and `last` are the first and last pictures that were located there while
+// it was home.
+pub type Source = learned(last: Size) | named(since: time.Date?)
 
 // In order of time. There are none if no area could be home.
 pub fn find(fixes: [Fix]) -> List<Home> {
@@ -34,7 +39,7 @@ pub fn find(fixes: [Fix]) -> List<Home> {
 
     // A town on the edge of an area can fall into two of them.
     if edit homes.last() is some(previous) and previous.place.is_within(areas.radius, home.place) {
-      previous.last = home.last
+      previous.source = home.source
     } else {
       homes.push(home)
     }
@@ -43,7 +48,7 @@ pub fn find(fixes: [Fix]) -> List<Home> {
   homes
 }
 
-// A home lasts until the next one is first seen, and the first also covers the time before it.
+// A home lasts until the next one takes over, and the first also covers the time before it.
 pub fn place_at(homes: [Home], picture: Size) -> Place? {
   claim (result is none) == homes.is_empty()
   claim every i, current in homes {
@@ -157,7 +162,7 @@ fn find_arrivals(sightings: [Sighting]) -> List<Size> {
 // Takes one fix a day, so that a busy afternoon across town doesn't move the house.
 fn home_of(fixes: [Fix]) -> Home {
   place = places.most_central(one_a_day(fixes).map(fix => fix.place)) else panic("a home has a fix")
-  Home { place, first: fixes[0].at, last: fixes[fixes.size - 1].at }
+  Home { place, first: fixes[0].at, source: :learned(fixes[fixes.size - 1].at) }
 }
 
 fn one_a_day(fixes: [Fix]) -> List<Fix> {

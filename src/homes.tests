@@ -9,6 +9,11 @@ fn stay(seen: Place, first_day: Int, end_day: Int, step: Int = 1) -> List<Shot> 
 
 fn homes_of(shots: [Shot]) -> List<Place> { find(roll_of(shots).fixes()).map(home => home.place) }
 
+fn Home.last(self) -> Size {
+  :learned(last) = @source else panic("these homes are learned")
+  last
+}
+
 test "without a location there's no home" { expect homes_of([shot(0s)]) == [] }
 
 test "a holiday with a thousand pictures doesn't outweigh a few at home" {
@@ -72,7 +77,7 @@ test "a move is dated by the first picture there, despite visits before and afte
 test "a weekend of house hunting isn't the move" {
   before = stay(london, 0, 350) + stay(paris, 350, 352) + stay(london, 352, 366)
   homes = find(roll_of(before + stay(paris, 366, 700)).fixes())
-  expect homes.map(home => (home.place, home.first, home.last))
+  expect homes.map(home => (home.place, home.first, home.last()))
     == [(london, 0, 365), (paris, 366, 699)]
 }
 
@@ -91,7 +96,7 @@ test "a move isn't put off so long that the new home lasts under 21 days" {
   }
 
   expect find(roll_of(shots).fixes()) is [_, new]
-    and shots[new.last].after - shots[new.first].after == day * 37
+    and shots[new.last()].after - shots[new.first].after == day * 37
 }
 
 // Each visit takes up to six days, with a picture on each. The two to five weeks at home between
@@ -117,7 +122,7 @@ test "short visits before and after a move don't change its date" (
   after = life_with_visits(paris, london, moving_day, visits_after) + stay(paris, 650, 1000, 7)
   homes = find(roll_of(before + after).fixes())
   expect homes.map(home => (home.place, home.first)) == [(london, 0), (paris, before.size)]
-  expect homes[0].last == before.size - 1
+  expect homes[0].last() == before.size - 1
 }
 
 test "a place that's visited every week isn't home" {
@@ -157,7 +162,7 @@ test "one busy day doesn't move the house" {
 test "a town that falls into two areas is one home" {
   (west, edge, beyond) = (place(0.0, 10.0), place(0.0, 10.22), place(0.0, 10.23))
   roll = roll_of([shot(0s, west)] + stay(edge, 1, 300) + stay(beyond, 300, 600))
-  expect find(roll.fixes()) == [Home { place: beyond, first: 0, last: 599 }]
+  expect find(roll.fixes()) == [Home { place: beyond, first: 0, source: :learned(599) }]
 
   // An earlier home in the west is the center of an area that ends between the two.
   later = stay(paris, 700, 1000) + stay(edge, 1000, 1300) + stay(beyond, 1300, 1600)
@@ -176,9 +181,9 @@ test "homes follow each other, and each is where its own pictures were" (
 
   homes = find(roll_of(shots).fixes())
   for i, home in homes {
-    expect shots[home.first..home.last + 1].any(taken => taken.place == home.place)
+    expect shots[home.first..home.last() + 1].any(taken => taken.place == home.place)
     if i > 0 {
-      expect homes[i - 1].last < home.first and homes[i - 1].place != home.place
+      expect homes[i - 1].last() < home.first and homes[i - 1].place != home.place
     }
   }
 }

@@ -14,8 +14,8 @@ import ./rolls { Roll }
 data Options {
   // CSV with the columns file, time, device, lat and lon (default: standard input)
   file: cli.FileOrDash?,
-  // your own lines of "split GROUP PICTURE" and "join GROUP PICTURE PICTURE", where GROUP is trip,
-  // occasion or burst
+  // your own lines of "split GROUP PICTURE", "join GROUP PICTURE PICTURE" and
+  // "home LAT,LON [DATE]", where GROUP is trip, occasion or burst
   edits: cli.File?,
   // how far down the list goes
   show: report.Detail = :pictures,

@@ -159,6 +159,71 @@ test "edits that can't stand give a message and no list" with scenarios {
   })
 }
 
+fn run_edited(roll: Str, lines: Str, options: Str = "") -> CommandResult {
+  write_file("edits", lines)
+  run_command("--edits edits {options}", input: roll)
+}
+
+const one_holiday = """
+  file,time,device,lat,lon
+  T10,2024-04-10 12:00:00,phone,35.68,139.69
+  T11,2024-04-11 12:00:00,phone,35.68,139.69
+  T12,2024-04-12 12:00:00,phone,35.68,139.69
+  """
+
+test "with a named home, a roll of one holiday is a trip" with scenarios {
+  with_tool(() => {
+    lines = "home 51.5,-0.12  # no picture was taken here\n"
+    expect run_edited(one_holiday, lines, "--show trips") == CommandResult {
+      stdout: """
+        Home at 51.5000,-0.1200
+        Trip 2024-04-10 to 2024-04-12 near 35.6800,139.6900, 9,560 km from home, 3 pictures, cover T11
+
+        """,
+    }
+
+    expect run_edited(one_holiday, "home 51.5,-0.12 2024-01-01\nhome 48.86,2.35 2024-01-01\n")
+      == refusal(1, "edits, line 2: the home on line 1 has the same date")
+  })
+}
+
+test "dated homes take over in turn, without cutting an evening" with scenarios {
+  with_tool(() => {
+    roll = """
+      file,time,device,lat,lon
+      L1,2024-05-01 12:00:00,phone,51.5,-0.12
+      F1,2024-05-10 12:00:00,phone,48.86,2.35
+      L2,2024-05-20 12:00:00,phone,51.5,-0.12
+      F2,2024-05-31 23:50:00,phone,48.86,2.35
+      F3,2024-06-01 00:10:00,phone,48.86,2.35
+      L3,2024-06-10 12:00:00,phone,51.5,-0.12
+      """
+    lines = "home 40.7,-74 2030-01-01\nhome 48.86,2.35 2024-06-01\nhome 51.5,-0.12 2024-05-15\n"
+    expect run_edited(roll, lines, "--show occasions") == CommandResult {
+      stdout: """
+        Home from 2024-05-15 at 51.5000,-0.1200
+        Home from 2024-06-01 at 48.8600,2.3500
+        Home from 2030-01-01 at 40.7000,-74.0000
+        Occasion 2024-05-01 12:00 near 51.5000,-0.1200, 1 picture, cover L1
+        Trip 2024-05-10 near 48.8600,2.3500, 342 km from home, 1 picture, cover F1
+          Occasion 2024-05-10 12:00 near 48.8600,2.3500, 1 picture, cover F1
+        Occasion 2024-05-20 12:00 near 51.5000,-0.1200, 1 picture, cover L2
+        Occasion 2024-05-31 23:50 to 2024-06-01 00:10 near 48.8600,2.3500, 2 pictures, cover F3
+        Trip 2024-06-10 near 51.5000,-0.1200, 342 km from home, 1 picture, cover L3
+          Occasion 2024-06-10 12:00 near 51.5000,-0.1200, 1 picture, cover L3
+
+        """,
+    }
+  })
+}
+
+test "named homes are listed even without a picture, the undated one first" with scenarios {
+  with_tool(() => {
+    expect run_edited("file,time\n", "home 3,4 0001-01-01\nhome 1,2").stdout
+      == "Home at 1.0000,2.0000\nHome from 0001-01-01 at 3.0000,4.0000\n"
+  })
+}
+
 test "a second file of edits is refused, and doesn't replace the first" with scenarios {
   with_tool(() => {
     write_file("mine", "split occasion b.jpg\n")

@@ -39,8 +39,13 @@ fn Report.add_line(edit self, depth: Size, line: Str) {
 fn Report.add_homes(edit self) {
   if @album.homes.is_empty() { @add_line(0, "Home unknown") }
   for home in @album.homes {
-    dates = dates_text(@pictures[home.first].local, @pictures[home.last].local)
-    @add_line(0, "Home {dates} near {home.place.text()}")
+    words = match home.source {
+      :learned(last) => "{dates_text(@pictures[home.first].local, @pictures[last].local)} near"
+      :named(some(date)) => "from {date} at"
+      :named(none) => "at"
+    }
+
+    @add_line(0, "Home {words} {home.place.text()}")
   }
 }
 
