@@ -40,3 +40,16 @@ pub fn Labels.of(self, at: Size) -> Str { @labels[at] }
 pub fn Labels.find(self, word: Str) -> List<Size> {
   @by_word.get(printf.replace_control_chars(word)) else []
 }
+
+// Keeps each label with its picture, when the picture at `at` has gone to `positions[at]`.
+pub fn Labels.follow(edit self, positions: [Size]) {
+  proved require rolls.is_reordering(positions, @labels.size)
+  claim every at, position in positions { @of(position) == (old self).of(at) }
+  claim every word: Text {
+    @find(word) == (old self).find(word).map(at => positions[at])
+  }
+
+  before = replace(edit @labels, List.filled(positions.size, ""))
+  for at, label in take before { @labels[positions[at]] = label }
+  for _, edit meant in @by_word { meant = meant.map(at => positions[at]) }
+}

@@ -43,3 +43,13 @@ test "a long label gives way to a picture that has it for a name" {
   expect labels.of(1) == "a@2024-05-04T10:00:00~3"
   expect labels.of(2) == "a@2024-05-04T10:00:00"
 }
+
+test "labels follow their pictures to a new order" {
+  var labels = labels_of([(:plain, false), (:plain, false), (:other, false)])
+  labels.follow([2, 0, 1])
+  for at, label in ["a@2024-05-04T10:00:00~2", "b", "a@2024-05-04T10:00:00"] {
+    expect labels.of(at) == label and labels.find(label) == [at]
+  }
+
+  expect labels.find("b@2024-05-04T10:00:00") == [1]
+}

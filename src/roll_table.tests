@@ -27,6 +27,13 @@ test "a flight west keeps its order, though the clock goes back" {
   expect roll.pictures.map(picture => picture.name) == ["takeoff", "landing"]
 }
 
+test "the roll says where each dated row went" {
+  roll = parse(
+    "file,time\nc,2024-05-04 09:00-07:00\nscan,\na,2024-05-04 16:00+09:00\nb,2024-05-04 10:00Z"
+  )
+  expect roll.positions == [2, 0, 1]
+}
+
 test "pictures at one instant go by device and name, whatever their clocks showed" {
   roll = parse("""
     file,time,device

@@ -20,7 +20,12 @@ pub data Picture {
   place: Place?,
 }
 
-pub type Roll { pub readonly pictures: List<Picture>, pub readonly undated: List<Text> }
+pub type Roll {
+  pub readonly pictures: List<Picture>,
+  pub readonly undated: List<Text>,
+  // For each record that the roll was made from, the position of its picture.
+  pub readonly positions: List<Size>,
+}
   claim is_in_order(@pictures)
 
 pub spec fn is_in_order(pictures: [Picture]) -> Bool {
@@ -29,50 +34,68 @@ pub spec fn is_in_order(pictures: [Picture]) -> Bool {
   }
 }
 
-pub fn Roll.new(take records: List<Record>, take undated: List<Text>) -> Roll {
-  claim result.pictures.size == (old records).size
+// Each of `count` things has a new position of its own.
+pub spec fn is_reordering(positions: [Size], count: Int) -> Bool {
+  positions.size == count and every j in 0..count {
+    positions[j] < count and every i in 0..j { positions[i] != positions[j] }
+  }
+}
+
+pub fn Roll.new(records: [Record], take undated: List<Text>) -> Roll {
+  claim result.pictures.size == records.size
 
   // No row is lost or repeated, and each keeps its name, its device, its clock and its location.
-  claim is_permutation(result.pictures.map(row_of_picture), (old records).map(row_of_record))
+  claim is_permutation(result.pictures.map(row_of_picture), records.map(row_of_record))
   claim is_permutation(result.undated, old undated)
 
   // A time that has an offset is taken at its word.
-  claim every record in old records {
+  claim every record in records {
     any picture in result.pictures { is_picture_of(picture, record) }
   }
 
   claim every picture in result.pictures {
-    any record in old records { is_picture_of(picture, record) }
+    any record in records { is_picture_of(picture, record) }
+  }
+
+  claim is_reordering(result.positions, records.size)
+  claim every row, record in records {
+    is_picture_of(result.pictures[result.positions[row]], record)
   }
 
   // Offsets are lent in order of the clocks. Ties don't depend on the order of the rows.
-  records.sort_by(record => {
+  by_clock = List.filled_by(records.size, row => Size(row)).sorted_by(row => {
+    record = records[row]
     (record.reading.local, record.device[..], record.name.size, record.name[..], record.details())
   })
 
-  offsets = clocks.offsets(records.map(record => record.reading))
-  var pictures = List.filled_by(records.size, at => {
-    record = records[at]
+  offsets = clocks.offsets(by_clock.map(row => records[row].reading))
+  timed = List.filled_by(records.size, at => {
+    (by_clock[at], records[by_clock[at]].reading.local - offsets[at])
+  })
+
+  // Clocks in different zones can show one instant, so ties are settled again. IMG_9 comes before
+  // IMG_10.
+  by_time = timed.sorted_by(((row, time)) => {
+    record = records[row]
+    (time, record.device[..], record.name.size, record.name[..])
+  })
+
+  pictures = by_time.map(((row, time)) => {
+    record = records[row]
     Picture {
       name: record.name,
       device: record.device,
-      time: record.reading.local - offsets[at],
+      time,
       local: record.reading.local,
       has_offset: record.reading.offset is not none,
       place: record.place,
     }
   })
 
-  prove pictures.map(row_of_picture) == records.map(row_of_record)
-  proof permutation_map(records, old records, row_of_record)
+  var positions = List.filled(records.size, Size(0))
+  for at, (row, _) in by_time { positions[row] = at }
 
-  // Clocks in different zones can show one instant, so ties are settled again. IMG_9 comes before
-  // IMG_10.
-  pictures.sort_by(picture => {
-    (picture.time, picture.device[..], picture.name.size, picture.name[..])
-  })
-
-  Roll { pictures, undated: undated.sorted() }
+  Roll { pictures, undated: undated.sorted(), positions }
 }
 
 // What the table says of a picture, apart from its offset.
