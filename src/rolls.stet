@@ -20,6 +20,17 @@ pub data Picture {
   place: Place?,
 }
 
+// The row that it was made from. A guessed offset is left out, to be guessed again.
+pub fn Picture.record(self) -> Record {
+  offset = if @has_offset { @local - @time } else { none }
+  Record {
+    name: @name,
+    device: @device,
+    reading: clocks.Reading { local: @local, offset },
+    place: @place,
+  }
+}
+
 pub type Roll {
   pub readonly pictures: List<Picture>,
   pub readonly undated: List<Text>,

@@ -1,0 +1,94 @@
+// The owner's corrections to clocks that were wrong.
+import ./clocks { Reading }
+import ./rolls { Picture, Roll }
+
+// Shifts a device's pictures from `one` to `other`, by the clock times in the table. `line` is
+// where the owner wrote so.
+pub data Correction { shift: Duration, one: Size, other: Size, line: Int }
+
+pub type Reason = different_devices | already_shifted(at: Size, line: Int) | outside_years(at: Size)
+pub data Refusal { line: Int, reason: Reason }
+
+const start_of_year_1: Moment = Moment.from_seconds(-62_135_596_800)
+const end_of_year_9999: Moment = Moment.from_seconds(253_402_300_800)
+
+// The result's `positions` say where each picture of `roll` went.
+pub fn apply(roll: Roll, corrections: [Correction]) -> Roll {
+  require corrections.all(each_one => max(each_one.one, each_one.other) < roll.pictures.size)
+  claim succeeds == are_allowed(corrections, roll.pictures)
+
+  // No picture is lost or repeated, and only its time can change.
+  claim if succeeds {
+    result.pictures.size == roll.pictures.size
+      and rolls.is_reordering(result.positions, roll.pictures.size)
+      and is_permutation(result.undated, roll.undated)
+      and every at, before in roll.pictures {
+        is_corrected(result.pictures[result.positions[at]], before, corrections, roll.pictures)
+      }
+  }
+
+  pictures = roll.pictures
+  var records = pictures.map(picture => picture.record())
+  var shifted_by: List<Int?> = List.filled(pictures.size, none)
+  for Correction { shift, one, other, line } in corrections {
+    (a, b) = (pictures[one], pictures[other])
+    if a.device != b.device { fail Refusal { line, reason: :different_devices } }
+    (earliest, latest) = (min(a.local, b.local), max(a.local, b.local))
+    for at, picture in pictures {
+      if not (earliest <= picture.local <= latest and picture.device == a.device) { continue }
+      if shifted_by[at] is some(earlier) {
+        fail Refusal { line, reason: :already_shifted(at, earlier) }
+      }
+
+      local = picture.local + shift
+      if not (start_of_year_1 <= local < end_of_year_9999) {
+        fail Refusal { line, reason: :outside_years(at) }
+      }
+
+      records[at].reading = Reading { local, offset: none }
+      shifted_by[at] = line
+    }
+  }
+
+  Roll(records, roll.undated)
+}
+
+spec fn covers(correction: Correction, picture: Picture, pictures: [Picture]) -> Bool {
+  one = pictures.get(correction.one) else return false
+  other = pictures.get(correction.other) else return false
+  picture.device == one.device
+    and (one.local <= picture.local <= other.local or other.local <= picture.local <= one.local)
+}
+
+// Each is for one device, no picture is covered twice, and no time leaves the years 0001 to 9999.
+spec fn are_allowed(corrections: [Correction], pictures: [Picture]) -> Bool {
+  every j, correction in corrections {
+    pictures.get(correction.one)?.device == pictures.get(correction.other)?.device
+      and every picture in pictures {
+        if covers(correction, picture, pictures) {
+          start_of_year_1 <= picture.local + correction.shift < end_of_year_9999
+            and every i in 0..j { not covers(corrections[i], picture, pictures) }
+        }
+      }
+  }
+}
+
+// A picture that's covered moves by just that shift, and has no offset. Any other keeps its clock
+// time, and its offset if it had one.
+spec fn is_corrected(
+  after: Picture,
+  before: Picture,
+  corrections: [Correction],
+  pictures: [Picture],
+) -> Bool {
+  (after.name, after.device, after.place) == (before.name, before.device, before.place)
+    and (every correction in corrections {
+      if covers(correction, before, pictures) {
+        after.local - before.local == correction.shift and not after.has_offset
+      }
+    })
+    and ((any correction in corrections { covers(correction, before, pictures) })
+      or (after.local == before.local
+        and after.has_offset == before.has_offset
+        and (not before.has_offset or after.time == before.time)))
+}
