@@ -58,6 +58,21 @@ GROUP is `trip`, `occasion` or `burst`. Quote a name as in a shell, and begin a 
 split inside a join of the same or a smaller kind of group is refused, and so is a name that doesn't
 mean exactly one dated picture.
 
+## Correcting a clock
+If a camera was left on home time, or was just wrong, add a line to the edits:
+
+    clock +9:00 DSC_100.NEF DSC_480.NEF
+
+It shifts every picture of their device whose clock time in the table is between those two pictures'
+times, inclusive. They may come in either order, or be the same picture. Pictures without a device
+count as one device. The shift is a sign, any number of hours, `:MM` and perhaps `:SS`.
+
+A shifted picture is grouped, located and printed as if the table had the corrected time with no
+offset, even if its row had one. Its label keeps the table's time, so your splits and joins still mean
+the same pictures, and they apply to the corrected order. A clock line is refused if its pictures are
+from different devices, if another covers one of the same pictures, or if a time would leave the
+years 0001 to 9999.
+
 ## Naming your home
 If the wrong place is taken for home, name yours in the edits. Then none is learned from the pictures.
 

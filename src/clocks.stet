@@ -27,6 +27,27 @@ fn with_iso_date(text: Str) -> Text {
   if date.contains("T") { text } else { "{date.replace(":", "-")} {rest}" }
 }
 
+// Reads a sign, any number of hours, `:MM` and perhaps `:SS`. Hours that are too many for a
+// Duration give the longest one, which takes any time out of the years that can be written.
+pub fn parse_shift(text: Str) -> Duration? {
+  unsigned = try (text.strip_prefix("+") else text.strip_prefix("-"))
+  (hours, minutes, seconds) = match unsigned.split(':').list() {
+    [hh, mm] => (hh, mm, "00")
+    [hh, mm, ss] => (hh, mm, ss)
+    else => return none
+  }
+
+  length = (try hours.bytes.parse_size_clamped()) * 1h
+    + (try sixtieths(minutes)) * 1m
+    + (try sixtieths(seconds)) * 1s
+  if text.starts_with("-") { -length } else { length }
+}
+
+fn sixtieths(digits: Str) -> Int? {
+  number = try digits.parse_digits(10)
+  if digits.size == 2 and number < 60 { number } else { none }
+}
+
 // Returns an offset for each reading. They have to be in order of their local times.
 //
 // A phone usually records its offset and a camera doesn't, so a reading without one takes its

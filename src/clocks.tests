@@ -53,3 +53,15 @@ test "a second passes across midnight, and no more" {
   first = parse(before) else panic("it's a time")
   expect parse(after) == Reading { ..first, local: first.local + 1s }
 }
+
+test "a shift's sign covers its minutes and seconds, and it may have any number of hours" {
+  expect parse_shift(each("+9:00", "+09:00:00", "+0000000000000000000000009:00")) == 9h
+  expect parse_shift("-0:02:30") == -150s
+  expect parse_shift("+87600:59:59") == 87601h - 1s
+}
+
+test "a shift needs a sign, and two digits under 60 for its minutes and seconds" {
+  expect parse_shift(each("", "+", "9:00", "+9", "+:00", "+-9:00", "--9:00", "+9.5:00")) is none
+  digits = each("", "0", "000", "60", "+1", "-1", "1.", "00:00:00")
+  expect parse_shift("{each("+9:", "+9:00:")}{digits}") is none
+}

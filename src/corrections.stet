@@ -50,7 +50,7 @@ pub fn apply(roll: Roll, corrections: [Correction]) -> Roll {
     }
   }
 
-  Roll(records, roll.undated)
+  Roll(records, copy roll.undated)
 }
 
 spec fn covers(correction: Correction, picture: Picture, pictures: [Picture]) -> Bool {

@@ -1,22 +1,71 @@
 // Reads the owner's edits. An edit that can't be applied is a mistake, and is never skipped.
 import shlex
 import time { Date }
+import ./clocks
+import ./corrections { Correction, Refusal }
 import ./edits { Contradiction, Edits, Join, Level, Split }
 import ./labels { Labels }
 import ./named_homes { NamedHome, NamedHomes, SameDate }
 import ./places { Place }
 import ./roll_table { BadLine }
+import ./rolls { Roll }
 import ./spans { Span }
 
-pub fn parse(text: Str, labels: Labels) -> Edits {
-  var splits = List<Split>(), joins = List<Join>(), homes = NamedHomes.empty()
-  with_lf = text.trim_prefix("\u{feff}").replace("\r\n", "\n").replace("\r", "\n")
-  for index, content in with_lf.lines() {
+// Applies the clock lines to the roll, and returns the other edits, which go by its corrected
+// order.
+pub fn apply(text: Str, edit roll: Roll, edit labels: Labels) -> Edits {
+  lines = text.trim_prefix("\u{feff}")
+    .replace("\r\n", "\n")
+    .replace("\r", "\n")
+    .lines()
+    .map(content => shlex.split(content, skip_comments: true))
+
+  clock_lines = parse_clocks(lines, labels)
+  if not clock_lines.is_empty() {
+    roll = corrections.apply(roll, clock_lines) catch e { fail explain(e, labels) }
+    labels.follow(roll.positions)
+  }
+
+  parse_others(lines, labels)
+}
+
+// A line's words, or none if a quote isn't closed.
+type Words = List<Text>?
+
+fn parse_clocks(lines: [Words], labels: Labels) -> List<Correction> {
+  var found = List<Correction>()
+  for index, words in lines {
     line = index + 1
-    words = shlex.split(content, skip_comments: true)
-      else fail BadLine { line, message: "a quote isn't closed" }
+    some(["clock", shift, one, other]) = words else continue
+    found.push(Correction {
+      shift: clocks.parse_shift(shift)
+        else fail BadLine { line, message: "\"{shift}\" isn't a shift such as +9:00 or -0:02:30" },
+      one: find(labels, one, line),
+      other: find(labels, other, line),
+      line,
+    })
+  }
+
+  found
+}
+
+fn explain(refusal: Refusal, labels: Labels) -> BadLine {
+  message = match refusal.reason {
+    :different_devices => "these pictures are from different devices"
+    :already_shifted(at, line) => "the clock on line {line} covers {labels.of(at)} too"
+    :outside_years(at) => "{labels.of(at)} would leave the years 0001 to 9999"
+  }
+
+  BadLine { line: refusal.line, message }
+}
+
+fn parse_others(lines: [Words], labels: Labels) -> Edits {
+  var splits = List<Split>(), joins = List<Join>(), homes = NamedHomes.empty()
+  for index, content in lines {
+    line = index + 1
+    words = content else fail BadLine { line, message: "a quote isn't closed" }
     match words {
-      [] => {}
+      [] | ["clock", _, _, _] => {}
       ["split", group, picture] => {
         splits.push(Split {
           level: parse_level(group, line),
@@ -33,7 +82,7 @@ pub fn parse(text: Str, labels: Labels) -> Edits {
       ["home", place, date] => add_home(edit homes, place, parse_date(date, line), line)
       else => fail BadLine {
         line,
-        message: `expected "split GROUP PICTURE", "join GROUP PICTURE PICTURE" or "home LAT,LON [DATE]"`,
+        message: `expected "split GROUP PICTURE", "join GROUP PICTURE PICTURE", "clock SHIFT PICTURE PICTURE" or "home LAT,LON [DATE]"`,
       }
     }
   }

@@ -1,6 +1,6 @@
 import ./roll_table
 
-const roll = """
+const small_roll = """
   file,time
   a,2024-05-04 10:00
   my cat,2024-05-04 11:00
@@ -9,7 +9,11 @@ const roll = """
   scan,
   """
 
-fn edits_of(text: Str) -> Edits { parse(text, Labels(roll_table.parse(roll).pictures)) }
+fn edits_of(text: Str) -> Edits {
+  var roll = roll_table.parse(small_roll)
+  var labels = Labels(roll.pictures)
+  apply(text, edit roll, edit labels)
+}
 
 fn problem(text: Str) -> Text {
   _ = edits_of(text) catch BadLine(e) { return "{e.line}: {e.message}" }
@@ -49,7 +53,26 @@ test "a line that isn't an edit is reported" {
       "home",
       "home 1,2 2024-06-01 a",
     )
-  ) == `1: expected "split GROUP PICTURE", "join GROUP PICTURE PICTURE" or "home LAT,LON [DATE]"`
+  )
+    == `1: expected "split GROUP PICTURE", "join GROUP PICTURE PICTURE", "clock SHIFT PICTURE PICTURE" or "home LAT,LON [DATE]"`
+}
+
+test "a clock line that can't be read or applied is reported" {
+  expect problem(each("clock +1:00 a", "clock +1:00 a a a")).starts_with("1: expected")
+  expect problem("\nclock 9:00 a a") == `2: "9:00" isn't a shift such as +9:00 or -0:02:30`
+  expect problem("clock +9:00 a scan") == `1: no dated picture is called "scan"`
+  expect problem("clock {each("+", "-")}{each("80000000", "9".repeat(30))}:00 a a")
+    == "1: a would leave the years 0001 to 9999"
+}
+
+test "a split is refused if the corrected order puts it inside a join, and only then" {
+  lines = "split trip twin@2024-05-04T13:00:00\njoin trip a 'my cat'\n"
+  expect problem(lines) == "none"
+  expect problem(lines + "clock +2:30 'my cat' 'my cat'")
+    == "1: this split is inside the join on line 2"
+  expect problem(
+    "split trip 'my cat'\njoin trip a twin@2024-05-04T12:00:00\nclock +1:30 'my cat' 'my cat'"
+  ) == "none"
 }
 
 test "a home that can't be read is reported" {

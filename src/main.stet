@@ -14,8 +14,9 @@ import ./rolls { Roll }
 data Options {
   // CSV with the columns file, time, device, lat and lon (default: standard input)
   file: cli.FileOrDash?,
-  // your own lines of "split GROUP PICTURE", "join GROUP PICTURE PICTURE" and
-  // "home LAT,LON [DATE]", where GROUP is trip, occasion or burst
+  // your own lines of "split GROUP PICTURE", "join GROUP PICTURE PICTURE",
+  // "clock +H:MM[:SS] PICTURE PICTURE" and "home LAT,LON [DATE]", where GROUP is trip, occasion or
+  // burst
   edits: cli.File?,
   // how far down the list goes
   show: report.Detail = :pictures,
@@ -47,15 +48,20 @@ fn read_roll(file: cli.File?) -> Roll {
   roll_table.parse(text) catch e { fail mistake_in(name, e) }
 }
 
-fn read_edits(file: cli.File, labels: Labels) -> Edits {
+fn read_edits(file: cli.File, edit roll: Roll, edit labels: Labels) -> Edits {
   text = read_text(file.path(), file.text())
-  edits_file.parse(text, labels) catch e { fail mistake_in(file.text(), e) }
+  edits_file.apply(text, edit roll, edit labels) catch e { fail mistake_in(file.text(), e) }
 }
 
 fn run(options: Options) {
-  roll = read_roll(options.file?.file())
-  labels = Labels(roll.pictures)
-  edits = if options.edits is some(file) { read_edits(file, labels) } else { Edits.empty() }
+  var roll = read_roll(options.file?.file())
+  var labels = Labels(roll.pictures)
+  edits = if options.edits is some(file) {
+    read_edits(file, edit roll, edit labels)
+  } else {
+    Edits.empty()
+  }
+
   list = report.render(roll, labels, albums.arrange(roll, edits), options.show)
   io.with_stdout(add => add(list)) catch e {
     fail Failure { exit_code: output_lost, message: "the output is incomplete: {e.text()}" }
