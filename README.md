@@ -102,6 +102,16 @@ the same date are refused, and so are two without one, and a place of 0,0.
 - **A cover** is the middle frame of a burst. An occasion takes its longest burst's, and a trip takes
   that of its occasion with the most bursts and single pictures.
 
+## Limits
+A time without an offset takes that of its neighbors by the clock. Where that guess is wrong, an
+occasion can be cut up, and no picture is listed as doubtful. There are two such cases to look for:
+- **A day that comes twice,** as after a flight east over the date line. Write the offsets into that
+  day's rows of the table. A clock line can't give a picture an offset. Or join and split the
+  occasions by hand, which mends the groups but not the borrowed locations.
+- **A camera that writes its home offset** while you're abroad, which its neighbors then take. Give its
+  pictures from that trip a clock line, which drops the offset. Use `+0:00` if its clock showed the
+  local time, and the difference, such as `+9:00`, if that was left on home time too.
+
 ## What's proved
 The proofs begin with the rows and the edits as they were read, and end with the groups in memory.
 They hold for any roll and any edits that were accepted, in a run that doesn't crash.

@@ -322,6 +322,52 @@ test "two clock lines can't cover one picture" with scenarios {
   })
 }
 
+// For each occasion, the labels of its pictures.
+fn occasions_in(ran: CommandResult) -> Text {
+  occasions = ran.stdout.split_text("Occasion").list()[1..].map(occasion => {
+    occasion.lines()[1..].filter_map(line => line.words().get(1)).join(" ")
+  })
+
+  occasions.join("; ")
+}
+
+test "on a day that comes twice, offsets in the table or a join mend an occasion" with scenarios {
+  with_tool(() => {
+    roll = """
+      file,time,device
+      sydney,2024-05-04 10:00+10:00,phone
+      a,2024-05-04 10:05,camera
+      b,2024-05-04 10:25,camera
+      los_angeles,2024-05-04 10:30-07:00,phone
+      """
+    expect occasions_in(run_edited(roll, "")) == "sydney a; b los_angeles"
+    expect occasions_in(run_edited(roll.replace(",camera", "+10:00,camera"), ""))
+      == "sydney a b; los_angeles"
+    expect occasions_in(run_edited(roll, "join occasion a b\nsplit occasion los_angeles"))
+      == "sydney a b; los_angeles"
+  })
+}
+
+test "a clock line mends an occasion beside a camera that writes its home offset" with scenarios {
+  with_tool(() => {
+    (written, shift, unmended) = each(
+      ("10:30+01:00", "+0:00", "a; b tokyo c; d e"),
+      ("02:30+01:00", "+8:00", "b tokyo c d e; a"),
+    )
+    roll = """
+      file,time,device
+      a,2024-05-04 05:00,compact
+      b,2024-05-04 09:50,compact
+      tokyo,2024-05-04 10:00+09:00,phone
+      c,2024-05-04 10:05,compact
+      d,2024-05-04 10:25,compact
+      e,2024-05-04 {written},reflex
+      """
+    expect occasions_in(run_edited(roll, "")) == unmended
+    expect occasions_in(run_edited(roll, "clock {shift} e e")) == "a; b tokyo c d e"
+  })
+}
+
 test "a second file of edits is refused, and doesn't replace the first" with scenarios {
   with_tool(() => {
     write_file("mine", "split occasion b.jpg\n")
