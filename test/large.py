@@ -107,6 +107,26 @@ with open("edits.txt", "w") as file:
 edited = {frozenset(names) for names in groups(run(rows, "--edits", "edits.txt"), "Occasion")}
 assert all(frozenset(a[1:] + b) in edited for a, b in pairs)
 
+# Set the reflex back nine hours, and correct it by a line for each trip. Name the homes too.
+reflex = {row.split(",")[0]: row.split(",")[1] for row in rows if row.startswith("reflex")}
+wrong = [row for row in rows if not row.startswith("reflex")]
+for name, written in reflex.items():
+    local = datetime.datetime.strptime(written, "%Y:%m:%d %H:%M:%S") - datetime.timedelta(hours=9)
+    wrong.append(f"{name},{local},reflex,,")
+with open("edits.txt", "w") as file:
+    for trip in true_trips:
+        if names := sorted(trip & reflex.keys(), key=reflex.get):
+            file.write(f"clock +9:00 {names[0]} {names[-1]}\n")
+assert run(wrong) != output
+assert run(wrong, "--edits", "edits.txt") == output
+with open("edits.txt", "a") as file:
+    for number, (lat, lon, _) in enumerate(HOMES):
+        moved = FIRST_DAY + datetime.timedelta(days=number * DAYS_PER_HOME)
+        file.write(f"home {lat},{lon} {moved:%Y-%m-%d}\n")
+named = run(wrong, "--edits", "edits.txt")
+assert named.startswith("Home from 2015-01-01 at 51.5074,-0.1278\n")
+assert [frozenset(trip) for trip in groups(named, "Trip")] == true_trips
+
 # The slowest rolls: every picture a witness for every other, and every picture in a new area.
 crowded = [f"{n},2024-05-04 10:00,{n % 3},{'51.5,-0.1' if n % 2 else ','}" for n in range(50_000)]
 assert run(crowded).count(", from ") == 25_000
