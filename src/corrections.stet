@@ -30,11 +30,29 @@ pub fn apply(roll: Roll, corrections: [Correction]) -> Roll {
   pictures = roll.pictures
   var records = pictures.map(picture => picture.record())
   var shifted_by: List<Int?> = List.filled(pictures.size, none)
-  for Correction { shift, one, other, line } in corrections {
+  for done, correction in corrections {
+    invariant records.size == pictures.size and shifted_by.size == pictures.size
+    invariant every j in 0..done { is_allowed(j, corrections, pictures) }
+    invariant every k, picture in pictures {
+      is_up_to_date(records[k], shifted_by[k], picture, done, corrections, pictures)
+    }
+
+    Correction { shift, one, other, line } = correction
+    prove is_allowed(done, corrections, pictures) or not are_allowed(corrections, pictures)
     (a, b) = (pictures[one], pictures[other])
     if a.device != b.device { fail Refusal { line, reason: :different_devices } }
     (earliest, latest) = (min(a.local, b.local), max(a.local, b.local))
     for at, picture in pictures {
+      invariant records.size == pictures.size and shifted_by.size == pictures.size
+      invariant every k in 0..at { may_shift(done, pictures[k], corrections, pictures) }
+      invariant every k in 0..at {
+        is_up_to_date(records[k], shifted_by[k], pictures[k], done + 1, corrections, pictures)
+      }
+
+      invariant every k in at..pictures.size {
+        is_up_to_date(records[k], shifted_by[k], pictures[k], done, corrections, pictures)
+      }
+
       if not (earliest <= picture.local <= latest and picture.device == a.device) { continue }
       if shifted_by[at] is some(earlier) {
         fail Refusal { line, reason: :already_shifted(at, earlier) }
@@ -62,15 +80,46 @@ spec fn covers(correction: Correction, picture: Picture, pictures: [Picture]) ->
 
 // Each is for one device, no picture is covered twice, and no time leaves the years 0001 to 9999.
 spec fn are_allowed(corrections: [Correction], pictures: [Picture]) -> Bool {
-  every j, correction in corrections {
-    pictures.get(correction.one)?.device == pictures.get(correction.other)?.device
-      and every picture in pictures {
-        if covers(correction, picture, pictures) {
-          start_of_year_1 <= picture.local + correction.shift < end_of_year_9999
-            and every i in 0..j { not covers(corrections[i], picture, pictures) }
-        }
+  every j in 0..corrections.size { is_allowed(j, corrections, pictures) }
+}
+
+spec fn is_allowed(j: Int, corrections: [Correction], pictures: [Picture]) -> Bool {
+  correction = corrections.get(j) else return false
+  pictures.get(correction.one)?.device == pictures.get(correction.other)?.device
+    and every picture in pictures { may_shift(j, picture, corrections, pictures) }
+}
+
+spec fn may_shift(
+  j: Int,
+  picture: Picture,
+  corrections: [Correction],
+  pictures: [Picture],
+) -> Bool {
+  correction = corrections.get(j) else return false
+  not covers(correction, picture, pictures)
+    or (start_of_year_1 <= picture.local + correction.shift < end_of_year_9999
+      and every i in 0..j { not covers(corrections[i], picture, pictures) })
+}
+
+// The picture's record, after the first `done` corrections.
+spec fn is_up_to_date(
+  record: rolls.Record,
+  shifted_by: Int?,
+  picture: Picture,
+  done: Int,
+  corrections: [Correction],
+  pictures: [Picture],
+) -> Bool {
+  done <= corrections.size
+    and (record.name, record.device, record.place) == (picture.name, picture.device, picture.place)
+    and (shifted_by is not none) == (any i in 0..done { covers(corrections[i], picture, pictures) })
+    and (shifted_by is not none or record.reading == picture.record().reading)
+    and every i in 0..done {
+      if covers(corrections[i], picture, pictures) {
+        record.reading.local - picture.local == corrections[i].shift
+          and record.reading.offset is none
       }
-  }
+    }
 }
 
 // A picture that's covered moves by just that shift, and has no offset. Any other keeps its clock

@@ -5,13 +5,27 @@ import ./clocks
 import ./rolls { Picture }
 
 pub type Labels { labels: List<Text>, by_word: Map<Text, List<Size>> }
+  claim are_below(@labels.size, @by_word)
+
+spec fn are_below(count: Int, by_word: Map<Text, List<Size>>) -> Bool {
+  every _, meant in by_word {
+    every at in meant { at < count }
+  }
+}
 
 pub fn Labels.new(pictures: [Picture]) -> Labels {
   // Names are told apart as they're printed.
   names = pictures.map(picture => printf.replace_control_chars(picture.name))
   var by_word = Map<Text, List<Size>>(), twins = Map<Text, Int>(), long_labels = List<Text>()
-  for at, name in names { by_word.get_or_insert(name, []).push(at) }
+  for at, name in names {
+    invariant are_below(pictures.size, by_word)
+
+    by_word.get_or_insert(name, []).push(at)
+  }
+
   for at, picture in pictures {
+    invariant are_below(pictures.size, by_word)
+
     timed = "{names[at]}@{clocks.date_text(picture.local)}T{clocks.second_text(picture.local)}"
 
     // It may be taken by a twin, or be another picture's own name.
@@ -43,7 +57,8 @@ pub fn Labels.find(self, word: Str) -> List<Size> {
 
 // Keeps each label with its picture, when the picture at `at` has gone to `positions[at]`.
 pub fn Labels.follow(edit self, positions: [Size]) {
-  proved require rolls.is_reordering(positions, @labels.size)
+  require positions.size == @labels.size
+  proved require rolls.is_reordering(positions, positions.size)
   claim every at, position in positions { @of(position) == (old self).of(at) }
   claim every word: Text {
     @find(word) == (old self).find(word).map(at => positions[at])
@@ -51,5 +66,8 @@ pub fn Labels.follow(edit self, positions: [Size]) {
 
   before = replace(edit @labels, List.filled(positions.size, ""))
   for at, label in take before { @labels[positions[at]] = label }
+  spec before_move = @by_word
   for _, edit meant in @by_word { meant = meant.map(at => positions[at]) }
+  prove every word: Text { @by_word.has(word) == before_move.has(word) }
+  prove every word, meant in before_move { @by_word[word] == meant.map(at => positions[at]) }
 }

@@ -73,25 +73,8 @@ pub fn Roll.new(records: [Record], take undated: List<Text>) -> Roll {
     is_picture_of(result.pictures[result.positions[row]], record)
   }
 
-  // Offsets are lent in order of the clocks. Ties don't depend on the order of the rows.
-  by_clock = List.filled_by(records.size, row => Size(row)).sorted_by(row => {
-    record = records[row]
-    (record.reading.local, record.device[..], record.name.size, record.name[..], record.details())
-  })
-
-  offsets = clocks.offsets(by_clock.map(row => records[row].reading))
-  timed = List.filled_by(records.size, at => {
-    (by_clock[at], records[by_clock[at]].reading.local - offsets[at])
-  })
-
-  // Clocks in different zones can show one instant, so ties are settled again. IMG_9 comes before
-  // IMG_10.
-  by_time = timed.sorted_by(((row, time)) => {
-    record = records[row]
-    (time, record.device[..], record.name.size, record.name[..])
-  })
-
-  pictures = by_time.map(((row, time)) => {
+  order = in_order_of_time(records)
+  pictures = order.map(((row, time)) => {
     record = records[row]
     Picture {
       name: record.name,
@@ -103,10 +86,75 @@ pub fn Roll.new(records: [Record], take undated: List<Text>) -> Roll {
     }
   })
 
-  var positions = List.filled(records.size, Size(0))
-  for at, (row, _) in by_time { positions[row] = at }
+  rows = order.map(timed => timed.0)
+  positions = positions_of(rows)
+  spec all_rows = List.filled_by(records.size, row => Size(row))
+  prove pictures.map(row_of_picture) == rows.map(row => row_of_record(records[row]))
+  prove records.map(row_of_record) == all_rows.map(row => row_of_record(records[row]))
+  proof permutation_map(rows, all_rows, row => row_of_record(records[row]))
+  prove every at, picture in pictures { is_picture_of(picture, records[rows[at]]) }
+  prove every row, record in records { is_picture_of(pictures[positions[row]], record) }
 
   Roll { pictures, undated: undated.sorted(), positions }
+}
+
+// Each record's position in `records`, and its time.
+fn in_order_of_time(records: [Record]) -> List<(Size, Moment)> {
+  claim result.size == records.size
+  claim is_permutation(result.map(timed => timed.0), List.filled_by(records.size, row => Size(row)))
+  claim every j in 0..result.size {
+    every i in 0..j { result[i].1 <= result[j].1 }
+  }
+
+  claim every timed in result {
+    records.get(timed.0) is some(record)
+      and (record.reading.offset is not some(offset) or timed.1 == record.reading.local - offset)
+  }
+
+  // Offsets are lent in order of the clocks. Ties don't depend on the order of the rows.
+  by_clock = List.filled_by(records.size, row => Size(row)).sorted_by(row => {
+    record = records[row]
+    (record.reading.local, record.device[..], record.name.size, record.name[..], record.details())
+  })
+
+  offsets = clocks.offsets(by_clock.map(row => records[row].reading))
+  order = List.filled_by(records.size, at => {
+    (by_clock[at], records[by_clock[at]].reading.local - offsets[at])
+  })
+
+  spec unsorted = order
+  prove unsorted.map(timed => timed.0) == by_clock
+
+  // Clocks in different zones can show one instant, so ties are settled again. IMG_9 comes before
+  // IMG_10.
+  by_time = order.sorted_by(((row, time)) => {
+    record = records[row]
+    (time, record.device[..], record.name.size, record.name[..])
+  })
+
+  proof permutation_map(by_time, unsorted, timed => timed.0)
+  by_time
+}
+
+// Where each number is in `rows`.
+fn positions_of(rows: [Size]) -> List<Size> {
+  proved require is_permutation(rows, List.filled_by(rows.size, row => Size(row)))
+  claim is_reordering(result, rows.size)
+  claim every row, at in result { rows[at] == row }
+
+  var positions = List.filled(rows.size, Size(0))
+  for at, row in rows {
+    invariant positions.size == rows.size and every i in 0..at {
+      positions[rows[i]] < at and rows[positions[rows[i]]] == rows[i]
+    }
+
+    positions[row] = at
+  }
+
+  spec all_rows = List.filled_by(rows.size, row => Size(row))
+  proof permutation_has_same_items(rows, all_rows)
+  prove every row in 0..rows.size { all_rows[row] == row and rows.has(Size(row)) }
+  positions
 }
 
 // What the table says of a picture, apart from its offset.
