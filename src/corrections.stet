@@ -31,7 +31,6 @@ pub fn apply(roll: Roll, corrections: [Correction]) -> Roll {
   var records = pictures.map(picture => picture.record())
   var shifted_by: List<Int?> = List.filled(pictures.size, none)
   for done, correction in corrections {
-    invariant records.size == pictures.size and shifted_by.size == pictures.size
     invariant every j in 0..done { is_allowed(j, corrections, pictures) }
     invariant every k, picture in pictures {
       is_up_to_date(records[k], shifted_by[k], picture, done, corrections, pictures)
@@ -43,7 +42,6 @@ pub fn apply(roll: Roll, corrections: [Correction]) -> Roll {
     if a.device != b.device { fail Refusal { line, reason: :different_devices } }
     (earliest, latest) = (min(a.local, b.local), max(a.local, b.local))
     for at, picture in pictures {
-      invariant records.size == pictures.size and shifted_by.size == pictures.size
       invariant every k in 0..at { may_shift(done, pictures[k], corrections, pictures) }
       invariant every k in 0..at {
         is_up_to_date(records[k], shifted_by[k], pictures[k], done + 1, corrections, pictures)

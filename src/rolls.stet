@@ -92,8 +92,6 @@ pub fn Roll.new(records: [Record], take undated: List<Text>) -> Roll {
   prove pictures.map(row_of_picture) == rows.map(row => row_of_record(records[row]))
   prove records.map(row_of_record) == all_rows.map(row => row_of_record(records[row]))
   proof permutation_map(rows, all_rows, row => row_of_record(records[row]))
-  prove every at, picture in pictures { is_picture_of(picture, records[rows[at]]) }
-  prove every row, record in records { is_picture_of(pictures[positions[row]], record) }
 
   Roll { pictures, undated: undated.sorted(), positions }
 }
@@ -151,9 +149,6 @@ fn positions_of(rows: [Size]) -> List<Size> {
     positions[row] = at
   }
 
-  spec all_rows = List.filled_by(rows.size, row => Size(row))
-  proof permutation_has_same_items(rows, all_rows)
-  prove every row in 0..rows.size { all_rows[row] == row and rows.has(Size(row)) }
   positions
 }
 
