@@ -46,7 +46,7 @@ It's CSV in UTF-8, with a header and rows in any order. Other columns are ignore
 A lone `-` counts as blank, except as a file's name.
 
 ## Splits and joins
-Keep your corrections in a file, one on each line, and pass it on every run:
+Keep your edits in a file, one on each line and in any order, and pass it on every run:
 
     tmp/main examples/roll.csv --edits examples/edits.txt --show bursts
 
@@ -117,6 +117,13 @@ The proofs begin with the rows and the edits as they were read, and end with the
 They hold for any roll and any edits that were accepted, in a run that doesn't crash.
 - Each dated row becomes exactly one picture, with its name, device, clock time and own location.
   The pictures are in order of time, and a time that has an offset is placed by that offset.
+- A clock line moves the clock times of just the pictures that it covers, once, by just its shift, and
+  drops their offsets. The others keep their clock times and their own offsets. No picture is lost, or
+  changes its name, device or own location. Clock lines that were read are refused just for the three
+  reasons above, though where the years 0001 to 9999 begin and end is only tested. From here on, the
+  pictures are the corrected ones.
+- When labels are moved to the corrected order, each still means the same picture. That splits and
+  joins are looked up by the moved labels is only tested.
 - Every dated picture is in exactly one occasion, and in one of its bursts or alone. No burst crosses
   an occasion's edge, and no occasion crosses a trip's. Occasions and trips are in order, trips don't
   overlap, and looking up an occasion's trip finds the one that it's in.
@@ -132,8 +139,11 @@ They hold for any roll and any edits that were accepted, in a run that doesn't c
   those. That it's the most central is only tested.
 - An occasion over 50 km from the home of its time is on a trip, and one that's nearer isn't, unless
   you joined it to one. Apart from your edits, a trip goes on from one occasion away to the next just
-  when the rule above says so, and takes in no unlocated occasions but those between them. Finding the
+  when the rule above says so, and takes in no unlocated occasions but those between them. Learning the
   homes is only tested.
+- If you name homes, there are no others, and home at each picture is the one that the dates give,
+  wherever the pictures were taken. A home that was read is refused just when another has the same
+  date, or neither has one.
 - Every split and join stands, and edits are called contradictory just when a split is inside a join
   of the same or a smaller kind of group.
 - A cover is chosen from the pictures of the burst, the occasion or the occasions that it's for. Which
@@ -145,13 +155,15 @@ pictures that were minutes apart can count as hours apart.
 
 ## What's only tested
 - **On generated input:** that no row or edit is lost in reading, and that each printed label means
-  one picture. That outings don't change where home is, and short visits don't change the date of a
-  move. The search for homes, against trying every history. Which offset a time without one takes,
-  against a plain version of the rule. That the groups stay the same wherever midnight falls, with
-  or without offsets, and whatever zones the times are written in. Distances, against the haversine
-  formula. That the printed list has just the groups and the pictures' locations that the proofs are
-  about, with the right counts, and each cover inside its group.
-- **On examples:** the formats of times and places, the messages and exit codes, the order of pictures
-  at one instant, the printed times, and the choice of breaks, homes and covers.
+  one picture. That a dash is read as a blank. That clock lines give the list of a table corrected by
+  hand, in any order of lines. That named homes go by the dates as they're printed. That outings don't
+  change where home is, and short visits don't change the date of a move. The search for homes,
+  against trying every history. Which offset a time without one takes, against a plain version of the
+  rule. That the groups stay the same wherever midnight falls, with or without offsets, and whatever
+  zones the times are written in. Distances, against the haversine formula. That the printed list has
+  just the groups and the pictures' locations that the proofs are about, with the right counts, and
+  each cover inside its group.
+- **On examples:** the formats of times, shifts and places, the messages and exit codes, the order of
+  pictures at one instant, the printed times, and the choice of breaks, homes and covers.
 - **On a made-up life** of over 50,000 pictures: that the built program finds its occasions, trips and
-  homes again. It hasn't been tried on a real camera roll.
+  homes again, also with a wrong clock that's corrected. It hasn't been tried on a real camera roll.

@@ -15,8 +15,8 @@ data Options {
   // CSV with the columns file, time, device, lat and lon (default: standard input)
   file: cli.FileOrDash?,
   // your own lines of "split GROUP PICTURE", "join GROUP PICTURE PICTURE",
-  // "clock +H:MM[:SS] PICTURE PICTURE" and "home LAT,LON [DATE]", where GROUP is trip, occasion or
-  // burst
+  // "clock SHIFT PICTURE PICTURE" and "home LAT,LON [DATE]", where GROUP is trip,
+  // occasion or burst, and SHIFT is such as +9:00 or -0:02:30
   edits: cli.File?,
   // how far down the list goes
   show: report.Detail = :pictures,

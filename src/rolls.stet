@@ -12,7 +12,8 @@ pub data Picture {
   name: Text,
   device: Text,
   time: Moment,
-  // What its clock showed, as if in UTC. Only the owner's edits may go by its hour or its date.
+  // What its clock showed, or should have, as if in UTC. Only the owner's edits may go by its hour
+  // or its date.
   local: Moment,
   // Without an offset of its own, `time` is a guess.
   has_offset: Bool,
