@@ -1,9 +1,7 @@
 # Notes
 
 ## Open questions
-- **What if a clock line moves a split into a join?** Every edit is to stand after a clock line is
-  added, but these two can't both, in the corrected order. The run is refused, as for any split
-  inside a join. The alternative is to let one of them give way, against rule 5.
+None.
 
 ## Rules that must always hold
 1. Every dated picture of mine is in exactly one occasion.
@@ -15,7 +13,12 @@
 6. The picture that represents a group is one of that group's.
 7. A clock line moves just the pictures that it covers, once, by just its shift.
 8. Every split and join still means the same pictures after I add a clock line, and still stands.
+   A clock line that moves a split into a join is refused, since they can't both stand.
 9. A home that I name is never overruled by the pictures.
+10. The export has each of my table's pictures once, in its place, and two dated pictures share an
+    album just when they share an occasion.
+11. A title or cover that I give is on the group that holds its picture, or I'm told.
+12. Names and covers never change the groups.
 
 ## Other rules
 - Clocks are taken to show the local time, unless a clock line corrects them. Times are printed as
@@ -56,3 +59,10 @@
 - A burst that's split or joined is so for every device that was shooting at the time.
 - A join of bursts takes its pictures into the burst of its first one, even out of a burst that
   another device had begun, whose earlier frames stay behind.
+- A name or cover line is refused just the same whatever `--show` leaves out. A listed burst is one of
+  two or more pictures.
+- The space that can't begin or end a title is the ordinary one, U+0020. A direction mark isn't a
+  control character, so a title may have one. The list prints it as U+FFFD, and the export keeps it.
+- The list doesn't escape a double quote inside a title.
+- A name is read without the spaces around it, so the export has none either.
+- In the export, a line break is a line feed or a carriage return.
