@@ -290,3 +290,13 @@ pub fn Album.trip_of(self, occasion: Occasion) -> Span? {
   next = try @trips.get(@trips.partition_point(trip => trip.end <= occasion.span.start))
   if next.contains(occasion.span) { next } else { none }
 }
+
+// The number of dated pictures.
+pub fn Album.size(self) -> Size { @lenders.size }
+
+// The position in `occasions` of the one that has this picture.
+pub fn Album.find_occasion(self, at: Size) -> Size {
+  require at < @size()
+
+  @occasions.partition_point(occasion => occasion.span.end <= at)
+}
