@@ -1,6 +1,8 @@
 // Reads the owner's edits. An edit that can't be applied is a mistake, and is never skipped.
 import shlex
 import time { Date }
+import ./albums { Album }
+import ./choices { Choice, Choices, Title }
 import ./clocks
 import ./corrections { Correction, Refusal }
 import ./edits { Contradiction, Edits, Join, Level, Split }
@@ -11,9 +13,19 @@ import ./roll_table { BadLine }
 import ./rolls { Roll }
 import ./spans { Span }
 
-// Applies the clock lines to the roll, and returns the other edits, which go by its corrected
+// Groups the roll as the text says. Names and covers wait until the groups are made.
+pub fn arrange(text: Str, edit roll: Roll, edit labels: Labels) -> (Album, Choices) {
+  parsed = apply(text, edit roll, edit labels)
+  album = albums.arrange(roll, parsed.edits)
+  chosen = choose(parsed.choices, album, labels)
+  (album, chosen)
+}
+
+data Parsed { edits: Edits, choices: List<Choice> }
+
+// Applies the clock lines to the roll, and returns the other lines, which go by its corrected
 // order.
-pub fn apply(text: Str, edit roll: Roll, edit labels: Labels) -> Edits {
+fn apply(text: Str, edit roll: Roll, edit labels: Labels) -> Parsed {
   lines = text.trim_prefix("\u{feff}")
     .replace("\r\n", "\n")
     .replace("\r", "\n")
@@ -27,6 +39,19 @@ pub fn apply(text: Str, edit roll: Roll, edit labels: Labels) -> Edits {
   }
 
   parse_others(lines, labels)
+}
+
+fn choose(lines: [Choice], album: Album, labels: Labels) -> Choices {
+  Choices(lines, album) catch choices.Refusal { choice, earlier } {
+    message = if earlier is some(other) {
+      gift = if other.wish is :cover { "a cover" } else { "a name" }
+      "line {other.line} gives this {choice.level.name} {gift} too"
+    } else {
+      "{labels.of(choice.at)} is {if choice.level is :trip { "on no trip" } else { "in no burst" }}"
+    }
+
+    fail BadLine { line: choice.line, message }
+  }
 }
 
 // A line's words, or none if a quote isn't closed.
@@ -59,8 +84,9 @@ fn explain(refusal: Refusal, labels: Labels) -> BadLine {
   BadLine { line: refusal.line, message }
 }
 
-fn parse_others(lines: [Words], labels: Labels) -> Edits {
+fn parse_others(lines: [Words], labels: Labels) -> Parsed {
   var splits = List<Split>(), joins = List<Join>(), homes = NamedHomes.empty()
+  var chosen = List<Choice>()
   for index, content in lines {
     line = index + 1
     words = content else fail BadLine { line, message: "a quote isn't closed" }
@@ -80,21 +106,36 @@ fn parse_others(lines: [Words], labels: Labels) -> Edits {
       }
       ["home", place] => add_home(edit homes, place, none, line)
       ["home", place, date] => add_home(edit homes, place, parse_date(date, line), line)
+      ["name", group, picture, title] => {
+        level = parse_level(group, line)
+        if level is :burst { fail BadLine { line, message: "a burst can't be named" } }
+        at = find(labels, picture, line)
+        chosen.push(Choice { wish: :title(parse_title(title, line)), level, at, line })
+      }
       else => fail BadLine {
         line,
-        message: `expected "split GROUP PICTURE", "join GROUP PICTURE PICTURE", "clock SHIFT PICTURE PICTURE" or "home LAT,LON [DATE]"`,
+        message: `expected "split GROUP PICTURE", "join GROUP PICTURE PICTURE", "clock SHIFT PICTURE PICTURE", "home LAT,LON [DATE]" or "name GROUP PICTURE TITLE"`,
       }
     }
   }
 
-  Edits(splits, joins, homes) catch Contradiction { split, join } {
+  made = Edits(splits, joins, homes) catch Contradiction { split, join } {
     fail BadLine { line: split.line, message: "this split is inside the join on line {join.line}" }
   }
+
+  Parsed { edits: made, choices: chosen }
 }
 
 fn parse_level(word: Str, line: Int) -> Level {
   Level.from_name(word)
     else fail BadLine { line, message: "expected trip, occasion or burst, and not \"{word}\"" }
+}
+
+fn parse_title(word: Text, line: Int) -> Title {
+  Title.of(word) else fail BadLine {
+    line,
+    message: `a title can't be empty, begin or end with a space, or have /, \ or a control character`,
+  }
 }
 
 fn add_home(edit homes: NamedHomes, place: Str, since: Date?, line: Int) {

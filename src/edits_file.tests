@@ -1,4 +1,3 @@
-import ./albums
 import ./report
 import ./roll_table
 import ./samples
@@ -15,11 +14,13 @@ const small_roll = """
 fn edits_of(text: Str) -> Edits {
   var roll = roll_table.parse(small_roll)
   var labels = Labels(roll.pictures)
-  apply(text, edit roll, edit labels)
+  apply(text, edit roll, edit labels).edits
 }
 
 fn problem(text: Str) -> Text {
-  _ = edits_of(text) catch BadLine(e) { return "{e.line}: {e.message}" }
+  var roll = roll_table.parse(small_roll)
+  var labels = Labels(roll.pictures)
+  _ = arrange(text, edit roll, edit labels) catch BadLine(e) { return "{e.line}: {e.message}" }
   "none"
 }
 
@@ -55,9 +56,11 @@ test "a line that isn't an edit is reported" {
       "merge trip a a",
       "home",
       "home 1,2 2024-06-01 a",
+      "name occasion a",
+      "name occasion a Paris with Ann",
     )
   )
-    == `1: expected "split GROUP PICTURE", "join GROUP PICTURE PICTURE", "clock SHIFT PICTURE PICTURE" or "home LAT,LON [DATE]"`
+    == `1: expected "split GROUP PICTURE", "join GROUP PICTURE PICTURE", "clock SHIFT PICTURE PICTURE", "home LAT,LON [DATE]" or "name GROUP PICTURE TITLE"`
 }
 
 test "a clock line that can't be read or applied is reported" {
@@ -96,6 +99,30 @@ test "two homes can't have the same date, or both have none, even in one place" 
     == "3: the home on line 1 has no date either"
   expect problem("home 1,2 2024-06-01\nhome 1,2\nhome 3,4 2024-06-01")
     == "3: the home on line 1 has the same date"
+}
+
+test "a name line is refused for a burst, or for a picture that it can't find" {
+  expect problem("name burst a Cat") == "1: a burst can't be named"
+  expect problem("name occasion scan Cat") == `1: no dated picture is called "scan"`
+}
+
+test "a title that wouldn't do for a folder is refused" {
+  title = each("", " ", " a", "a ", "a/b", `a\b`, "a\tb", "\u{0}", "\u{1b}", "\u{7f}", "a\u{85}")
+  expect problem("name occasion a '{title}'")
+    == `1: a title can't be empty, begin or end with a space, or have /, \ or a control character`
+}
+
+test "any other title is accepted" {
+  title = each("a  b", "..", "#1", `"a", b`, "Café: 東京?", "\u{200f}a", "a\u{a0}", "a".repeat(300))
+  expect problem("name occasion a '{title}'") == "none"
+}
+
+test "a name is for a group as the other lines leave it, wherever they are in the file" {
+  names = "name trip a Cats\nname trip 'my cat' Cats\n"
+  expect problem(names) == "1: a is on no trip"
+  expect problem(names + "join trip a a") == "2: line 1 gives this trip a name too"
+  expect problem(names + "join trip a a\nsplit trip 'my cat'") == "2: my cat is on no trip"
+  expect problem(names + "join trip a a\nclock +48:00 a a\njoin trip 'my cat' 'my cat'") == "none"
 }
 
 table Named | word: Str                  | at: Size {
@@ -178,8 +205,8 @@ fn roll_of_lines(lines: [Text]) -> Roll {
 fn list_of(rows: [Text], lines: [Text]) -> Text? {
   var roll = roll_of_lines(rows)
   var labels = Labels(roll.pictures)
-  found = apply(lines.join("\n"), edit roll, edit labels) catch _ { return none }
-  report.render(roll, labels, albums.arrange(roll, found), :pictures)
+  (album, chosen) = arrange(lines.join("\n"), edit roll, edit labels) catch _ { return none }
+  report.render(roll, labels, album, chosen, :pictures)
 }
 
 test "clock lines give the list of a table that was corrected by hand, in any order of lines" (
@@ -250,7 +277,7 @@ test "a label means the same picture after a clock line, even among twins" (
   shifted = names[before.positions[0]]
   lines = names.map(name => "split occasion {name}") + ["clock {shift.text} {shifted} {shifted}"]
   var roll = copy before, labels = copy old_labels
-  for at, split in apply(lines.join("\n"), edit roll, edit labels).splits {
+  for at, split in apply(lines.join("\n"), edit roll, edit labels).edits.splits {
     expect roll.pictures[split.at].place == before.pictures[at].place
     expect labels.of(split.at) == names[at]
   }

@@ -2,7 +2,8 @@
 import cli
 import io
 import system
-import ./albums
+import ./albums { Album }
+import ./choices { Choices }
 import ./edits { Edits }
 import ./edits_file
 import ./labels { Labels }
@@ -15,7 +16,8 @@ data Options {
   // CSV with the columns file, time, device, lat and lon (default: standard input)
   file: cli.FileOrDash?,
   // your own lines of "split GROUP PICTURE", "join GROUP PICTURE PICTURE",
-  // "clock SHIFT PICTURE PICTURE" and "home LAT,LON [DATE]", where GROUP is trip,
+  // "clock SHIFT PICTURE PICTURE", "home LAT,LON [DATE]" and
+  // "name GROUP PICTURE TITLE", where GROUP is trip,
   // occasion or burst, and SHIFT is such as +9:00 or -0:02:30
   edits: cli.File?,
   // how far down the list goes
@@ -48,21 +50,21 @@ fn read_roll(file: cli.File?) -> Roll {
   roll_table.parse(text) catch e { fail mistake_in(name, e) }
 }
 
-fn read_edits(file: cli.File, edit roll: Roll, edit labels: Labels) -> Edits {
+fn arrange_with_edits(file: cli.File, edit roll: Roll, edit labels: Labels) -> (Album, Choices) {
   text = read_text(file.path(), file.text())
-  edits_file.apply(text, edit roll, edit labels) catch e { fail mistake_in(file.text(), e) }
+  edits_file.arrange(text, edit roll, edit labels) catch e { fail mistake_in(file.text(), e) }
 }
 
 fn run(options: Options) {
   var roll = read_roll(options.file?.file())
   var labels = Labels(roll.pictures)
-  edits = if options.edits is some(file) {
-    read_edits(file, edit roll, edit labels)
+  (album, chosen) = if options.edits is some(file) {
+    arrange_with_edits(file, edit roll, edit labels)
   } else {
-    Edits.empty()
+    (albums.arrange(roll, Edits.empty()), Choices.empty())
   }
 
-  list = report.render(roll, labels, albums.arrange(roll, edits), options.show)
+  list = report.render(roll, labels, album, chosen, options.show)
   io.with_stdout(add => add(list)) catch e {
     fail Failure { exit_code: output_lost, message: "the output is incomplete: {e.text()}" }
   }

@@ -322,6 +322,47 @@ test "two clock lines can't cover one picture" with scenarios {
   })
 }
 
+const five_months = """
+  file,time,device,lat,lon
+  IMG_104.HEIC,2024-05-06 08:00:00,phone,51.5074,-0.1278
+  IMG_101.HEIC,2023-12-31 23:40:00,phone,51.5074,-0.1278
+  scan.tif,,,,
+  IMG_102.HEIC,2024-05-04 10:00:00,phone,48.8584,2.2945
+  IMG_103.HEIC,2024-05-05 11:00:00,phone,48.8606,2.3376
+  DSC_001.NEF,2024:01:01 00:00:05,reflex,,
+  DSC_002.NEF,2024:01:01 00:00:06,reflex,,
+  DSC_003.NEF,2024:01:01 00:00:07,reflex,,
+  P001.JPG,2024:05:04 10:20:00,compact,,
+  P002.JPG,2024:05:04 10:21:00,compact,,
+  P003.JPG,2024:05:04 20:00:00,compact,,
+  """
+
+test "a title follows the first word of its group's line" with scenarios {
+  with_tool(() => {
+    lines = "name trip P003.JPG 'Paris with Ann'\nname occasion P002.JPG '\u{200f}The \"tower\"'"
+    expect run_edited(five_months, lines).stdout
+      == run_edited(five_months, "").stdout
+        .replace("Trip ", `Trip "Paris with Ann" `)
+        .replace("Occasion 2024-05-04 10", "Occasion \"\u{fffd}The \"tower\"\" 2024-05-04 10")
+  })
+}
+
+test "a name that can't stand gives a message and no list" with scenarios {
+  with_tool(() => {
+    lines = """
+      name occasion P001.JPG Tower
+      name occasion P003.JPG Dinner
+      join occasion P001.JPG P003.JPG
+      """
+    expect run_edited(five_months, lines, each("", "--show trips"))
+      == refusal(1, "edits, line 2: line 1 gives this occasion a name too")
+    expect run_edited(five_months, `name trip P001.JPG "Paris/Lyon"`) == refusal(
+      1,
+      `edits, line 1: a title can't be empty, begin or end with a space, or have /, \ or a control character`,
+    )
+  })
+}
+
 // For each occasion, the labels of its pictures.
 fn occasions_in(ran: CommandResult) -> Text {
   occasions = ran.stdout.split_text("Occasion").list()[1..].map(occasion => {

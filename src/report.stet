@@ -1,8 +1,10 @@
 // The list that the owner reads.
 import printf
 import ./albums { Album }
+import ./choices { Choices }
 import ./clocks
 import ./covers
+import ./edits { Level }
 import ./homes
 import ./labels { Labels }
 import ./occasions { Occasion }
@@ -13,8 +15,8 @@ import ./spans { Span }
 // The smallest thing that's listed.
 pub type Detail = trips | occasions | bursts | pictures
 
-pub fn render(roll: Roll, labels: Labels, album: Album, detail: Detail) -> Text {
-  var report = Report { pictures: roll.pictures, labels, album, detail }
+pub fn render(roll: Roll, labels: Labels, album: Album, chosen: Choices, detail: Detail) -> Text {
+  var report = Report { pictures: roll.pictures, labels, album, chosen, detail }
   report.add_homes()
   report.add_groups()
   report.add_undated(roll.undated)
@@ -25,6 +27,7 @@ type Report {
   pictures: [Picture],
   labels: read Labels,
   album: read Album,
+  chosen: read Choices,
   detail: Detail,
   text: Text = "",
 }
@@ -61,7 +64,8 @@ fn Report.add_groups(edit self) {
 }
 
 fn Report.add_trip(edit self, trip: Span, contents: [Occasion]) {
-  var line = "Trip {dates_text(@pictures[trip.start].local, @pictures[trip.end - 1].local)}"
+  dates = dates_text(@pictures[trip.start].local, @pictures[trip.end - 1].local)
+  var line = "Trip{@title_text(:trip, trip)} {dates}"
   if places.most_central(contents.filter_map(occasion => occasion.place)) is some(place) {
     line.add(" near {place.text()}")
     if homes.place_at(@album.homes, trip.end - 1) is some(home) {
@@ -78,10 +82,8 @@ fn Report.add_occasion(edit self, depth: Size, occasion: Occasion) {
   span = occasion.span
   times = times_text(@pictures[span.start].local, @pictures[span.end - 1].local)
   near = occasion.place.map(place => " near {place.text()}") else ""
-  @add_line(
-    depth,
-    "Occasion {times}{near}, {@contents_text(span.size(), covers.of_occasion(occasion))}",
-  )
+  contents = @contents_text(span.size(), covers.of_occasion(occasion))
+  @add_line(depth, "Occasion{@title_text(:occasion, span)} {times}{near}, {contents}")
   for burst in occasion.bursts() {
     if burst is [only] { @add_picture(depth + 1, only) } else { @add_burst(depth + 1, burst) }
   }
@@ -113,6 +115,10 @@ fn Report.add_undated(edit self, names: [Text]) {
   if @shows(:pictures) {
     for name in names { @add_line(1, name) }
   }
+}
+
+fn Report.title_text(self, level: Level, group: Span) -> Text {
+  @chosen.title(level, group).map(title => " \"{title}\"") else ""
 }
 
 fn Report.contents_text(self, count: Size, cover: Size) -> Text {

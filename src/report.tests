@@ -53,7 +53,13 @@ fn Listed.shares(self, level: Level, other: Listed) -> Bool {
 // Reads the list back by its indentation, and checks each heading's count and cover on the way.
 fn print_and_read(shots: [Shot], edits: Edits) -> List<Listed> {
   roll = roll_of(shots)
-  lines = render(roll, Labels(roll.pictures), albums.arrange(roll, edits), :pictures)
+  lines = render(
+    roll,
+    Labels(roll.pictures),
+    albums.arrange(roll, edits),
+    Choices.empty(),
+    :pictures,
+  )
     .lines()
     .map(line => "{line}")
   var listed = List<Listed>(), open = List<Int>()
@@ -183,7 +189,7 @@ test "each picture's label, as it's printed, means that picture alone" (names: L
 
   roll = Roll(records, [])
   labels = Labels(roll.pictures)
-  list = render(roll, labels, albums.arrange(roll, Edits.empty()), :pictures)
+  list = render(roll, labels, albums.arrange(roll, Edits.empty()), Choices.empty(), :pictures)
   printed = list.lines().filter(line => line.ends_with(")")).map(line => line.words().list()[1])
   expect printed.size == names.size
   for at, label in printed { expect labels.find(label) == [at] }
@@ -194,7 +200,13 @@ test "a trip's distance is from the home of its time" {
     shot(day * 7 * week, if week < 50 or week == 80 { london } else { paris })
   }))
 
-  list = render(roll, Labels(roll.pictures), albums.arrange(roll, Edits.empty()), :trips)
+  list = render(
+    roll,
+    Labels(roll.pictures),
+    albums.arrange(roll, Edits.empty()),
+    Choices.empty(),
+    :trips,
+  )
   expect list.contains("near 51.5074,-0.1278, 344 km from home")
 }
 
