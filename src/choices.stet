@@ -64,4 +64,13 @@ pub fn Choices.title(self, level: Level, group: Span) -> Text? {
   none
 }
 
+// The first of these pictures that the owner made a cover.
+pub fn Choices.cover(self, level: Level, span: Span) -> Size? {
+  for at in span.start..span.end {
+    if @is_cover(level, at) { return at }
+  }
+
+  none
+}
+
 pub fn Choices.is_cover(self, level: Level, at: Size) -> Bool { @covers.has((level, at)) }

@@ -1,3 +1,6 @@
+import ./choices { Choice }
+import ./edits { Level }
+import ./samples { album_of, day, london, paris, shot }
 import ./spans { Span }
 
 // Its bursts have these sizes, and follow each other from the picture `start`.
@@ -8,9 +11,38 @@ fn occasion_of(start: Size, burst_sizes: [Size]) -> Occasion {
 }
 
 test "an occasion's cover is the middle of its longest burst" {
-  expect of_occasion(occasion_of(10, [1, 2, 1, 1, 3])) == 16
+  expect of_occasion(occasion_of(10, [1, 2, 1, 1, 3]), Choices.empty()) == 16
 }
 
 test "a trip's cover is from its occasion with the most subjects, and not the most pictures" {
-  expect of_trip([occasion_of(0, [1, 1, 1]), occasion_of(3, [20]), occasion_of(23, [1, 1])]) == 1
+  expect of_trip(
+    [occasion_of(0, [1, 1, 1]), occasion_of(3, [20]), occasion_of(23, [1, 1])],
+    Choices.empty(),
+  ) == 1
+}
+
+// The trip's first occasion has the bursts 2 to 4 and 5 to 6, and its second has the burst 7 to 8.
+// Returns the covers of the trip, its occasions and their bursts.
+fn covers_with(lines: [(Level, Size)]) -> (Size, List<Size>, List<Size>) {
+  away = [0s, 1s, 2s, 5m, 5m + 1s, day, day + 1s].map(after => shot(day * 50 + after, paris))
+  album = album_of([shot(0s, london), shot(day * 40, london)] + away)
+  chosen = Choices(lines.map(((level, at)) => Choice { wish: :cover, level, at, line: 1 }), album)
+  trip = album.occasions[2..]
+  (
+    of_trip(trip, chosen),
+    trip.map(occasion => of_occasion(occasion, chosen)),
+    trip.flat_map(occasion => occasion.bursts()).map(burst => of_burst(burst, chosen)),
+  )
+}
+
+test "a chosen cover passes up from the group that gave the cover before, and from no other" {
+  expect covers_with([]) == (3, [3, 8], [3, 6, 8])
+  expect covers_with([(:burst, 2)]) == (2, [2, 8], [2, 6, 8])
+  expect covers_with([(:burst, 5), (:occasion, 7)]) == (3, [3, 7], [3, 5, 8])
+}
+
+test "a chosen cover doesn't pass down, or give way to a smaller group's" {
+  expect covers_with([(:trip, 7)]) == (7, [3, 8], [3, 6, 8])
+  expect covers_with([(:occasion, 5)]) == (5, [5, 8], [3, 6, 8])
+  expect covers_with([(:burst, 2), (:occasion, 4), (:trip, 5)]) == (5, [4, 8], [2, 6, 8])
 }

@@ -112,9 +112,13 @@ fn parse_others(lines: [Words], labels: Labels) -> Parsed {
         at = find(labels, picture, line)
         chosen.push(Choice { wish: :title(parse_title(title, line)), level, at, line })
       }
+      ["cover", group, picture] => {
+        level = parse_level(group, line)
+        chosen.push(Choice { wish: :cover, level, at: find(labels, picture, line), line })
+      }
       else => fail BadLine {
         line,
-        message: `expected "split GROUP PICTURE", "join GROUP PICTURE PICTURE", "clock SHIFT PICTURE PICTURE", "home LAT,LON [DATE]" or "name GROUP PICTURE TITLE"`,
+        message: `expected "split GROUP PICTURE", "join GROUP PICTURE PICTURE", "clock SHIFT PICTURE PICTURE", "home LAT,LON [DATE]", "name GROUP PICTURE TITLE" or "cover GROUP PICTURE"`,
       }
     }
   }

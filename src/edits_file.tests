@@ -56,11 +56,13 @@ test "a line that isn't an edit is reported" {
       "merge trip a a",
       "home",
       "home 1,2 2024-06-01 a",
+      "cover a",
+      "cover occasion a a",
       "name occasion a",
       "name occasion a Paris with Ann",
     )
   )
-    == `1: expected "split GROUP PICTURE", "join GROUP PICTURE PICTURE", "clock SHIFT PICTURE PICTURE", "home LAT,LON [DATE]" or "name GROUP PICTURE TITLE"`
+    == `1: expected "split GROUP PICTURE", "join GROUP PICTURE PICTURE", "clock SHIFT PICTURE PICTURE", "home LAT,LON [DATE]", "name GROUP PICTURE TITLE" or "cover GROUP PICTURE"`
 }
 
 test "a clock line that can't be read or applied is reported" {
@@ -123,6 +125,14 @@ test "a name is for a group as the other lines leave it, wherever they are in th
   expect problem(names + "join trip a a") == "2: line 1 gives this trip a name too"
   expect problem(names + "join trip a a\nsplit trip 'my cat'") == "2: my cat is on no trip"
   expect problem(names + "join trip a a\nclock +48:00 a a\njoin trip 'my cat' 'my cat'") == "none"
+}
+
+test "a cover line that can't stand is reported" {
+  expect problem("cover day a") == `1: expected trip, occasion or burst, and not "day"`
+  expect problem("cover occasion scan") == `1: no dated picture is called "scan"`
+  expect problem("cover burst a") == "1: a is in no burst"
+  expect problem("cover burst a\njoin burst a 'my cat'\ncover burst 'my cat'")
+    == "3: line 1 gives this burst a cover too"
 }
 
 table Named | word: Str                  | at: Size {

@@ -16,9 +16,9 @@ data Options {
   // CSV with the columns file, time, device, lat and lon (default: standard input)
   file: cli.FileOrDash?,
   // your own lines of "split GROUP PICTURE", "join GROUP PICTURE PICTURE",
-  // "clock SHIFT PICTURE PICTURE", "home LAT,LON [DATE]" and
-  // "name GROUP PICTURE TITLE", where GROUP is trip,
-  // occasion or burst, and SHIFT is such as +9:00 or -0:02:30
+  // "clock SHIFT PICTURE PICTURE", "home LAT,LON [DATE]", "name GROUP PICTURE TITLE"
+  // and "cover GROUP PICTURE", where GROUP is trip, occasion or burst, and SHIFT is
+  // such as +9:00 or -0:02:30
   edits: cli.File?,
   // how far down the list goes
   show: report.Detail = :pictures,
