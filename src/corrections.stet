@@ -21,7 +21,7 @@ pub fn apply(roll: Roll, corrections: [Correction]) -> Roll {
   claim if succeeds {
     result.pictures.size == roll.pictures.size
       and rolls.is_reordering(result.positions, roll.pictures.size)
-      and is_permutation(result.undated, roll.undated)
+      and rolls.are_moved(roll.entries, result.entries, result.positions)
       and every at, before in roll.pictures {
         is_corrected(result.pictures[result.positions[at]], before, corrections, roll.pictures)
       }
@@ -66,7 +66,7 @@ pub fn apply(roll: Roll, corrections: [Correction]) -> Roll {
     }
   }
 
-  Roll(records, copy roll.undated)
+  Roll(records, roll.entries)
 }
 
 spec fn covers(correction: Correction, picture: Picture, pictures: [Picture]) -> Bool {

@@ -63,3 +63,10 @@ test "a shift of nothing drops an offset, and a neighbor that had taken it takes
   roll = apply(roll_of(shots), [correction(0s, 1, 1)])
   expect roll.pictures.map(picture => picture.local - picture.time) == [9h, 9h, 9h]
 }
+
+test "the table's rows follow their pictures to the corrected order" {
+  roll =
+    roll_table.parse("file,time\nb,2024-05-04 11:00\nscan,\nc,2024-05-04 12:00\na,2024-05-04 10:00")
+  expect apply(roll, [correction(3h, 0, 0)]).entries
+    == [:dated(0), :undated("scan"), :dated(1), :dated(2)]
+}

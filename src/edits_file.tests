@@ -281,7 +281,7 @@ test "a label means the same picture after a clock line, even among twins" (
     }
   })
 
-  before = Roll(records, [])
+  before = samples.dated_roll(records)
   old_labels = Labels(before.pictures)
   names = List.filled_by(records.size, at => "{old_labels.of(at)}")
   shifted = names[before.positions[0]]

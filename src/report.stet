@@ -19,7 +19,7 @@ pub fn render(roll: Roll, labels: Labels, album: Album, chosen: Choices, detail:
   var report = Report { pictures: roll.pictures, labels, album, chosen, detail }
   report.add_homes()
   report.add_groups()
-  report.add_undated(roll.undated)
+  report.add_undated(roll.undated())
   report.text
 }
 

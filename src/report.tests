@@ -3,7 +3,7 @@ import ./albums
 import ./edits { Edits, Join, Level, Split }
 import ./places { Place }
 import ./rolls
-import ./samples { Shot, day, london, paris, roll_of, shot, soho, sydney }
+import ./samples { Shot, dated_roll, day, london, paris, roll_of, shot, soho, sydney }
 
 table Pause | length: Duration {
   instant   | 1ms
@@ -187,7 +187,7 @@ test "each picture's label, as it's printed, means that picture alone" (names: L
     place: none,
   })
 
-  roll = Roll(records, [])
+  roll = dated_roll(records)
   labels = Labels(roll.pictures)
   list = render(roll, labels, albums.arrange(roll, Edits.empty()), Choices.empty(), :pictures)
   printed = list.lines().filter(line => line.ends_with(")")).map(line => line.words().list()[1])

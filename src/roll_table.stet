@@ -2,7 +2,7 @@
 import csv
 import ./clocks
 import ./places { Place }
-import ./rolls { Record, Roll }
+import ./rolls { Entry, Record, Roll }
 
 // A mistake in one of the owner's files.
 pub data BadLine { line: Int, message: Text }
@@ -28,7 +28,7 @@ fn parse_rows(text: Str) -> Roll {
   headings = if reader.next() { reader.row.map(name => name.trim().lower_ascii()) } else { [] }
   layout = Layout(headings, reader.line)
 
-  var records = List<Record>(), undated = List<Text>()
+  var records = List<Record>(), entries = List<Entry>()
   while reader.next() {
     if reader.row.size != headings.size {
       fail csv.ParseError { line: reader.line, kind: :wrong_cell_count }
@@ -39,7 +39,7 @@ fn parse_rows(text: Str) -> Roll {
       else fail BadLine { line: reader.line, message: "the file has no name" }
     times = layout.cells(reader.row, :time)
     time = times.first_where(cell => not clocks.is_undated(cell)) else {
-      undated.push(name)
+      entries.push(:undated(name))
       continue
     }
 
@@ -49,10 +49,11 @@ fn parse_rows(text: Str) -> Roll {
     }
 
     device = layout.first_filled(reader.row, :device) else ""
+    entries.push(:dated(records.size))
     records.push(Record { name, device, reading, place })
   }
 
-  Roll(records, undated)
+  Roll(records, entries)
 }
 
 // Where each column's cells are in a row, in the order of its headings.

@@ -15,7 +15,7 @@ test "rows are put in order of time, and undated ones are set aside" {
     IMG_9,2024-05-04 10:00
     """)
   expect roll.pictures.map(picture => picture.name) == ["IMG_9", "IMG_10", "late"]
-  expect roll.undated == ["scan", "unset"]
+  expect roll.undated() == ["scan", "unset"]
 }
 
 test "a flight west keeps its order, though the clock goes back" {
@@ -32,6 +32,11 @@ test "the roll says where each dated row went" {
     "file,time\nc,2024-05-04 09:00-07:00\nscan,\na,2024-05-04 16:00+09:00\nb,2024-05-04 10:00Z"
   )
   expect roll.positions == [2, 0, 1]
+}
+
+test "the roll keeps the table's own order, with the undated rows in their places" {
+  roll = parse("file,time\nz,\nb,2024-05-04 11:00\n\nscan,\na,2024-05-04 10:00")
+  expect roll.entries == [:undated("z"), :dated(1), :undated("scan"), :dated(0)]
 }
 
 test "pictures at one instant go by device and name, whatever their clocks showed" {
@@ -113,7 +118,7 @@ test "a row's time and location are the first that it has, in any of their colum
     a,{times.map(cell => cell.text).join(",")},{locations.map(cells => cells.text).join(",")}
     """)
   time = times.first_where(cell => cell.is_time) else {
-    expect roll.undated == ["a"]
+    expect roll.undated() == ["a"]
     return
   }
 
@@ -145,7 +150,7 @@ test "columns that aren't used may share a heading" {
 }
 
 test "a time with no digits is undated" {
-  expect parse("file,time\na,{each("    :  :     :  :  ", "-")}").undated == ["a"]
+  expect parse("file,time\na,{each("    :  :     :  :  ", "-")}").undated() == ["a"]
 }
 
 test "tabs and semicolons separate cells too" {
@@ -191,7 +196,7 @@ fn table_of(rows: [Row]) -> Text {
 
 test "no row is lost, and their order doesn't matter" (rows: List<Row>) {
   roll = parse(table_of(rows))
-  expect roll.pictures.size + roll.undated.size == rows.size
+  expect roll.pictures.size + roll.undated().size == rows.size
   expect roll.pictures == parse(table_of(rows.reversed())).pictures
 }
 
@@ -202,7 +207,7 @@ test "each row is read as it would be alone" (rows: List<Row>) {
     found = if alone.pictures is [only] {
       roll.pictures.count(picture => Picture { ..picture, time: only.time } == only)
     } else {
-      roll.undated.count(name => name == alone.undated[0])
+      roll.undated().count(name => name == alone.undated()[0])
     }
 
     expect found == rows.count(other => other == row)

@@ -32,9 +32,13 @@ pub fn Picture.record(self) -> Record {
   }
 }
 
+// A row of the table. A dated one holds the position of its record, or in a Roll, of its picture.
+pub type Entry = dated(Size) | undated(Text)
+
 pub type Roll {
   pub readonly pictures: List<Picture>,
-  pub readonly undated: List<Text>,
+  // In the table's own order.
+  pub readonly entries: List<Entry>,
   // For each record that the roll was made from, the position of its picture.
   pub readonly positions: List<Size>,
 }
@@ -53,12 +57,11 @@ pub spec fn is_reordering(positions: [Size], count: Int) -> Bool {
   }
 }
 
-pub fn Roll.new(records: [Record], take undated: List<Text>) -> Roll {
+pub fn Roll.new(records: [Record], entries: [Entry]) -> Roll {
   claim result.pictures.size == records.size
 
   // No row is lost or repeated, and each keeps its name, its device, its clock and its location.
   claim is_permutation(result.pictures.map(row_of_picture), records.map(row_of_record))
-  claim is_permutation(result.undated, old undated)
 
   // A time that has an offset is taken at its word.
   claim every record in records {
@@ -73,6 +76,8 @@ pub fn Roll.new(records: [Record], take undated: List<Text>) -> Roll {
   claim every row, record in records {
     is_picture_of(result.pictures[result.positions[row]], record)
   }
+
+  claim are_moved(entries, result.entries, result.positions)
 
   order = in_order_of_time(records)
   pictures = order.map(((row, time)) => {
@@ -94,7 +99,23 @@ pub fn Roll.new(records: [Record], take undated: List<Text>) -> Roll {
   prove records.map(row_of_record) == all_rows.map(row => row_of_record(records[row]))
   proof permutation_map(rows, all_rows, row => row_of_record(records[row]))
 
-  Roll { pictures, undated: undated.sorted(), positions }
+  moved = entries.map(entry => if entry is :dated(row) { :dated(positions[row]) } else { entry })
+  Roll { pictures, entries: moved, positions }
+}
+
+// Each entry keeps its place, and a dated one follows its picture to `positions`.
+pub spec fn are_moved(before: [Entry], after: [Entry], positions: [Size]) -> Bool {
+  after.size == before.size and every k, entry in before {
+    match entry {
+      :dated(from) => after[k] is :dated(to) and positions.get(from) == to
+      :undated(_) => after[k] == entry
+    }
+  }
+}
+
+// The names of the undated pictures, sorted.
+pub fn Roll.undated(self) -> List<Text> {
+  @entries.filter_map(entry => if entry is :undated(name) { copy name } else { none }).sorted()
 }
 
 // Each record's position in `records`, and its time.

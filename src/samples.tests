@@ -3,7 +3,7 @@ import ./albums { Album }
 import ./clocks { Reading }
 import ./edits { Edits }
 import ./places { Place }
-import ./rolls { Record, Roll }
+import ./rolls { Entry, Record, Roll }
 import ./spans { Span }
 
 pub const day = 24h
@@ -39,7 +39,11 @@ pub fn roll_of(shots: [Shot]) -> Roll {
     place: shots[at].place,
   })
 
-  Roll(records, [])
+  dated_roll(records)
+}
+
+pub fn dated_roll(records: [Record]) -> Roll {
+  Roll(records, List.filled_by(records.size, row => Entry.dated(row)))
 }
 
 pub fn album_of(shots: [Shot]) -> Album { albums.arrange(roll_of(shots), Edits.empty()) }
