@@ -6,6 +6,7 @@ import ./albums { Album }
 import ./choices { Choices }
 import ./edits { Edits }
 import ./edits_file
+import ./export
 import ./labels { Labels }
 import ./report
 import ./roll_table
@@ -20,9 +21,11 @@ data Options {
   // and "cover GROUP PICTURE", where GROUP is trip, occasion or burst, and SHIFT is
   // such as +9:00 or -0:02:30
   edits: cli.File?,
-  // how far down the list goes
-  show: report.Detail = :pictures,
-}
+  // how far down the list goes (default: pictures)
+  show: report.Detail?,
+  // print CSV in place of the list, with each picture's album, in the table's order
+  albums: Bool,
+} where not albums or show is none, "--albums can't be used with --show"
 
 Options is cli.Cli { file as "TABLE", edits as "--edits FILE", show as "--show" }
 
@@ -64,8 +67,13 @@ fn run(options: Options) {
     (albums.arrange(roll, Edits.empty()), Choices.empty())
   }
 
-  list = report.render(roll, labels, album, chosen, options.show)
-  io.with_stdout(add => add(list)) catch e {
+  output = if options.albums {
+    export.render(roll, album, chosen)
+  } else {
+    report.render(roll, labels, album, chosen, options.show else :pictures)
+  }
+
+  io.with_stdout(add => add(output)) catch e {
     fail Failure { exit_code: output_lost, message: "the output is incomplete: {e.text()}" }
   }
 }

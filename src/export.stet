@@ -1,0 +1,92 @@
+// The CSV that a script makes the albums from.
+import ./albums { Album }
+import ./choices { Choices }
+import ./covers
+import ./edits { Level }
+import ./folders
+import ./occasions { Occasion }
+import ./places { Place }
+import ./rolls { Roll }
+
+pub fn render(roll: Roll, album: Album, chosen: Choices) -> Text {
+  var text = "file,album,burst,cover,lat,lon\n"
+  for row in rows_of(roll, album, chosen) {
+    burst = row.burst.map(number => "{number}") else ""
+    cover = row.cover_of.map(level => level.name).join(" ")
+    lat_and_lon = row.borrowed?.text() else ","
+    text.add("{cell(row.file)},{cell(row.album)},{burst},{cover},{lat_and_lon}\n")
+  }
+
+  text
+}
+
+data Row {
+  file: Text,
+  album: Text,
+  burst: Size? = none,
+  cover_of: List<Level> = [],
+  borrowed: Place? = none,
+}
+
+fn rows_of(roll: Roll, album: Album, chosen: Choices) -> List<Row> {
+  require album.size() == roll.pictures.size
+
+  paths = folders.of_occasions(roll.pictures, album, chosen)
+  numbers = burst_numbers(album)
+  cover_of = cover_levels(album, chosen)
+  roll.entries.map(entry => match entry {
+    :undated(name) => Row { file: name, album: "Undated" }
+    :dated(at) => Row {
+      file: roll.pictures[at].name,
+      album: paths[album.find_occasion(at)],
+      burst: numbers[at],
+      cover_of: cover_of[at],
+      borrowed: album.lenders[at]?.place,
+    }
+  })
+}
+
+fn listed_bursts(occasion: Occasion) -> List<List<Size>> {
+  occasion.bursts().filter(burst => burst.size > 1)
+}
+
+// For each picture, the number of its burst among those that its occasion lists.
+fn burst_numbers(album: Album) -> List<Size?> {
+  var numbers: List<Size?> = List.filled(album.size(), none)
+  for occasion in album.occasions {
+    for index, burst in listed_bursts(occasion) {
+      for at in burst { numbers[at] = index + 1 }
+    }
+  }
+
+  numbers
+}
+
+// For each picture, the groups that it's the cover of, from the largest.
+fn cover_levels(album: Album, chosen: Choices) -> List<List<Level>> {
+  var levels = List.filled(album.size(), List<Level>())
+  for run in album.occasions.chunks_by(occasion => album.trip_of(occasion)) {
+    if album.trip_of(run[0]) is not none { levels[covers.of_trip(run, chosen)].push(:trip) }
+    for occasion in run {
+      levels[covers.of_occasion(occasion, chosen)].push(:occasion)
+      for burst in listed_bursts(occasion) { levels[covers.of_burst(burst, chosen)].push(:burst) }
+    }
+  }
+
+  levels
+}
+
+const needs_quotes = ascii_set(",\"\n\r")
+
+// The csv library would also quote a cell that begins with a byte-order mark.
+fn cell(text: Str) -> Text {
+  if text.find_in(needs_quotes) is none { text } else { "\"{text.replace("\"", "\"\"")}\"" }
+}
+
+test cell {
+  "\u{feff} =a;\t'\u{2028}" => "\u{feff} =a;\t'\u{2028}"
+  "a,b"                     => `"a,b"`
+  `"a"`                     => "\"\"\"a\"\"\""
+  "a\nb"                    => "\"a\nb\""
+  "a\rb"                    => "\"a\rb\""
+}
