@@ -1,0 +1,188 @@
+// Checks titles, covers and the export against a plain model, from the text of a table and its
+// edits to the text that's printed. The model begins with the list as it is without names or
+// covers.
+import csv
+import ./edits_file
+import ./labels { Labels }
+import ./report
+import ./roll_table { BadLine }
+
+table Time | cell: Str {
+  undated  | ""
+  frame    | "2024-05-04 10:00:00"
+  next     | "2024-05-04 10:00:01"
+  retake   | "2024-05-04 10:00:40"
+  evening  | "2024-05-04 23:50:00"
+  night    | "2024-05-05 00:10:00"
+  later    | "2024-05-20 10:00:00"
+}
+
+table Spot | cells: Str {
+  nowhere  | ","
+  home     | "51.5,-0.12"
+  abroad   | "48.86,2.35"
+}
+
+type Device = phone | camera
+data Shot { time: Time, device: Device, spot: Spot }
+
+table Gift | title: Str? {
+  cover    | none
+  zoo      | "Zoo"
+  shouted  | "ZOO"
+  numbered | "Zoo (2)"
+  trip     | "trip"
+  time     | "1000"
+}
+
+// Each picture is named after its row.
+data Line { gift: Gift, level: Level, name: Text }
+
+fn Line.text(self) -> Text {
+  title = @gift.title else return "cover {@level.name} {@name}"
+  "name {@level.name} {@name} '{title}'"
+}
+
+// The list and the export.
+fn printed(table_text: Str, lines: [Text]) -> (Text, Text) {
+  var roll = roll_table.parse(table_text)
+  var labels = Labels(roll.pictures)
+  (album, chosen) = edits_file.arrange(lines.join("\n"), edit roll, edit labels)
+  (report.render(roll, labels, album, chosen, :pictures), render(roll, album, chosen))
+}
+
+// A heading of the list, which is on the line `number`, and the pictures under it.
+data Group { level: Level, number: Size, words: List<Text>, names: List<Text> }
+
+fn indent(line: Str) -> Int { line.size - line.trim_start().size }
+
+fn groups_in(list: [Str]) -> List<Group> {
+  var groups = List<Group>()
+  for number, line in list {
+    words = line.replace(",", "").words().map(word => "{word}")
+    level = Level.from_name(words[0].lower_ascii()) else continue
+    rest = list[number + 1..]
+    under = rest[..rest.find_where(other => indent(other) <= indent(line)) else rest.size]
+    names = under.filter(other => other.contains("(")).map(other => "{other.words().list()[1]}")
+    groups.push(Group { level, number, words, names })
+  }
+
+  groups
+}
+
+data Model { groups: List<Group>, lines: List<Line> }
+
+fn Model.holder(self, level: Level, name: Str) -> Group? {
+  @groups.first_where(group => group.level == level and group.names.any(other => other == name))
+}
+
+fn Model.line_for(self, group: Group, is_cover: Bool) -> Line? {
+  @lines.first_where(line => {
+    (line.gift is :cover) == is_cover and line.level == group.level and group.names.has(line.name)
+  })
+}
+
+fn Model.title(self, group: Group) -> Str? { (try @line_for(group, false)).gift.title }
+
+// Without a line, it's the cover of the smaller group that gave it before.
+fn Model.cover(self, group: Group) -> Text {
+  if @line_for(group, true) is some(line) { return line.name }
+  before = group.words[group.words.size - 1]
+  if group.level is :burst { return before }
+  @holder(Level.all[Int(group.level) - 1], before).map(smaller => @cover(smaller)) else before
+}
+
+// Each trip's and occasion's path, by its line of the list.
+fn Model.paths(self) -> Map<Size, Text> {
+  var paths = Map<Size, Text>()
+  for group in @groups.filter(group => group.level is not :burst) {
+    trip = if group.level is :occasion { @holder(:trip, group.names[0]) } else { none }
+    parent = trip.map(outer => "{paths[outer.number]}/") else ""
+    untitled = if group.level is :trip { "Trip" } else { group.words[2].replace(":", "") }
+    wanted = "{parent}{group.words[1]} {@title(group) else untitled}"
+    var path = copy wanted, number = 1
+    while paths.values().any(other => other.equals_no_case_ascii(path)) {
+      number += 1
+      path = "{wanted} ({number})"
+    }
+
+    paths[group.number] = path
+  }
+
+  paths
+}
+
+fn Model.row(self, name: Text, list: [Str]) -> List<Text> {
+  occasion = @holder(:occasion, name) else return [name, "Undated", "", "", "", ""]
+  bursts = @groups.filter(group => group.level is :burst and occasion.names.has(group.names[0]))
+  burst = bursts.find_where(group => group.names.has(name)).map(index => "{index + 1}") else ""
+  cover_of = [Level.trip, :occasion, :burst].filter(
+    level => @holder(level, name).map(group => @cover(group)) == name
+  )
+  line = list.first_where(text => text.contains(" {name} (")) else panic("it's listed")
+  place = (line.cut_text(" near ").1 else ",").split(',').list()
+  album = @paths()[occasion.number]
+  [name, album, burst, cover_of.map(level => level.name).join(" "), place[0], place[1]]
+}
+
+fn Model.list(self, plain: [Str]) -> Text {
+  var list = plain.map(line => "{line}\n")
+  for group in @groups {
+    (heading, _) = plain[group.number].cut_text(", cover ")
+    word = group.words[0]
+    titled = @title(group).map(title => heading.replace(word, "{word} \"{title}\"")) else heading
+    list[group.number] = "{titled}, cover {@cover(group)}\n"
+  }
+
+  list.join("")
+}
+
+test "the list and the export agree with a plain model, in any order of lines" (
+  shots: List<Shot>,
+  splits: List<(Level, u8)>,
+  shifted: u8?,
+  wishes: List<(Gift, Level, u8)>,
+) {
+  rows = List.filled_by(shots.size, row => {
+    "p{row},{shots[row].time.cell},{shots[row].device.name},{shots[row].spot.cells}"
+  })
+
+  table_text = "file,time,device,lat,lon\n" + rows.join("\n")
+  names = List.filled_by(shots.size, row => "p{row}")
+  dated = List.filled_by(shots.size, row => row).filter(row => shots[row].time is not :undated)
+  if dated.is_empty() { return }
+  picks = List.filled_by(256, n => names[dated[n % dated.size]])
+  var lines = splits.map(((level, pick)) => "split {level.name} {picks[pick]}")
+  lines.push("home 51.5,-0.12")
+  if shifted is some(pick) { lines.push("clock +13:50 {picks[pick]} {picks[pick]}") }
+
+  (plain, _) = printed(table_text, lines)
+  var model = Model { groups: groups_in(plain.lines()), lines: [] }
+  for (gift, level, pick) in wishes {
+    line = Line { gift, level, name: picks[pick] }
+    if model.holder(level, line.name) is some(group)
+        and model.line_for(group, gift is :cover) is none
+        and (gift is :cover or level is not :burst) {
+      model.lines.push(line)
+      lines.push(line.text())
+    } else {
+      expect printed(table_text, lines + [line.text()]) fails BadLine { line: lines.size + 1, .. }
+      expect printed(table_text, [line.text()] + lines) fails BadLine { .. }
+    }
+  }
+
+  (list, exported) = printed(table_text, lines)
+  expect list == model.list(plain.lines())
+  expect csv.rows(exported, ',')[1..] == names.map(name => model.row(name, plain.lines()))
+  expect printed(table_text, lines.reversed()) == (list, exported)
+}
+
+test "any name and title come back from the export as they were written" (name: Text, title: Text) {
+  if name.trim().is_empty() or choices.Title.of(title) is none { return }
+  quoted = "\"{name.replace("\"", "\"\"")}\""
+  (_, exported) = printed("file,time\na,2024-05-04 10:00\n{quoted},\n", [
+    "name occasion a '{title.replace("'", `'\''`)}'",
+  ])
+  expect csv.rows(exported, ',')[1..].map(row => (row[0], row[1]))
+    == [("a", "2024-05-04 {title}"), (name.trim(), "Undated")]
+}
