@@ -20,6 +20,17 @@ pub type Album {
 }
   claim spans.are_in_order(@trips)
   claim occasions.are_in_order(@occasions)
+  claim every at in 0..@lenders.size {
+    any occasion in @occasions { occasion.span.has(at) }
+  }
+  claim every trip in @trips {
+    every occasion in @occasions {
+      trip.contains(occasion.span) or not trip.overlaps(occasion.span)
+    }
+  }
+  claim every occasion in @occasions {
+    every leader in occasion.leaders { occasion.span.has(leader) }
+  }
 
 pub fn arrange(roll: Roll, edits: Edits) -> Album {
   require edits.joins.all(join => join.span.end <= roll.pictures.size)
@@ -297,6 +308,8 @@ pub fn Album.size(self) -> Size { @lenders.size }
 // The position in `occasions` of the one that has this picture.
 pub fn Album.find_occasion(self, at: Size) -> Size {
   require at < @size()
+  claim result < @occasions.size
+  claim every k, occasion in @occasions { occasion.span.has(at) == (k == result) }
 
   @occasions.partition_point(occasion => occasion.span.end <= at)
 }

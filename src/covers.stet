@@ -7,12 +7,18 @@ import ./occasions { Occasion }
 pub fn of_burst(burst: [Size], chosen: Choices) -> Size {
   require not burst.is_empty()
   claim burst.has(result)
+  claim every at in burst {
+    if chosen.is_cover(:burst, at) { chosen.is_cover(:burst, result) }
+  }
 
   burst.first_where(at => chosen.is_cover(:burst, at)) else burst[burst.size / 2]
 }
 
 pub fn of_occasion(occasion: Occasion, chosen: Choices) -> Size {
   claim occasion.span.has(result)
+  claim every at in occasion.span.start..occasion.span.end {
+    if chosen.is_cover(:occasion, at) { chosen.is_cover(:occasion, result) }
+  }
 
   if chosen.cover(:occasion, occasion.span) is some(at) { return at }
   bursts = occasion.bursts()
@@ -23,6 +29,11 @@ pub fn of_occasion(occasion: Occasion, chosen: Choices) -> Size {
 pub fn of_trip(trip: [Occasion], chosen: Choices) -> Size {
   require not trip.is_empty()
   claim any occasion in trip { occasion.span.has(result) }
+  claim every occasion in trip {
+    every at in occasion.span.start..occasion.span.end {
+      if chosen.is_cover(:trip, at) { chosen.is_cover(:trip, result) }
+    }
+  }
 
   for occasion in trip {
     if chosen.cover(:trip, occasion.span) is some(at) { return at }

@@ -31,6 +31,29 @@ data Row {
 fn rows_of(roll: Roll, album: Album, chosen: Choices) -> List<Row> {
   require album.size() == roll.pictures.size
 
+  // Each row of the table has one of the export, in its place.
+  claim result.size == roll.entries.size
+  claim every k, entry in roll.entries {
+    match entry {
+      :undated(name) => result[k] == Row { file: name, album: "Undated" }
+      :dated(at) =>
+        result[k].file == roll.pictures[at].name and result[k].borrowed == album.lenders[at]?.place
+    }
+  }
+
+  // Two dated pictures share an album just when they share an occasion.
+  claim every i, one in roll.entries {
+    every j, other in roll.entries {
+      if one is :dated(a) and other is :dated(b) {
+        if any occasion in album.occasions { occasion.span.has(a) and occasion.span.has(b) } {
+          result[i].album == result[j].album
+        } else {
+          result[i].album.lower_ascii() != result[j].album.lower_ascii()
+        }
+      }
+    }
+  }
+
   paths = folders.of_occasions(roll.pictures, album, chosen)
   numbers = burst_numbers(album)
   cover_of = cover_levels(album, chosen)

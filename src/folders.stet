@@ -17,6 +17,11 @@ pub fn of_occasions(pictures: [Picture], album: Album, chosen: Choices) -> List<
 
   var paths = List<Text>(), disk = Disk {}, parent = ""
   for occasion in album.occasions {
+    invariant every j, path in paths {
+      disk.taken.has(path.lower_ascii())
+        and every i in 0..j { paths[i].lower_ascii() != path.lower_ascii() }
+    }
+
     match album.trip_of(occasion) {
       none => parent = ""
       some(trip) => if trip.start == occasion.span.start {
@@ -46,6 +51,9 @@ type Disk {
 
 // Takes the first of PATH, PATH (2), PATH (3) and so on that's free.
 fn Disk.add(edit self, wanted: Str) -> Text {
+  claim not (old @taken).has(result.lower_ascii()) and @taken.has(result.lower_ascii())
+  claim every path in old @taken { @taken.has(path) }
+
   edit number = @tried.get_or_insert(wanted.lower_ascii(), 1)
   var path = copy wanted
   while @taken.has(path.lower_ascii()) {

@@ -43,6 +43,19 @@ pub type Roll {
   pub readonly positions: List<Size>,
 }
   claim is_in_order(@pictures)
+  claim has_each_once(@entries, @pictures.size)
+
+// The dated entries are just the positions below `count`, once each.
+pub spec fn has_each_once(entries: [Entry], count: Int) -> Bool {
+  (every j, entry in entries {
+    if entry is :dated(at) {
+      at < count and every i in 0..j { entries[i] != entry }
+    }
+  })
+    and every at in 0..count {
+      any entry in entries { entry is :dated(found) and found == at }
+    }
+}
 
 pub spec fn is_in_order(pictures: [Picture]) -> Bool {
   every j in 0..pictures.size {
@@ -58,6 +71,7 @@ pub spec fn is_reordering(positions: [Size], count: Int) -> Bool {
 }
 
 pub fn Roll.new(records: [Record], entries: [Entry]) -> Roll {
+  proved require has_each_once(entries, records.size)
   claim result.pictures.size == records.size
 
   // No row is lost or repeated, and each keeps its name, its device, its clock and its location.
@@ -100,6 +114,12 @@ pub fn Roll.new(records: [Record], entries: [Entry]) -> Roll {
   proof permutation_map(rows, all_rows, row => row_of_record(records[row]))
 
   moved = entries.map(entry => if entry is :dated(row) { :dated(positions[row]) } else { entry })
+  prove every at in 0..records.size {
+    rows[at] < records.size and positions[rows[at]] == at and any k, entry in entries {
+      entry is :dated(row) and row == rows[at] and moved[k] == :dated(at)
+    }
+  }
+
   Roll { pictures, entries: moved, positions }
 }
 
@@ -161,6 +181,7 @@ fn positions_of(rows: [Size]) -> List<Size> {
   proved require is_permutation(rows, List.filled_by(rows.size, row => Size(row)))
   claim is_reordering(result, rows.size)
   claim every row, at in result { rows[at] == row }
+  claim every at, row in rows { result.get(row) == at }
 
   var positions = List.filled(rows.size, Size(0))
   for at, row in rows {
