@@ -32,6 +32,8 @@ pub fn apply(roll: Roll, corrections: [Correction]) -> Roll {
   var shifted_by: List<Int?> = List.filled(pictures.size, none)
   for done, correction in corrections {
     invariant every j in 0..done { is_allowed(j, corrections, pictures) }
+
+    // Each record shows the lines so far, and no others.
     invariant every k, picture in pictures {
       is_up_to_date(records[k], shifted_by[k], picture, done, corrections, pictures)
     }

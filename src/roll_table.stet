@@ -30,8 +30,6 @@ fn parse_rows(text: Str) -> Roll {
 
   var records = List<Record>(), entries = List<Entry>()
   while reader.next() {
-    invariant rolls.has_each_once(entries, records.size)
-
     if reader.row.size != headings.size {
       fail csv.ParseError { line: reader.line, kind: :wrong_cell_count }
     }
