@@ -1,8 +1,9 @@
 # Outings
 
 Suggests albums for a camera roll. It reads a table of capture times, devices and occasional
-locations, and prints trips, occasions and bursts, each with a cover picture. It never opens the
-pictures, and writes no files. Fifty thousand pictures take about a tenth of a second.
+locations, and prints trips, occasions and bursts, each with a cover picture. You can name them, and
+export them for a script. It never opens the pictures, and writes no files. Fifty thousand pictures
+take about a tenth of a second.
 
 Build it with `stet build`, which writes tmp/main.
 
@@ -71,7 +72,7 @@ A shifted picture is grouped, located and printed as if the table had the correc
 offset, even if its row had one. Its label keeps the table's time, so your splits and joins still mean
 the same pictures, and they apply to the corrected order. A clock line is refused if its pictures are
 from different devices, if another covers one of the same pictures, or if a time would leave the
-years 0001 to 9999.
+years 0001 to 9999. If it moves a split into a join, the run is refused too.
 
 ## Naming your home
 If the wrong place is taken for home, name yours in the edits. Then none is learned from the pictures.
@@ -83,6 +84,80 @@ A dated home takes over at the first picture whose printed date is that day or l
 home, or else the earliest, covers all before. An occasion or a trip is measured from the home at its
 last picture. The list begins with all your homes, even those that no picture falls in. Two homes with
 the same date are refused, and so are two without one, and a place of 0,0.
+
+## Names and covers
+These go in the edits too. Each is for the group that holds its picture, after all your clock lines,
+homes, splits and joins, and neither changes the groups.
+
+    name trip P001.JPG "Paris with Ann"
+    cover occasion P003.JPG
+
+- `name GROUP PICTURE TITLE` names a trip or an occasion. The list then says
+  `Trip "Paris with Ann" 2024-05-04 to …`. A title can't be empty, begin or end with a space, or have
+  `/`, `\` or a control character.
+- `cover GROUP PICTURE` makes that picture the cover of its trip, occasion or burst. It passes up to a
+  larger group that takes its cover from this one, and never down to a smaller one.
+
+A line is refused if it asks for a trip or a listed burst and its picture is in none. So are two name
+lines for one group, or two cover lines, even if they agree.
+
+## The export
+`--albums` prints CSV in place of the list, and can't be used with `--show`. It has one row for each
+picture, in the table's own order, so you can paste it beside the table.
+
+    $ tmp/main examples/roll.csv --albums
+    file,album,burst,cover,lat,lon
+    IMG_101.HEIC,2023-12-31 2340,,,,
+    DSC_001.NEF,2023-12-31 2340,1,,51.5074,-0.1278
+    DSC_002.NEF,2023-12-31 2340,1,occasion burst,51.5074,-0.1278
+    DSC_003.NEF,2023-12-31 2340,1,,51.5074,-0.1278
+    IMG_102.HEIC,2024-05-04 Trip/2024-05-04 1000,,,,
+    P001.JPG,2024-05-04 Trip/2024-05-04 1000,,trip occasion,48.8584,2.2945
+    P002.JPG,2024-05-04 Trip/2024-05-04 1000,,,48.8584,2.2945
+    P003.JPG,2024-05-04 Trip/2024-05-04 2000,,occasion,,
+    IMG_103.HEIC,2024-05-04 Trip/2024-05-05 1100,,occasion,,
+    IMG_104.HEIC,2024-05-06 0800,,occasion,,
+    scan.tif,Undated,,,,
+
+| Column | Holds |
+|-|-|
+| `file` | The name as it was read, never a label. |
+| `album` | The occasion's folder, inside its trip's if it's on one, or `Undated`. |
+| `burst` | The number of the picture's burst among those that its occasion lists, from 1. |
+| `cover` | Those of `trip`, `occasion` and `burst` that it's the cover of. |
+| `lat`, `lon` | A borrowed location, for you to write into the file. Blank for a picture's own. |
+
+A folder's name is its first picture's date and its title. Without a title, a trip has `Trip`, and an
+occasion has that picture's hour and minute. If an earlier folder beside it has the name, ignoring the
+case of A to Z, it gets the first of ` (2)`, ` (3)` and so on that's free.
+
+A cell is quoted just when it has a comma, a double quote or a line break. No character is replaced,
+so a spreadsheet may take a name that begins with `=` for a formula. Import that column as text.
+
+### From the export to folders
+Save this as make_albums.py. It copies each picture into a new folder called albums, and leaves the
+originals alone. Two files with one name in one album both arrive, the second as `2-NAME`.
+
+```python
+import csv, pathlib, shutil
+
+top = pathlib.Path("albums")
+top.mkdir()  # Stops if it's there already, so that old and new albums don't mix.
+with open("albums.csv", newline="", encoding="utf-8") as export:
+    for row in csv.DictReader(export):
+        picture, folder = pathlib.Path(row["file"]), top / row["album"]
+        folder.mkdir(parents=True, exist_ok=True)
+        copy, number = folder / picture.name, 1
+        while copy.exists():
+            number += 1
+            copy = folder / f"{number}-{picture.name}"
+        shutil.copy2(picture, copy)
+```
+
+The table's `file` column has to hold paths that lead to the pictures from where you run it, as
+exiftool's SourceFile does.
+
+    tmp/main roll.csv --edits edits.txt --albums > albums.csv && python3 make_albums.py
 
 ## How it decides
 - **An occasion** ends at a pause of twelve times the local pace, which is the median of the nearby
@@ -99,8 +174,8 @@ the same date are refused, and so are two without one, and a place of 0,0.
 - **A trip** is a run of occasions over 50 km from the home of that time, with any unlocated ones
   between them. It ends at an occasion at home, or after 3 days without a located one (10 days, if
   it's over 500 km away).
-- **A cover** is the middle frame of a burst. An occasion takes its longest burst's, and a trip takes
-  that of its occasion with the most bursts and single pictures.
+- **A cover**, unless you choose it, is the middle frame of a burst. An occasion takes its longest
+  burst's, and a trip takes that of its occasion with the most bursts and single pictures.
 
 ## Limits
 A time without an offset takes that of its neighbors by the clock. Where that guess is wrong, an
@@ -113,8 +188,9 @@ occasion can be cut up, and no picture is listed as doubtful. There are two such
   local time, and the difference, such as `+9:00`, if that was left on home time too.
 
 ## What's proved
-The proofs begin with the rows and the edits as they were read, and end with the groups in memory.
-They hold for any roll and any edits that were accepted, in a run that doesn't crash.
+The proofs begin with the rows and the edits as they were read, and end with the groups and the
+export's rows in memory. They hold for any roll and any edits that were accepted, in a run that
+doesn't crash.
 - Each dated row becomes exactly one picture, with its name, device, clock time and own location.
   The pictures are in order of time, and a time that has an offset is placed by that offset.
 - A clock line moves the clock times of just the pictures that it covers, once, by just its shift, and
@@ -146,8 +222,17 @@ They hold for any roll and any edits that were accepted, in a run that doesn't c
   date, or neither has one.
 - Every split and join stands, and edits are called contradictory just when a split is inside a join
   of the same or a smaller kind of group.
-- A cover is chosen from the pictures of the burst, the occasion or the occasions that it's for. Which
-  of them it is, is only tested.
+- A cover is chosen from the pictures of the burst, the occasion or the occasions that it's for. If you
+  chose one of them for that group, it's that one. Otherwise, which of them it is, is only tested.
+- A title that you give is on the trip or the occasion that holds its picture, and a group has no
+  title that you didn't give to one of its pictures. Name and cover lines that were read are refused
+  just when one has no such group, or two of a kind are for one group. Which titles are allowed is
+  only tested. Names and covers can't change the groups, since those are made without them.
+- The export has a row for each of the table's, in its place, with its name and any borrowed location,
+  and clock lines don't disturb that. Each dated picture is in just one row. Two dated pictures share
+  an album just when they share an occasion, even ignoring the case of A to Z. That rows are read in
+  the table's order, what the folders are called, the `burst` and `cover` cells, and the CSV itself
+  are only tested.
 
 These measure distances as the program does, so the distances themselves are only tested. They also
 take a time without an offset to be where the program placed it, which is a guess. If it's wrong, two
@@ -162,8 +247,11 @@ pictures that were minutes apart can count as hours apart.
   rule. That the groups stay the same wherever midnight falls, with or without offsets, and whatever
   zones the times are written in. Distances, against the haversine formula. That the printed list has
   just the groups and the pictures' locations that the proofs are about, with the right counts, and
-  each cover inside its group.
+  each cover inside its group. The list's titles and covers and every cell of the export, against a
+  plain model, in any order of lines. That names and titles come back from the CSV as they were written.
 - **On examples:** the formats of times, shifts and places, the messages and exit codes, the order of
-  pictures at one instant, the printed times, and the choice of breaks, homes and covers.
+  pictures at one instant, the printed times, and the choice of breaks, homes and covers. The script
+  above that makes folders, on real files.
 - **On a made-up life** of over 50,000 pictures: that the built program finds its occasions, trips and
-  homes again, also with a wrong clock that's corrected. It hasn't been tried on a real camera roll.
+  homes again, also with a wrong clock that's corrected, and exports them with
+  their titles and covers. It hasn't been tried on a real camera roll.

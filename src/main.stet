@@ -21,7 +21,7 @@ data Options {
   // and "cover GROUP PICTURE", where GROUP is trip, occasion or burst, and SHIFT is
   // such as +9:00 or -0:02:30
   edits: cli.File?,
-  // how far down the list goes (default: pictures)
+  // how far down the list goes, by default to pictures
   show: report.Detail?,
   // print CSV in place of the list, with each picture's album, in the table's order
   albums: Bool,

@@ -1,5 +1,6 @@
 #!/usr/bin/env python3
 """Makes up years of a photographer's life, and checks that the built program finds it again."""
+import csv
 import datetime
 import os
 import random
@@ -126,6 +127,24 @@ with open("edits.txt", "a") as file:
 named = run(wrong, "--edits", "edits.txt")
 assert named.startswith("Home from 2015-01-01 at 51.5074,-0.1278\n")
 assert [frozenset(trip) for trip in groups(named, "Trip")] == true_trips
+
+# Name every occasion, choose its last picture for its cover, and export it with the clock corrected.
+with open("edits.txt", "a") as file:
+    for number, names in enumerate(occasions):
+        file.write(f"name occasion {names[0]} 'No. {number}'\ncover occasion {names[-1]}\n")
+exported = list(csv.DictReader(run(wrong, "--edits", "edits.txt", "--albums").splitlines()))
+assert [row["file"] for row in exported] == [row.split(",")[0] for row in wrong]
+by_name, on_trips = {row["file"]: row for row in exported}, frozenset().union(*true_trips)
+for number, names in enumerate(occasions):
+    (album,) = {by_name[name]["album"] for name in names}
+    assert album.endswith(f" No. {number}") and ("/" in album) == (names[0] in on_trips), album
+    assert [name for name in names if "occasion" in by_name[name]["cover"]] == names[-1:]
+
+# Many occasions that all want one folder.
+with open("edits.txt", "w") as file:
+    file.writelines(f"split occasion {n}\n" for n in range(10_000))
+alike = run([f"{n},2024-05-04 10:00,,," for n in range(10_000)], "--edits", "edits.txt", "--albums")
+assert alike.endswith("\n9999,2024-05-04 1000 (10000),,occasion,,\n")
 
 # The slowest rolls: every picture a witness for every other, and every picture in a new area.
 crowded = [f"{n},2024-05-04 10:00,{n % 3},{'51.5,-0.1' if n % 2 else ','}" for n in range(50_000)]
