@@ -19,6 +19,9 @@ None.
     album just when they share an occasion.
 11. A title or cover that I give is on the group that holds its picture, or I'm told.
 12. Names and covers never change the groups.
+13. One shot alone is never listed as a burst.
+14. Shots never move a file. Each is listed and exported once, in the occasion and the trip that it
+    would have if it were a shot of its own.
 
 ## Other rules
 - Clocks are taken to show the local time, unless a clock line corrects them. Times are printed as
@@ -60,9 +63,16 @@ None.
 - A join of bursts takes its pictures into the burst of its first one, even out of a burst that
   another device had begun, whose earlier frames stay behind.
 - A name or cover line is refused just the same whatever `--show` leaves out. A listed burst is one of
-  two or more pictures.
+  two or more shots, so `cover burst` is refused for a lone shot's file.
 - The space that can't begin or end a title is the ordinary one, U+0020. A direction mark isn't a
   control character, so a title may have one. The list prints it as U+FFFD, and the export keeps it.
 - The list doesn't escape a double quote inside a title.
 - A name is read without the spaces around it, so the export has none either.
 - In the export, a line break is a line feed or a carriage return.
+- A shot's files have the same time as it's read, to the microsecond, however it's spelled. So `.5` is
+  `.50` and `Z` is `+00:00`, but a time without an offset is never the same as one that has one.
+- A clock line neither makes a shot nor parts one, since shots go by the times in the table.
+- A join of one shot's files is accepted, as one of a single picture is, and lists no burst.
+- A split between one shot's files stands. Each part counts as a shot where it lands, and a cover
+  that falls on it is picked from the shot's files in that burst, or for a lone part, in that occasion.
+- A cover that I choose is just that file, even a RAW file that has a JPEG.
