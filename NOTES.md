@@ -69,8 +69,8 @@ None.
 - The list doesn't escape a double quote inside a title.
 - A name is read without the spaces around it, so the export has none either.
 - In the export, a line break is a line feed or a carriage return.
-- A shot's files have the same time as it's read, to the microsecond, however it's spelled. So `.5` is
-  `.50` and `Z` is `+00:00`, but a time without an offset is never the same as one that has one.
+- A shot's files have the same time to its last digit, however it's spelled. So `.5` is `.50`
+  and `Z` is `+00:00`, but a time without an offset is never the same as one that has one.
 - A clock line neither makes a shot nor parts one, since shots go by the times in the table.
 - A join of one shot's files is accepted, as one of a single picture is, and lists no burst.
 - A split between one shot's files stands. Each part counts as a shot where it lands, and a cover

@@ -4,7 +4,8 @@ import zone
 
 // What a camera's clock showed. `local` holds the date and time as if they were in UTC.
 // `offset` is how far ahead of UTC the clock was, if the table says.
-pub data Reading { local: Moment, offset: Duration? = none }
+// `extra_nanos` is the part of the fraction below a millisecond, which only tells shots apart.
+pub data Reading { local: Moment, offset: Duration? = none, extra_nanos: Int = 0 }
 
 const separators = ascii_set(" :-")
 
@@ -19,7 +20,11 @@ pub fn parse(text: Str) -> Reading? {
   if text.size <= "2024-05-04".size { return none }
   parsed = try zone.parse_iso8601(with_iso_date(text))
   local = parsed.local_time()
-  Reading { local: local.date.at(local.time), offset: parsed.offset.map(seconds => seconds * 1s) }
+  Reading {
+    local: local.date.at(local.time),
+    offset: parsed.offset.map(seconds => seconds * 1s),
+    extra_nanos: parsed.extra_nanos,
+  }
 }
 
 fn with_iso_date(text: Str) -> Text {

@@ -3,7 +3,16 @@ import ./clocks
 import ./places { Place }
 
 // A dated row of the table.
-pub data Record { name: Text, device: Text, reading: clocks.Reading, place: Place? }
+pub data Record {
+  name: Text,
+  device: Text,
+  reading: clocks.Reading,
+  place: Place?,
+  // The table's own reading, if a clock line may have replaced it.
+  original: clocks.Reading? = none,
+}
+
+fn Record.in_table(self) -> clocks.Reading { @original else @reading }
 
 // What's left to tell apart two rows with the same time, device and name.
 fn Record.details(self) -> (Duration, Text) { (@reading.offset else -24h, @place?.text() else "") }
@@ -17,6 +26,8 @@ pub data Picture {
   local: Moment,
   // Without an offset of its own, `time` is a guess.
   has_offset: Bool,
+  // Its time as the table has it, whatever the clock lines say.
+  in_table: clocks.Reading,
   // Where the device itself said that it was.
   place: Place?,
 }
@@ -29,6 +40,7 @@ pub fn Picture.record(self) -> Record {
     device: @device,
     reading: clocks.Reading { local: @local, offset },
     place: @place,
+    original: @in_table,
   }
 }
 
@@ -102,6 +114,7 @@ pub fn Roll.new(records: [Record], entries: [Entry]) -> Roll {
       time,
       local: record.reading.local,
       has_offset: record.reading.offset is not none,
+      in_table: record.in_table(),
       place: record.place,
     }
   })

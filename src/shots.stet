@@ -1,0 +1,25 @@
+// Shots: the files that one press of the shutter saved, such as a RAW file and its JPEG.
+import ./clocks { Reading }
+import ./rolls { Picture }
+
+// What a shot's files have in common.
+fn key(picture: Picture) -> (Reading, Str, Str) {
+  (picture.in_table, picture.device, without_extension(picture.name))
+}
+
+fn without_extension(name: Str) -> Str {
+  (stem, some(extension)) = name.cut_last('.') else return name
+  if extension.has('/') { name } else { stem }
+}
+
+pub fn are_one(one: Picture, other: Picture) -> Bool { key(one) == key(other) }
+
+test without_extension {
+  "D1.NEF"      => "D1"
+  "D1"          => "D1"
+  "D1."         => "D1"
+  ".NEF"        => ""
+  "D1.NEF.xmp"  => "D1.NEF"
+  "v1.2/D1.NEF" => "v1.2/D1"
+  "v1.2/D1"     => "v1.2/D1"
+}
