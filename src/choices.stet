@@ -2,6 +2,8 @@
 // its groups. Each is kept with its picture, and a group has those of its own pictures.
 import ./albums { Album }
 import ./edits { Level }
+import ./rolls { Picture }
+import ./shots
 import ./spans { Span }
 
 // It has to do as part of a folder's name.
@@ -22,9 +24,10 @@ pub type Choices { titles: Map<(Level, Size), Title>, covers: Set<(Level, Size)>
 
 pub fn Choices.empty() -> Choices { Choices { titles: Map(), covers: Set() } }
 
-pub fn Choices.new(lines: [Choice], album: Album) -> Choices {
+pub fn Choices.new(lines: [Choice], album: Album, pictures: [Picture]) -> Choices {
+  require album.size() == pictures.size
   require lines.all(choice => choice.at < album.size())
-  claim succeeds == are_allowed(lines, album)
+  claim succeeds == are_allowed(lines, album, pictures)
   claim if succeeds { are_just(lines, result) }
 
   // A title is on the trip or the occasion that holds its picture.
@@ -59,10 +62,10 @@ pub fn Choices.new(lines: [Choice], album: Album) -> Choices {
 
   var made = Choices.empty(), by_group = Map<(Bool, Level, Size), Choice>()
   for done, choice in lines {
-    invariant every j in 0..done { is_allowed(j, lines, album) }
+    invariant every j in 0..done { is_allowed(j, lines, album, pictures) }
     invariant are_just(lines[..done], made)
     invariant every i in 0..done {
-      first_of_group(album, lines[i].level, lines[i].at) is some(first)
+      first_of_group(album, pictures, lines[i].level, lines[i].at) is some(first)
         and by_group.has((lines[i].wish is :cover, lines[i].level, first))
     }
 
@@ -70,12 +73,12 @@ pub fn Choices.new(lines: [Choice], album: Album) -> Choices {
       any i in 0..done {
         key.0 == (lines[i].wish is :cover)
           and key.1 == lines[i].level
-          and first_of_group(album, lines[i].level, lines[i].at) == key.2
+          and first_of_group(album, pictures, lines[i].level, lines[i].at) == key.2
       }
     }
 
     Choice { wish, level, at, .. } = choice
-    group = first_of_group(album, level, at) else fail Refusal { choice, earlier: none }
+    group = first_of_group(album, pictures, level, at) else fail Refusal { choice, earlier: none }
     key = (wish is :cover, level, group)
     if by_group.get(key) is some(earlier) { fail Refusal { choice, earlier } }
     by_group[key] = choice
@@ -88,11 +91,10 @@ pub fn Choices.new(lines: [Choice], album: Album) -> Choices {
   made
 }
 
-// The first picture of the listed group that holds `at`. A picture that stands alone is in no
-// burst.
-fn first_of_group(album: Album, level: Level, at: Size) -> Size? {
-  require at < album.size()
-  claim (result is not none) == is_listed(level, at, album)
+// The first picture of the listed group that holds `at`. A shot that stands alone is in no burst.
+fn first_of_group(album: Album, pictures: [Picture], level: Level, at: Size) -> Size? {
+  require at < album.size() == pictures.size
+  claim (result is not none) == is_listed(level, at, album, pictures)
 
   occasion = album.occasions[album.find_occasion(at)]
   match level {
@@ -100,7 +102,13 @@ fn first_of_group(album: Album, level: Level, at: Size) -> Size? {
     :occasion => occasion.span.start
     :burst => {
       leader = occasion.leader(at)
-      if occasion.leaders.count(other => other == leader) > 1 { leader } else { none }
+      for other in occasion.span.start..occasion.span.end {
+        if occasion.leader(other) == leader and not shots.are_one(pictures[other], pictures[at]) {
+          return leader
+        }
+      }
+
+      none
     }
   }
 }
@@ -149,10 +157,13 @@ spec fn share_group(level: Level, one: Size, other: Size, album: Album) -> Bool 
   }
 }
 
-spec fn is_listed(level: Level, at: Size, album: Album) -> Bool {
+spec fn is_listed(level: Level, at: Size, album: Album, pictures: [Picture]) -> Bool {
   if level is :burst {
     any occasion in album.occasions {
-      occasion.span.has(at) and occasion.leaders.count(other => other == occasion.leader(at)) > 1
+      occasion.span.has(at) and any other in occasion.span.start..occasion.span.end {
+        occasion.leader(other) == occasion.leader(at)
+          and not shots.are_one(pictures[other], pictures[at])
+      }
     }
   } else {
     share_group(level, at, at, album)
@@ -160,13 +171,13 @@ spec fn is_listed(level: Level, at: Size, album: Album) -> Bool {
 }
 
 // Each line has a group, and no group has two titles or two covers.
-spec fn are_allowed(lines: [Choice], album: Album) -> Bool {
-  every j in 0..lines.size { is_allowed(j, lines, album) }
+spec fn are_allowed(lines: [Choice], album: Album, pictures: [Picture]) -> Bool {
+  every j in 0..lines.size { is_allowed(j, lines, album, pictures) }
 }
 
-spec fn is_allowed(j: Int, lines: [Choice], album: Album) -> Bool {
+spec fn is_allowed(j: Int, lines: [Choice], album: Album, pictures: [Picture]) -> Bool {
   choice = lines.get(j) else return false
-  is_listed(choice.level, choice.at, album) and every i in 0..j {
+  is_listed(choice.level, choice.at, album, pictures) and every i in 0..j {
     (lines[i].wish is :cover) != (choice.wish is :cover)
       or lines[i].level != choice.level
       or not share_group(choice.level, lines[i].at, choice.at, album)

@@ -1,6 +1,7 @@
+import ./albums
 import ./choices { Choice }
-import ./edits { Level }
-import ./samples { album_of, day, london, paris, shot }
+import ./edits { Edits, Level }
+import ./samples { day, london, paris, roll_of, shot }
 import ./spans { Span }
 
 // Its bursts have these sizes, and follow each other from the picture `start`.
@@ -25,8 +26,10 @@ test "a trip's cover is from its occasion with the most subjects, and not the mo
 // Returns the covers of the trip, its occasions and their bursts.
 fn covers_with(lines: [(Level, Size)]) -> (Size, List<Size>, List<Size>) {
   away = [0s, 1s, 2s, 5m, 5m + 1s, day, day + 1s].map(after => shot(day * 50 + after, paris))
-  album = album_of([shot(0s, london), shot(day * 40, london)] + away)
-  chosen = Choices(lines.map(((level, at)) => Choice { wish: :cover, level, at, line: 1 }), album)
+  roll = roll_of([shot(0s, london), shot(day * 40, london)] + away)
+  album = albums.arrange(roll, Edits.empty())
+  wishes = lines.map(((level, at)) => Choice { wish: :cover, level, at, line: 1 })
+  chosen = Choices(wishes, album, roll.pictures)
   trip = album.occasions[2..]
   (
     of_trip(trip, chosen),

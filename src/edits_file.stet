@@ -17,7 +17,7 @@ import ./spans { Span }
 pub fn arrange(text: Str, edit roll: Roll, edit labels: Labels) -> (Album, Choices) {
   parsed = apply(text, edit roll, edit labels)
   album = albums.arrange(roll, parsed.edits)
-  chosen = choose(parsed.choices, album, labels)
+  chosen = choose(parsed.choices, album, roll, labels)
   (album, chosen)
 }
 
@@ -41,8 +41,8 @@ fn apply(text: Str, edit roll: Roll, edit labels: Labels) -> Parsed {
   parse_others(lines, labels)
 }
 
-fn choose(lines: [Choice], album: Album, labels: Labels) -> Choices {
-  Choices(lines, album) catch choices.Refusal { choice, earlier } {
+fn choose(lines: [Choice], album: Album, roll: Roll, labels: Labels) -> Choices {
+  Choices(lines, album, roll.pictures) catch choices.Refusal { choice, earlier } {
     message = if earlier is some(other) {
       gift = if other.wish is :cover { "a cover" } else { "a name" }
       "line {other.line} gives this {choice.level.name} {gift} too"

@@ -6,7 +6,8 @@ import ./edits { Level }
 import ./folders
 import ./occasions { Occasion }
 import ./places { Place }
-import ./rolls { Roll }
+import ./rolls { Picture, Roll }
+import ./shots
 
 pub fn render(roll: Roll, album: Album, chosen: Choices) -> Text {
   var text = "file,album,burst,cover,lat,lon\n"
@@ -55,8 +56,8 @@ fn rows_of(roll: Roll, album: Album, chosen: Choices) -> List<Row> {
   }
 
   paths = folders.of_occasions(roll.pictures, album, chosen)
-  numbers = burst_numbers(album)
-  cover_of = cover_levels(album, chosen)
+  numbers = burst_numbers(album, roll.pictures)
+  cover_of = cover_levels(album, roll.pictures, chosen)
   roll.entries.map(entry => match entry {
     :undated(name) => Row { file: name, album: "Undated" }
     :dated(at) => Row {
@@ -69,15 +70,15 @@ fn rows_of(roll: Roll, album: Album, chosen: Choices) -> List<Row> {
   })
 }
 
-fn listed_bursts(occasion: Occasion) -> List<List<Size>> {
-  occasion.bursts().filter(burst => burst.size > 1)
+fn listed_bursts(occasion: Occasion, pictures: [Picture]) -> List<List<Size>> {
+  occasion.bursts().filter(burst => shots.are_several(burst, pictures))
 }
 
 // For each picture, the number of its burst among those that its occasion lists.
-fn burst_numbers(album: Album) -> List<Size?> {
+fn burst_numbers(album: Album, pictures: [Picture]) -> List<Size?> {
   var numbers: List<Size?> = List.filled(album.size(), none)
   for occasion in album.occasions {
-    for index, burst in listed_bursts(occasion) {
+    for index, burst in listed_bursts(occasion, pictures) {
       for at in burst { numbers[at] = index + 1 }
     }
   }
@@ -86,13 +87,15 @@ fn burst_numbers(album: Album) -> List<Size?> {
 }
 
 // For each picture, the groups that it's the cover of, from the largest.
-fn cover_levels(album: Album, chosen: Choices) -> List<List<Level>> {
+fn cover_levels(album: Album, pictures: [Picture], chosen: Choices) -> List<List<Level>> {
   var levels = List.filled(album.size(), List<Level>())
   for run in album.occasions.chunks_by(occasion => album.trip_of(occasion)) {
     if album.trip_of(run[0]) is not none { levels[covers.of_trip(run, chosen)].push(:trip) }
     for occasion in run {
       levels[covers.of_occasion(occasion, chosen)].push(:occasion)
-      for burst in listed_bursts(occasion) { levels[covers.of_burst(burst, chosen)].push(:burst) }
+      for burst in listed_bursts(occasion, pictures) {
+        levels[covers.of_burst(burst, chosen)].push(:burst)
+      }
     }
   }
 

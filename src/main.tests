@@ -506,6 +506,52 @@ test "--albums can't be used with --show" with scenarios {
   })
 }
 
+const pair_and_burst = """
+  file,time,device,lat,lon
+  D1.NEF,2024-05-04 10:00:00,reflex,,
+  D1.JPG,2024-05-04 10:00:00,reflex,,
+  D2.NEF,2024-05-04 10:05:00,reflex,,
+  D2.JPG,2024-05-04 10:05:00,reflex,,
+  D3.NEF,2024-05-04 10:05:01,reflex,,
+  D3.JPG,2024-05-04 10:05:01,reflex,,
+  D4.NEF,2024-05-04 10:05:02,reflex,,
+  D4.JPG,2024-05-04 10:05:02,reflex,,
+  """
+
+test "a lone shot isn't listed or numbered as a burst, even if its files are joined"
+    with scenarios {
+  with_tool(() => {
+    lines = "cover burst D4.NEF\n{each("", "join burst D1.JPG D1.NEF")}"
+    expect run_edited(pair_and_burst, lines).stdout == """
+      Home unknown
+      Occasion 2024-05-04 10:00 to 10:05, 8 pictures, cover D4.NEF
+        10:00:00 D1.JPG (reflex)
+        10:00:00 D1.NEF (reflex)
+        Burst 10:05:00, 6 pictures, cover D4.NEF
+          10:05:00 D2.JPG (reflex)
+          10:05:00 D2.NEF (reflex)
+          10:05:01 D3.JPG (reflex)
+          10:05:01 D3.NEF (reflex)
+          10:05:02 D4.JPG (reflex)
+          10:05:02 D4.NEF (reflex)
+
+      """
+    rows = run_edited(pair_and_burst, lines, "--albums").stdout
+      .lines()[1..]
+      .map(row => "{row.split(',').list()[2]}")
+    expect rows == ["", "", "1", "1", "1", "1", "1", "1"]
+  })
+}
+
+test "a lone shot has no burst to take a cover, until it's joined to another" with scenarios {
+  with_tool(() => {
+    expect run_edited(pair_and_burst, "cover burst D1.JPG")
+      == refusal(1, "edits, line 1: D1.JPG is in no burst")
+    expect run_edited(pair_and_burst, "cover burst D1.JPG\njoin burst D1.NEF D2.JPG").stdout
+      .contains("Burst 10:00:00, 8 pictures, cover D1.JPG\n")
+  })
+}
+
 // For each occasion, the labels of its pictures.
 fn occasions_in(ran: CommandResult) -> Text {
   occasions = ran.stdout.split_text("Occasion").list()[1..].map(occasion => {

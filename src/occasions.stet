@@ -12,7 +12,7 @@ pub data Occasion {
   place: Place?,
 } where leaders.size == span.size()
 
-// Each burst's pictures. A picture that stands alone is a burst of one.
+// Each burst's pictures. A shot that stands alone is among them, though it isn't listed as a burst.
 pub fn Occasion.bursts(self) -> List<List<Size>> {
   claim every burst in result {
     every at in burst { @span.has(at) }

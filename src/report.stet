@@ -10,6 +10,7 @@ import ./labels { Labels }
 import ./occasions { Occasion }
 import ./places
 import ./rolls { Picture, Roll }
+import ./shots
 import ./spans { Span }
 
 // The smallest thing that's listed.
@@ -85,7 +86,11 @@ fn Report.add_occasion(edit self, depth: Size, occasion: Occasion) {
   contents = @contents_text(span.size(), covers.of_occasion(occasion, @chosen))
   @add_line(depth, "Occasion{@title_text(:occasion, span)} {times}{near}, {contents}")
   for burst in occasion.bursts() {
-    if burst is [only] { @add_picture(depth + 1, only) } else { @add_burst(depth + 1, burst) }
+    if shots.are_several(burst, @pictures) {
+      @add_burst(depth + 1, burst)
+    } else {
+      for at in burst { @add_picture(depth + 1, at) }
+    }
   }
 }
 

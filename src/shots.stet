@@ -14,6 +14,11 @@ fn without_extension(name: Str) -> Str {
 
 pub fn are_one(one: Picture, other: Picture) -> Bool { key(one) == key(other) }
 
+// Whether these files are of two shots or more, as a burst has to be.
+pub fn are_several(files: [Size], pictures: [Picture]) -> Bool {
+  files.any(at => not are_one(pictures[at], pictures[files[0]]))
+}
+
 test without_extension {
   "D1.NEF"      => "D1"
   "D1"          => "D1"
