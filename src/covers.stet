@@ -1,20 +1,36 @@
 // The picture that represents a group. There are no pixels to judge, so unless the owner has chosen
-// one, this goes by where the photographer spent the most frames.
+// one, this goes by where the photographer spent the most shots.
 import ./choices { Choices }
 import ./occasions { Occasion }
+import ./rolls { Picture }
+import ./shots
+
+// The owner can't send a RAW file to anyone.
+fn of_shot(files: [Size], pictures: [Picture]) -> Size {
+  require not files.is_empty()
+
+  files.first_where(at => can_be_sent(pictures[at].name)) else files[0]
+}
+
+fn can_be_sent(name: Str) -> Bool {
+  lower = name.lower_ascii()
+  lower.ends_with(".jpg") or lower.ends_with(".jpeg") or lower.ends_with(".heic")
+}
 
 // The action usually peaks in the middle.
-pub fn of_burst(burst: [Size], chosen: Choices) -> Size {
+pub fn of_burst(burst: [Size], pictures: [Picture], chosen: Choices) -> Size {
   require not burst.is_empty()
   claim burst.has(result)
   claim every at in burst {
     if chosen.is_cover(:burst, at) { chosen.is_cover(:burst, result) }
   }
 
-  burst.first_where(at => chosen.is_cover(:burst, at)) else burst[burst.size / 2]
+  if burst.first_where(at => chosen.is_cover(:burst, at)) is some(at) { return at }
+  its_shots = shots.group(burst, pictures)
+  of_shot(its_shots[its_shots.size / 2], pictures)
 }
 
-pub fn of_occasion(occasion: Occasion, chosen: Choices) -> Size {
+pub fn of_occasion(occasion: Occasion, pictures: [Picture], chosen: Choices) -> Size {
   claim occasion.span.has(result)
   claim every at in occasion.span.start..occasion.span.end {
     if chosen.is_cover(:occasion, at) { chosen.is_cover(:occasion, result) }
@@ -22,11 +38,16 @@ pub fn of_occasion(occasion: Occasion, chosen: Choices) -> Size {
 
   if chosen.cover(:occasion, occasion.span) is some(at) { return at }
   bursts = occasion.bursts()
-  of_burst(bursts[largest(bursts.map(burst => burst.size))], chosen)
+  longest = bursts[largest(bursts.map(burst => shots.group(burst, pictures).size))]
+  if shots.are_several(longest, pictures) { return of_burst(longest, pictures, chosen) }
+
+  // A split of bursts may have parted this lone shot's files, so look in the whole occasion.
+  members = List.filled_by(occasion.span.size(), i => Size(occasion.span.start + i))
+  of_shot(members.filter(at => shots.are_one(pictures[at], pictures[longest[0]])), pictures)
 }
 
 // The occasion with the most subjects, so that one long burst doesn't stand for a whole trip.
-pub fn of_trip(trip: [Occasion], chosen: Choices) -> Size {
+pub fn of_trip(trip: [Occasion], pictures: [Picture], chosen: Choices) -> Size {
   require not trip.is_empty()
   claim any occasion in trip { occasion.span.has(result) }
   claim every occasion in trip {
@@ -39,7 +60,7 @@ pub fn of_trip(trip: [Occasion], chosen: Choices) -> Size {
     if chosen.cover(:trip, occasion.span) is some(at) { return at }
   }
 
-  of_occasion(trip[largest(trip.map(occasion => occasion.bursts().size))], chosen)
+  of_occasion(trip[largest(trip.map(occasion => occasion.bursts().size))], pictures, chosen)
 }
 
 // Of several that tie, this is the one nearest the middle.
@@ -51,7 +72,8 @@ fn largest(sizes: [Size]) -> Size {
   scores.find_max_by(score => score) else panic("there's at least one")
 }
 
-expect of_burst([4, 6, 7], Choices.empty()) == 6
+expect can_be_sent(each("a.jpg", "a.JPEG", "a.b.Heic", ".jpg"))
+expect not can_be_sent(each("a.NEF", "a.jpg.xmp", "ajpg", "a.heif"))
 expect largest([3, 1, 1, 2, 1]) == 0
 expect largest([1, 1, 1, 1, 1]) == 2
 expect largest([2, 1, 1, 2, 1]) == 3

@@ -11,13 +11,19 @@ fn occasion_of(start: Size, burst_sizes: [Size]) -> Occasion {
   Occasion { span: Span { start, end: start + leaders.size }, leaders, place: none }
 }
 
+// Each is a shot of its own.
+fn single_files() -> List<Picture> { roll_of(List.filled(25, shot(0s))).pictures }
+
+expect of_burst([4, 6, 7], single_files(), Choices.empty()) == 6
+
 test "an occasion's cover is the middle of its longest burst" {
-  expect of_occasion(occasion_of(10, [1, 2, 1, 1, 3]), Choices.empty()) == 16
+  expect of_occasion(occasion_of(10, [1, 2, 1, 1, 3]), single_files(), Choices.empty()) == 16
 }
 
 test "a trip's cover is from its occasion with the most subjects, and not the most pictures" {
   expect of_trip(
     [occasion_of(0, [1, 1, 1]), occasion_of(3, [20]), occasion_of(23, [1, 1])],
+    single_files(),
     Choices.empty(),
   ) == 1
 }
@@ -32,9 +38,11 @@ fn covers_with(lines: [(Level, Size)]) -> (Size, List<Size>, List<Size>) {
   chosen = Choices(wishes, album, roll.pictures)
   trip = album.occasions[2..]
   (
-    of_trip(trip, chosen),
-    trip.map(occasion => of_occasion(occasion, chosen)),
-    trip.flat_map(occasion => occasion.bursts()).map(burst => of_burst(burst, chosen)),
+    of_trip(trip, roll.pictures, chosen),
+    trip.map(occasion => of_occasion(occasion, roll.pictures, chosen)),
+    trip
+      .flat_map(occasion => occasion.bursts())
+      .map(burst => of_burst(burst, roll.pictures, chosen)),
   )
 }
 

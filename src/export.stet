@@ -90,11 +90,14 @@ fn burst_numbers(album: Album, pictures: [Picture]) -> List<Size?> {
 fn cover_levels(album: Album, pictures: [Picture], chosen: Choices) -> List<List<Level>> {
   var levels = List.filled(album.size(), List<Level>())
   for run in album.occasions.chunks_by(occasion => album.trip_of(occasion)) {
-    if album.trip_of(run[0]) is not none { levels[covers.of_trip(run, chosen)].push(:trip) }
+    if album.trip_of(run[0]) is not none {
+      levels[covers.of_trip(run, pictures, chosen)].push(:trip)
+    }
+
     for occasion in run {
-      levels[covers.of_occasion(occasion, chosen)].push(:occasion)
+      levels[covers.of_occasion(occasion, pictures, chosen)].push(:occasion)
       for burst in listed_bursts(occasion, pictures) {
-        levels[covers.of_burst(burst, chosen)].push(:burst)
+        levels[covers.of_burst(burst, pictures, chosen)].push(:burst)
       }
     }
   }

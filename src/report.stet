@@ -74,7 +74,8 @@ fn Report.add_trip(edit self, trip: Span, contents: [Occasion]) {
     }
   }
 
-  @add_line(0, "{line}, {@contents_text(trip.size(), covers.of_trip(contents, @chosen))}")
+  cover = covers.of_trip(contents, @pictures, @chosen)
+  @add_line(0, "{line}, {@contents_text(trip.size(), cover)}")
   for occasion in contents { @add_occasion(1, occasion) }
 }
 
@@ -83,7 +84,7 @@ fn Report.add_occasion(edit self, depth: Size, occasion: Occasion) {
   span = occasion.span
   times = times_text(@pictures[span.start].local, @pictures[span.end - 1].local)
   near = occasion.place.map(place => " near {place.text()}") else ""
-  contents = @contents_text(span.size(), covers.of_occasion(occasion, @chosen))
+  contents = @contents_text(span.size(), covers.of_occasion(occasion, @pictures, @chosen))
   @add_line(depth, "Occasion{@title_text(:occasion, span)} {times}{near}, {contents}")
   for burst in occasion.bursts() {
     if shots.are_several(burst, @pictures) {
@@ -97,7 +98,8 @@ fn Report.add_occasion(edit self, depth: Size, occasion: Occasion) {
 fn Report.add_burst(edit self, depth: Size, burst: [Size]) {
   if not @shows(:bursts) { return }
   start = clocks.second_text(@pictures[burst[0]].local)
-  @add_line(depth, "Burst {start}, {@contents_text(burst.size, covers.of_burst(burst, @chosen))}")
+  contents = @contents_text(burst.size, covers.of_burst(burst, @pictures, @chosen))
+  @add_line(depth, "Burst {start}, {contents}")
   for at in burst { @add_picture(depth + 1, at) }
 }
 

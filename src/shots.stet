@@ -19,6 +19,11 @@ pub fn are_several(files: [Size], pictures: [Picture]) -> Bool {
   files.any(at => not are_one(pictures[at], pictures[files[0]]))
 }
 
+// Each shot's files, in the order of their first ones.
+pub fn group(files: [Size], pictures: [Picture]) -> List<List<Size>> {
+  files.group_by(at => key(pictures[at])).values()
+}
+
 test without_extension {
   "D1.NEF"      => "D1"
   "D1"          => "D1"
