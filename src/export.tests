@@ -177,6 +177,130 @@ test "the list and the export agree with a plain model, in any order of lines" (
   expect printed(table_text, lines.reversed()) == (list, exported)
 }
 
+table Format | ending: Str | is_sendable: Bool {
+  raw        | "NEF"       | false
+  negative   | "DNG"       | false
+  jpg        | "JPG"       | true
+  jpeg       | "jpeg"      | true
+  heic       | "Heic"      | true
+}
+
+// One row of the table. Files with one stem and time are a shot, since a stem has one device.
+data File { stem: Text, format: Format, taken: Shot }
+
+// With another mark than a dot, it has no extension, and so it's a shot of its own.
+fn File.name(self, mark: Str = "+") -> Text { "{@stem}{mark}{@format.ending}" }
+
+fn table_of(files: [File], mark: Str) -> Text {
+  rows = files.map(file => {
+    "{file.name(mark)},{file.taken.time.cell},{file.taken.device.name},{file.taken.spot.cells}"
+  })
+
+  "file,time,device,lat,lon\n" + rows.join("\n")
+}
+
+// It begins with the groups of the list in which each file is a shot of its own.
+data ShotModel { plain: Model, files: Map<Text, File> }
+
+fn ShotModel.files_of_shot(self, name: Text, among: [Text]) -> List<Text> {
+  among.filter(other => {
+    @files[other].stem == @files[name].stem and @files[other].taken.time == @files[name].taken.time
+  })
+}
+
+fn ShotModel.first_files(self, names: [Text]) -> List<Text> {
+  names.filter(name => @files_of_shot(name, names)[0] == name)
+}
+
+fn ShotModel.best_file(self, name: Text, among: [Text]) -> Text {
+  its_files = @files_of_shot(name, among)
+  its_files.first_where(file => @files[file].format.is_sendable) else its_files[0]
+}
+
+fn ShotModel.cover(self, group: Group) -> Text {
+  if group.level is :trip {
+    before = group.words[group.words.size - 1]
+    return @cover(@plain.holder(:occasion, before) else panic("it's listed"))
+  }
+
+  if group.level is :burst {
+    firsts = @first_files(group.names)
+    return @best_file(firsts[firsts.size / 2], group.names)
+  }
+
+  var parts = group.names.map(name => @plain.holder(:burst, name)?.names else [name])
+  parts.dedup()
+  counts = parts.map(part => @first_files(part).size)
+  best = List.filled_by(parts.size, i => i).min_by(i => (-counts[i], (i - parts.size / 2).abs()))
+    else panic("it has a picture")
+  if counts[best] == 1 { return @best_file(parts[best][0], group.names) }
+  @cover(@plain.holder(:burst, parts[best][0]) else panic("it has two files"))
+}
+
+fn ShotModel.list(self, plain: [Str]) -> Text {
+  var list = plain.map(line => "{line}\n")
+  for group in @plain.groups {
+    list[group.number] = "{plain[group.number].cut_text(", cover ").0}, cover {@cover(group)}\n"
+    if group.level is :burst and @first_files(group.names).size == 1 {
+      list[group.number] = ""
+      for i in 1..=group.names.size { list[group.number + i] = "{plain[group.number + i][2..]}\n" }
+    }
+  }
+
+  list.join("").replace("+", ".")
+}
+
+// A file may have a time of its own, and an edit may come between a shot's files.
+test "shots change just the bursts and the covers, as a plain model does" (
+  presses: List<(Shot, List<(Format, Time?)>)>,
+  splits: List<(Level, u8)>,
+  joined: (Level, u8, u8)?,
+  shifted: u8?,
+) {
+  var by_name = Map<Text, File>()
+  for number, (taken, saved) in presses.first_items(12) {
+    for (format, own_time) in saved {
+      file = File {
+        stem: "p{number}",
+        format,
+        taken: Shot { ..taken, time: own_time else taken.time },
+      }
+
+      by_name[file.name()] = file
+    }
+  }
+
+  files = by_name.values()
+  dated = files.filter(file => file.taken.time is not :undated)
+  if dated.is_empty() { return }
+  picks = List.filled_by(256, n => dated[n % dated.size].name("%"))
+  var lines = splits.first_items(3).map(((level, pick)) => "split {level.name} {picks[pick]}")
+  lines.push("home 51.5,-0.12")
+  if joined is some((level, one, other)) {
+    lines.push("join {level.name} {picks[one]} {picks[other]}")
+  }
+
+  if shifted is some(pick) { lines.push("clock +13:50 {picks[pick]} {picks[pick]}") }
+  dotted = lines.map(line => line.replace("%", "."))
+
+  (plain, plain_export) = printed(
+    table_of(files, "+"),
+    lines.map(line => line.replace("%", "+")),
+  ) catch BadLine(refusal) {
+    expect printed(table_of(files, "."), dotted) fails refusal
+    return
+  }
+
+  (list, exported) = printed(table_of(files, "."), dotted)
+  model = ShotModel { plain: Model { groups: groups_in(plain.lines()), lines: [] }, files: by_name }
+  expect list == model.list(plain.lines())
+
+  rows = csv.rows(exported, ',')[1..]
+  listed = Model { groups: groups_in(list.lines()), lines: [] }
+  expect rows == files.map(file => listed.row(file.name("."), list.lines()))
+  expect rows.map(row => row[1]) == csv.rows(plain_export, ',')[1..].map(row => row[1])
+}
+
 test "any name and title come back from the export as they were written" (name: Text, title: Text) {
   if name.trim().is_empty() or choices.Title.of(title) is none { return }
   quoted = "\"{name.replace("\"", "\"\"")}\""

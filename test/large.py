@@ -140,6 +140,29 @@ for number, names in enumerate(occasions):
     assert album.endswith(f" No. {number}") and ("/" in album) == (names[0] in on_trips), album
     assert [name for name in names if "occasion" in by_name[name]["cover"]] == names[-1:]
 
+
+def bursts(listing):
+    lines = [line.split() for line in listing.splitlines()]
+    return [(words[1], words[-1]) for words in lines if words[0] == "Burst"]
+
+
+# Save a RAW file beside each of the cameras' pictures. The bursts and their covers stay the same.
+raws = [row.replace(".jpg", ".NEF") for row in rows if not row.startswith("phone")]
+paired = run(rows + raws)
+assert bursts(paired) == bursts(output) != []
+assert not any(line.endswith(".NEF") for line in paired.splitlines())
+assert [frozenset(names) for names in groups(paired, "Occasion")] == [
+    names | {name.replace(".jpg", ".NEF") for name in names if not name.startswith("phone")}
+    for names in true_occasions
+]
+assert run(rows + raws, "--albums").startswith(run(rows, "--albums"))
+
+# One shot of 50,000 files, and one burst of 25,000 pairs.
+lone = run([f"D.{n},2024-05-04 10:00,,," for n in range(49_999)] + ["D.jpeg,2024-05-04 10:00,,,"])
+assert bursts(lone) == [] and "50,000 pictures, cover D.jpeg\n" in lone
+long = run([f"{n}.{ending},2024-05-04 10:00,,," for n in range(25_000) for ending in ("DNG", "JPG")])
+assert bursts(long) == [("10:00:00,", "12500.JPG")]
+
 # Many occasions that all want one folder.
 with open("edits.txt", "w") as file:
     file.writelines(f"split occasion {n}\n" for n in range(10_000))
