@@ -302,6 +302,10 @@ pub fn Album.trip_of(self, occasion: Occasion) -> Span? {
   if next.contains(occasion.span) { next } else { none }
 }
 
+pub spec fn Album.is_in_burst(self, at: Size, pictures: [Picture]) -> Bool {
+  any occasion in @occasions { occasion.is_in_burst(at, pictures) }
+}
+
 // The number of dated pictures.
 pub fn Album.size(self) -> Size { @lenders.size }
 

@@ -2,6 +2,7 @@
 // its groups. Each is kept with its picture, and a group has those of its own pictures.
 import ./albums { Album }
 import ./edits { Level }
+import ./occasions { Occasion }
 import ./rolls { Picture }
 import ./shots
 import ./spans { Span }
@@ -100,17 +101,22 @@ fn first_of_group(album: Album, pictures: [Picture], level: Level, at: Size) -> 
   match level {
     :trip => album.trip_of(occasion)?.start
     :occasion => occasion.span.start
-    :burst => {
-      leader = occasion.leader(at)
-      for other in occasion.span.start..occasion.span.end {
-        if occasion.leader(other) == leader and not shots.are_one(pictures[other], pictures[at]) {
-          return leader
-        }
-      }
+    :burst => if has_other_shot(occasion, at, pictures) { occasion.leader(at) } else { none }
+  }
+}
 
-      none
+fn has_other_shot(occasion: Occasion, at: Size, pictures: [Picture]) -> Bool {
+  require occasion.span.has(at) and occasion.span.end <= pictures.size
+  claim result == occasion.is_in_burst(at, pictures)
+
+  leader = occasion.leader(at)
+  for other in occasion.span.start..occasion.span.end {
+    if occasion.leader(other) == leader and not shots.are_one(pictures[other], pictures[at]) {
+      return true
     }
   }
+
+  false
 }
 
 // The title of a trip or an occasion.
@@ -158,16 +164,7 @@ spec fn share_group(level: Level, one: Size, other: Size, album: Album) -> Bool 
 }
 
 spec fn is_listed(level: Level, at: Size, album: Album, pictures: [Picture]) -> Bool {
-  if level is :burst {
-    any occasion in album.occasions {
-      occasion.span.has(at) and any other in occasion.span.start..occasion.span.end {
-        occasion.leader(other) == occasion.leader(at)
-          and not shots.are_one(pictures[other], pictures[at])
-      }
-    }
-  } else {
-    share_group(level, at, at, album)
-  }
+  if level is :burst { album.is_in_burst(at, pictures) } else { share_group(level, at, at, album) }
 }
 
 // Each line has a group, and no group has two titles or two covers.

@@ -112,6 +112,7 @@ spec fn is_up_to_date(
 ) -> Bool {
   done <= corrections.size
     and (record.name, record.device, record.place) == (picture.name, picture.device, picture.place)
+    and record.original == picture.in_table
     and (shifted_by is not none) == (any i in 0..done { covers(corrections[i], picture, pictures) })
     and (shifted_by is not none or record.reading == picture.record().reading)
     and every i in 0..done {
@@ -131,6 +132,7 @@ spec fn is_corrected(
   pictures: [Picture],
 ) -> Bool {
   (after.name, after.device, after.place) == (before.name, before.device, before.place)
+    and after.in_table == before.in_table
     and (every correction in corrections {
       if covers(correction, before, pictures) {
         after.local - before.local == correction.shift and not after.has_offset

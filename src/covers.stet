@@ -7,7 +7,11 @@ import ./shots
 
 // The owner can't send a RAW file to anyone.
 fn of_shot(files: [Size], pictures: [Picture]) -> Size {
-  require not files.is_empty()
+  require not files.is_empty() and files.all(at => at < pictures.size)
+  claim files.has(result)
+  claim every at in files {
+    if can_be_sent(pictures[at].name) { can_be_sent(pictures[result].name) }
+  }
 
   files.first_where(at => can_be_sent(pictures[at].name)) else files[0]
 }
@@ -17,13 +21,21 @@ fn can_be_sent(name: Str) -> Bool {
   lower.ends_with(".jpg") or lower.ends_with(".jpeg") or lower.ends_with(".heic")
 }
 
+spec fn is_better(file: Picture, cover: Picture) -> Bool {
+  shots.are_one(file, cover) and can_be_sent(file.name) and not can_be_sent(cover.name)
+}
+
 // The action usually peaks in the middle.
 pub fn of_burst(burst: [Size], pictures: [Picture], chosen: Choices) -> Size {
-  require not burst.is_empty()
+  require not burst.is_empty() and burst.all(at => at < pictures.size)
   claim burst.has(result)
   claim every at in burst {
     if chosen.is_cover(:burst, at) { chosen.is_cover(:burst, result) }
   }
+
+  // Only the owner can make a file the cover when its shot has one here that's better to send.
+  claim chosen.is_cover(:burst, result)
+    or every at in burst { not is_better(pictures[at], pictures[result]) }
 
   if burst.first_where(at => chosen.is_cover(:burst, at)) is some(at) { return at }
   its_shots = shots.group(burst, pictures)
@@ -31,10 +43,19 @@ pub fn of_burst(burst: [Size], pictures: [Picture], chosen: Choices) -> Size {
 }
 
 pub fn of_occasion(occasion: Occasion, pictures: [Picture], chosen: Choices) -> Size {
+  require occasion.span.end <= pictures.size
   claim occasion.span.has(result)
   claim every at in occasion.span.start..occasion.span.end {
     if chosen.is_cover(:occasion, at) { chosen.is_cover(:occasion, result) }
   }
+
+  // The same, unless the owner's edits have put that one in another burst.
+  claim chosen.is_cover(:occasion, result)
+    or chosen.is_cover(:burst, result)
+    or every at in occasion.span.start..occasion.span.end {
+      occasion.leader(at) != occasion.leader(result)
+        or not is_better(pictures[at], pictures[result])
+    }
 
   if chosen.cover(:occasion, occasion.span) is some(at) { return at }
   bursts = occasion.bursts()
@@ -43,6 +64,10 @@ pub fn of_occasion(occasion: Occasion, pictures: [Picture], chosen: Choices) -> 
 
   // A split of bursts may have parted this lone shot's files, so look in the whole occasion.
   members = List.filled_by(occasion.span.size(), i => Size(occasion.span.start + i))
+  prove every at in occasion.span.start..occasion.span.end {
+    members[at - occasion.span.start] == at and members.has(at)
+  }
+
   of_shot(members.filter(at => shots.are_one(pictures[at], pictures[longest[0]])), pictures)
 }
 

@@ -55,6 +55,13 @@ fn rows_of(roll: Roll, album: Album, chosen: Choices) -> List<Row> {
     }
   }
 
+  // A picture has a burst's number just when its shot isn't alone.
+  claim every k, entry in roll.entries {
+    if entry is :dated(at) {
+      (result[k].burst is not none) == album.is_in_burst(at, roll.pictures)
+    }
+  }
+
   paths = folders.of_occasions(roll.pictures, album, chosen)
   numbers = burst_numbers(album, roll.pictures)
   cover_of = cover_levels(album, roll.pictures, chosen)
@@ -71,15 +78,68 @@ fn rows_of(roll: Roll, album: Album, chosen: Choices) -> List<Row> {
 }
 
 fn listed_bursts(occasion: Occasion, pictures: [Picture]) -> List<List<Size>> {
-  occasion.bursts().filter(burst => shots.are_several(burst, pictures))
+  require occasion.span.end <= pictures.size
+  claim every burst in result {
+    burst.size > 0 and every at in burst { occasion.span.has(at) }
+  }
+
+  claim every at in occasion.span.start..occasion.span.end {
+    (any burst in result { burst.has(at) }) == occasion.is_in_burst(at, pictures)
+  }
+
+  bursts = occasion.bursts()
+  prove every burst in bursts {
+    every at in burst {
+      shots.are_several(burst, pictures) == occasion.is_in_burst(at, pictures)
+    }
+  }
+
+  listed = bursts.filter(burst => shots.are_several(burst, pictures))
+  prove every burst in listed { bursts.has(burst) and shots.are_several(burst, pictures) }
+  prove every burst in listed {
+    every at in burst { occasion.is_in_burst(at, pictures) }
+  }
+
+  prove every burst in bursts {
+    if shots.are_several(burst, pictures) { listed.has(burst) }
+  }
+
+  prove every burst in bursts {
+    every at in burst {
+      if occasion.is_in_burst(at, pictures) { listed.has(burst) }
+    }
+  }
+
+  listed
 }
 
 // For each picture, the number of its burst among those that its occasion lists.
 fn burst_numbers(album: Album, pictures: [Picture]) -> List<Size?> {
+  require album.size() == pictures.size
+  claim result.size == album.size()
+  claim every at, number in result { (number is not none) == album.is_in_burst(at, pictures) }
+
   var numbers: List<Size?> = List.filled(album.size(), none)
-  for occasion in album.occasions {
-    for index, burst in listed_bursts(occasion, pictures) {
-      for at in burst { numbers[at] = index + 1 }
+  for done, occasion in album.occasions {
+    invariant numbers.size == pictures.size and every at, number in numbers {
+      (number is not none) == any k in 0..done { album.occasions[k].is_in_burst(at, pictures) }
+    }
+
+    spec before = numbers
+    bursts = listed_bursts(occasion, pictures)
+    for index, burst in bursts {
+      invariant numbers.size == pictures.size and every at, number in numbers {
+        (number is not none) == (before[at] is not none or any i in 0..index { bursts[i].has(at) })
+      }
+
+      spec so_far = numbers
+      for i, at in burst {
+        invariant numbers.size == pictures.size and every other, number in numbers {
+          (number is not none) == (so_far[other] is not none or burst[..i].has(other))
+        }
+
+        numbers[at] = index + 1
+      }
     }
   }
 

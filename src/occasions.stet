@@ -3,6 +3,7 @@ import ./clocks
 import ./pace
 import ./places { Place, km }
 import ./rolls { Picture }
+import ./shots
 import ./spans { Span }
 
 pub data Occasion {
@@ -48,6 +49,13 @@ spec fn is_rising(positions: [Size]) -> Bool {
 }
 
 pub fn Occasion.leader(self, at: Size) -> Size { @leaders[at - @span.start] }
+
+// A file of another shot is in this picture's burst, so that's one to list.
+pub spec fn Occasion.is_in_burst(self, at: Size, pictures: [Picture]) -> Bool {
+  @span.has(at) and at < pictures.size and any other in @span.start..min(@span.end, pictures.size) {
+    @leader(other) == @leader(at) and not shots.are_one(pictures[other], pictures[at])
+  }
+}
 
 pub spec fn are_in_order(all_occasions: [Occasion]) -> Bool {
   every j in 0..all_occasions.size {

@@ -221,6 +221,7 @@ spec fn row_of_picture(picture: Picture) -> Row {
 
 spec fn is_picture_of(picture: Picture, record: Record) -> Bool {
   row_of_picture(picture) == row_of_record(record)
+    and picture.in_table == (record.original else record.reading)
     and picture.has_offset == (record.reading.offset is not none)
     and (record.reading.offset is not some(offset) or picture.time == picture.local - offset)
 }

@@ -12,15 +12,44 @@ fn without_extension(name: Str) -> Str {
   if extension.has('/') { name } else { stem }
 }
 
-pub fn are_one(one: Picture, other: Picture) -> Bool { key(one) == key(other) }
+pub fn are_one(one: Picture, other: Picture) -> Bool {
+  claim result
+    == (one.device == other.device
+      and one.in_table == other.in_table
+      and without_extension(one.name) == without_extension(other.name))
+
+  key(one) == key(other)
+}
 
 // Whether these files are of two shots or more, as a burst has to be.
 pub fn are_several(files: [Size], pictures: [Picture]) -> Bool {
+  proved require every at in files { at < pictures.size }
+  claim result == any a in files {
+    any b in files { not are_one(pictures[a], pictures[b]) }
+  }
+
   files.any(at => not are_one(pictures[at], pictures[files[0]]))
 }
 
 // Each shot's files, in the order of their first ones.
 pub fn group(files: [Size], pictures: [Picture]) -> List<List<Size>> {
+  proved require every at in files { at < pictures.size }
+  claim every shot in result {
+    shot.size > 0 and every at in shot { files.has(at) }
+  }
+
+  claim every at in files {
+    any shot in result { shot.has(at) }
+  }
+
+  claim every i, shot in result {
+    every j, other in result {
+      every a in shot {
+        every b in other { (i == j) == are_one(pictures[a], pictures[b]) }
+      }
+    }
+  }
+
   files.group_by(at => key(pictures[at])).values()
 }
 
