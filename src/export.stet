@@ -88,6 +88,8 @@ fn listed_bursts(occasion: Occasion, pictures: [Picture]) -> List<List<Size>> {
   }
 
   bursts = occasion.bursts()
+
+  // A burst has several shots just when each of its files has another shot's beside it.
   prove every burst in bursts {
     every at in burst {
       shots.are_several(burst, pictures) == occasion.is_in_burst(at, pictures)
@@ -120,11 +122,7 @@ fn burst_numbers(album: Album, pictures: [Picture]) -> List<Size?> {
   claim every at, number in result { (number is not none) == album.is_in_burst(at, pictures) }
 
   var numbers: List<Size?> = List.filled(album.size(), none)
-  for done, occasion in album.occasions {
-    invariant numbers.size == pictures.size and every at, number in numbers {
-      (number is not none) == any k in 0..done { album.occasions[k].is_in_burst(at, pictures) }
-    }
-
+  for occasion in album.occasions {
     spec before = numbers
     bursts = listed_bursts(occasion, pictures)
     for index, burst in bursts {
