@@ -29,8 +29,9 @@ None.
 - A time without an offset takes that of the pictures around it by the clock, from any device. Where
   those differ, the clock is taken to have changed in the longest pause between them. No picture is
   listed as doubtful.
-- A shifted picture counts as if the table had its corrected time with no offset, but keeps its label.
-  So a neighbor without an offset keeps its clock time, but may take another offset than before.
+- A shifted picture counts as if the table had its corrected time with no offset, but keeps its label
+  and its shot. So a neighbor without an offset keeps its clock time, but may take another offset than
+  before.
 - The order of the lines in the edits never matters.
 - A split inside a join of the same or a smaller kind of group is refused.
 - Conflicting evidence is any picture, from any device, whose own location puts the photographer

@@ -46,6 +46,20 @@ It's CSV in UTF-8, with a header and rows in any order. Other columns are ignore
 
 A lone `-` counts as blank, except as a file's name.
 
+## Shots
+A shot is the files from one press of the shutter, such as D1.NEF and D1.JPG. Files are one shot if
+they have the same device, the same time in the table, with any fraction and offset, and exactly the
+same name apart from its extension. That's the last dot and what follows it, if that has no `/`. So
+raw/D1.NEF and jpg/D1.JPG are two shots. A shot may have one file, two or more.
+
+- A burst needs two shots or more. A lone shot's files are listed as plain pictures, and a
+  `cover burst` line for one of them is refused.
+- A cover that falls on a shot is its first file that ends in `.jpg`, `.jpeg` or `.heic`, in either
+  case, or else its first file. One that you choose is just the file that you name.
+- Counts such as `6 pictures` count files, and every file has its own line and its own row.
+- Your edits name files. A split between one shot's files stands, so split at a shot's first file to
+  keep it whole.
+
 ## Splits and joins
 Keep your edits in a file, one on each line and in any order, and pass it on every run:
 
@@ -69,10 +83,10 @@ times, inclusive. They may come in either order, or be the same picture. Picture
 count as one device. The shift is a sign, any number of hours, `:MM` and perhaps `:SS`.
 
 A shifted picture is grouped, located and printed as if the table had the corrected time with no
-offset, even if its row had one. Its label keeps the table's time, so your splits and joins still mean
-the same pictures, and they apply to the corrected order. A clock line is refused if its pictures are
-from different devices, if another covers one of the same pictures, or if a time would leave the
-years 0001 to 9999. If it moves a split into a join, the run is refused too.
+offset, even if its row had one. Its shot and its label keep the table's time, so your splits and joins
+still mean the same pictures, and they apply to the corrected order. A clock line is refused if its
+pictures are from different devices, if another covers one of the same pictures, or if a time would
+leave the years 0001 to 9999. If it moves a split into a join, the run is refused too.
 
 ## Naming your home
 If the wrong place is taken for home, name yours in the edits. Then none is learned from the pictures.
@@ -123,7 +137,7 @@ picture, in the table's own order, so you can paste it beside the table.
 |-|-|
 | `file` | The name as it was read, never a label. |
 | `album` | The occasion's folder, inside its trip's if it's on one, or `Undated`. |
-| `burst` | The number of the picture's burst among those that its occasion lists, from 1. |
+| `burst` | The number of the picture's burst among those that its occasion lists, from 1. Blank for a lone shot. |
 | `cover` | Those of `trip`, `occasion` and `burst` that it's the cover of. |
 | `lat`, `lon` | A borrowed location, for you to write into the file. Blank for a picture's own. |
 
@@ -163,8 +177,8 @@ exiftool's SourceFile does.
 - **An occasion** ends at a pause of twelve times the local pace, which is the median of the nearby
   pauses outside bursts. That takes at least an hour, and six hours always do. Half an hour is enough
   after a move of over 25 km.
-- **A burst** is one device's pictures that are at most a tenth of the occasion's pace apart. That
-  limit is kept between 2 and 10 seconds.
+- **A burst** is two or more of one device's shots that are at most a tenth of the occasion's pace
+  apart. That limit is kept between 2 and 10 seconds.
 - **A location** is borrowed from the nearest located picture within an hour. It's not borrowed if any
   picture within two hours is over 5 km from there, or if one within a day is beyond an airliner's
   reach. For a time without an offset, the two hours also count by the clocks as they're written.
@@ -174,8 +188,9 @@ exiftool's SourceFile does.
 - **A trip** is a run of occasions over 50 km from the home of that time, with any unlocated ones
   between them. It ends at an occasion at home, or after 3 days without a located one (10 days, if
   it's over 500 km away).
-- **A cover**, unless you choose it, is the middle frame of a burst. An occasion takes its longest
-  burst's, and a trip takes that of its occasion with the most bursts and single pictures.
+- **A cover**, unless you choose it, is from the middle shot of a burst, in the order of the shots'
+  first files. An occasion takes that of its burst or lone shot with the most shots, and a trip takes
+  that of its occasion with the most bursts and lone shots.
 
 ## Limits
 A time without an offset takes that of its neighbors by the clock. Where that guess is wrong, an
@@ -200,14 +215,19 @@ doesn't crash.
   pictures are the corrected ones.
 - When labels are moved to the corrected order, each still means the same picture. That splits and
   joins are looked up by the moved labels is only tested.
-- Every dated picture is in exactly one occasion, and in one of its bursts or alone. No burst crosses
-  an occasion's edge, and no occasion crosses a trip's. Occasions and trips are in order, trips don't
-  overlap, and looking up an occasion's trip finds the one that it's in.
+- Every dated picture is in exactly one occasion, and in one of its bursts or lone shots. No burst
+  crosses an occasion's edge, and no occasion crosses a trip's. Occasions and trips are in order, trips
+  don't overlap, and looking up an occasion's trip finds the one that it's in.
 - Consecutive pictures under half an hour apart share an occasion, at midnight as at any hour, unless
   you split them. Six hours apart, they don't, unless you join them. Pauses in between are only tested.
 - A burst is one device's pictures, each within 10 seconds of an earlier one, except where you joined
-  them. In an occasion, one device's pictures within 2 seconds share a burst, unless an edit comes
-  between them. Where the limit falls between 2 and 10 seconds is only tested.
+  them. In an occasion, one device's pictures within 2 seconds share a burst or a lone shot, unless an
+  edit comes between them. Where the limit falls between 2 and 10 seconds is only tested.
+- Two files are one shot just when they have the same device, the same time in the table and the same
+  name without its extension, and a clock line changes none of those. Where the extension begins is
+  only tested.
+- In the export, a picture has a burst's number just when a file of another shot is in that burst, so
+  one shot alone never has one. `cover burst` goes by the same rule. That the list does is only tested.
 - Only a picture without a location borrows one, from the nearest located picture, which is within an
   hour, and no picture in the roll conflicts with it by the rule above. It only goes without if
   there's none within an hour, or if a nearest one is in conflict.
@@ -223,7 +243,9 @@ doesn't crash.
 - Every split and join stands, and edits are called contradictory just when a split is inside a join
   of the same or a smaller kind of group.
 - A cover is chosen from the pictures of the burst, the occasion or the occasions that it's for. If you
-  chose one of them for that group, it's that one. Otherwise, which of them it is, is only tested.
+  chose one of them for that group, it's that one. A burst's or an occasion's cover that you didn't
+  choose is a JPEG or a HEIC whenever its shot has one in the same burst or lone shot. Which names
+  count as those, which shot is taken and which of its files comes first are only tested.
 - A title that you give is on the trip or the occasion that holds its picture, and a group has no
   title that you didn't give to one of its pictures. Name and cover lines that were read are refused
   just when one has no such group, or two of a kind are for one group. Which titles are allowed is
@@ -231,8 +253,8 @@ doesn't crash.
 - The export has a row for each of the table's, in its place, with its name and any borrowed location,
   and clock lines don't disturb that. Each dated picture is in just one row. Two dated pictures share
   an album just when they share an occasion, even ignoring the case of A to Z. That rows are read in
-  the table's order, what the folders are called, the `burst` and `cover` cells, and the CSV itself
-  are only tested.
+  the table's order, what the folders are called, which number a burst has, the `cover` cells and the
+  CSV itself are only tested.
 
 These measure distances as the program does, so the distances themselves are only tested. They also
 take a time without an offset to be where the program placed it, which is a guess. If it's wrong, two
@@ -249,9 +271,12 @@ pictures that were minutes apart can count as hours apart.
   just the groups and the pictures' locations that the proofs are about, with the right counts, and
   each cover inside its group. The list's titles and covers and every cell of the export, against a
   plain model, in any order of lines. That names and titles come back from the CSV as they were written.
+  That shots change just the bursts and the covers, as a plain model does, and leave each file in its
+  place, its occasion and its trip, with its location and its folder.
 - **On examples:** the formats of times, shifts and places, the messages and exit codes, the order of
   pictures at one instant, the printed times, and the choice of breaks, homes and covers. The script
   above that makes folders, on real files.
 - **On a made-up life** of over 50,000 pictures: that the built program finds its occasions, trips and
-  homes again, also with a wrong clock that's corrected, and exports them with
-  their titles and covers. It hasn't been tried on a real camera roll.
+  homes again, also with a wrong clock that's corrected, and exports them with their titles and covers.
+  That a RAW file beside each camera's JPEG changes no burst or cover. It hasn't been tried on a real
+  camera roll.
