@@ -203,62 +203,73 @@ occasion can be cut up, and no picture is listed as doubtful. There are two such
   local time, and the difference, such as `+9:00`, if that was left on home time too.
 
 ## What's proved
-The proofs begin with the rows and the edits as they were read, and end with the groups and the
-export's rows in memory. They hold for any roll and any edits that were accepted, in a run that
-doesn't crash.
+These rules hold for any table and edits that can be read, in a run that doesn't crash. They share
+three gaps:
+- **Reading and printing are only tested.** The proofs begin with the rows and the edits as they were
+  read, and end before the list or the CSV is written. Reading includes finding the picture that an
+  edit names, and refusing a line that makes no sense.
+- **A time without an offset is a guess,** and the proofs take it as right. If it's wrong, pictures
+  that were minutes apart can count as hours apart, and a picture can borrow the wrong location.
+- **Measuring a distance is only tested.** The proofs use the distances that the program finds.
+
+### Pictures and clocks
 - Each dated row becomes exactly one picture, with its name, device, clock time and own location.
-  The pictures are in order of time, and a time that has an offset is placed by that offset.
-- A clock line moves the clock times of just the pictures that it covers, once, by just its shift, and
-  drops their offsets. The others keep their clock times and their own offsets. No picture is lost, or
-  changes its name, device or own location. Clock lines that were read are refused just for the three
-  reasons above, though where the years 0001 to 9999 begin and end is only tested. From here on, the
-  pictures are the corrected ones.
-- When labels are moved to the corrected order, each still means the same picture. That splits and
-  joins are looked up by the moved labels is only tested.
+  The pictures are in order of time, allowing for their offsets.
+- A clock line moves just the pictures that it covers, once, by just its shift, and drops their
+  offsets. The others keep their clock times and their own offsets. No picture is lost, or changes its
+  name, device, label, shot or own location. The rules below are about the corrected pictures.
+- A clock line is refused just when its pictures are from different devices, another line covers one
+  of the same pictures, or a time would leave the years 0001 to 9999. Where those years begin and end
+  is only tested.
+
+### Occasions, bursts and shots
 - Every dated picture is in exactly one occasion, and in one of its bursts or lone shots. No burst
-  crosses an occasion's edge, and no occasion crosses a trip's. Occasions and trips are in order, trips
-  don't overlap, and looking up an occasion's trip finds the one that it's in.
-- Consecutive pictures under half an hour apart share an occasion, at midnight as at any hour, unless
-  you split them. Six hours apart, they don't, unless you join them. Pauses in between are only tested.
+  crosses an occasion's edge, and no occasion crosses a trip's. Occasions and trips are in order, and
+  trips don't overlap.
+- Consecutive pictures under half an hour apart share an occasion, even across midnight, unless you
+  split them. Six hours apart, they don't, unless you join them. Pauses in between are only tested.
 - A burst is one device's pictures, each within 10 seconds of an earlier one, except where you joined
   them. In an occasion, one device's pictures within 2 seconds share a burst or a lone shot, unless an
   edit comes between them. Where the limit falls between 2 and 10 seconds is only tested.
 - Two files are one shot just when they have the same device, the same time in the table and the same
-  name without its extension, and a clock line changes none of those. Where the extension begins is
-  only tested.
-- In the export, a picture has a burst's number just when a file of another shot is in that burst, so
-  one shot alone never has one. `cover burst` goes by the same rule. That the list does is only tested.
-- Only a picture without a location borrows one, from the nearest located picture, which is within an
-  hour, and no picture in the roll conflicts with it by the rule above. It only goes without if
-  there's none within an hour, or if a nearest one is in conflict.
+  name without its extension. Where the extension begins is only tested.
+- The export gives a picture a burst's number just when that burst has two shots or more, and
+  `cover burst` needs the same. That the list never shows one shot as a burst is only tested.
+
+### Locations, homes and trips
+- Only a picture without a location borrows one, from the nearest located picture in time. It goes
+  without just when there's none within an hour, or when some picture conflicts with that location, as
+  "How it decides" describes.
 - An occasion has a place just when one of its pictures has or borrows a location, and it's one of
   those. That it's the most central is only tested.
-- An occasion over 50 km from the home of its time is on a trip, and one that's nearer isn't, unless
-  you joined it to one. Apart from your edits, a trip goes on from one occasion away to the next just
-  when the rule above says so, and takes in no unlocated occasions but those between them. Learning the
-  homes is only tested.
-- If you name homes, there are no others, and home at each picture is the one that the dates give,
-  wherever the pictures were taken. A home that was read is refused just when another has the same
-  date, or neither has one.
-- Every split and join stands, and edits are called contradictory just when a split is inside a join
-  of the same or a smaller kind of group.
-- A cover is chosen from the pictures of the burst, the occasion or the occasions that it's for. If you
-  chose one of them for that group, it's that one. A burst's or an occasion's cover that you didn't
-  choose is a JPEG or a HEIC whenever its shot has one in the same burst or lone shot. Which names
-  count as those, which shot is taken and which of its files comes first are only tested.
-- A title that you give is on the trip or the occasion that holds its picture, and a group has no
-  title that you didn't give to one of its pictures. Name and cover lines that were read are refused
-  just when one has no such group, or two of a kind are for one group. Which titles are allowed is
-  only tested. Names and covers can't change the groups, since those are made without them.
-- The export has a row for each of the table's, in its place, with its name and any borrowed location,
-  and clock lines don't disturb that. Each dated picture is in just one row. Two dated pictures share
-  an album just when they share an occasion, even ignoring the case of A to Z. That rows are read in
-  the table's order, what the folders are called, which number a burst has, the `cover` cells and the
-  CSV itself are only tested.
+- An occasion over 50 km from the home of its time is on a trip, as is every located one if home is
+  unknown. One that's nearer is only on a trip if you joined it to one. Learning where home was is
+  only tested.
+- Apart from your edits, a trip ends just where "How it decides" says, and an occasion without a place
+  is only on a trip if it lies between two that are away.
+- If you name homes, there are no others, and the dates alone say which is home at each picture. A
+  home line is refused just when another has the same date, or neither has one.
 
-These measure distances as the program does, so the distances themselves are only tested. They also
-take a time without an offset to be where the program placed it, which is a guess. If it's wrong, two
-pictures that were minutes apart can count as hours apart.
+### Your splits, joins, titles and covers
+- Every join holds its pictures in one group, and no group that you split runs across the split.
+  A split promises no more than that: a part that it leaves with no location can drop off its trip.
+- Splits and joins are refused as contradictory just when a split is inside a join of the same or a
+  smaller kind of group.
+- A title that you give is on the trip or the occasion that holds its picture, and a group that you
+  didn't name has none. Which titles are allowed is only tested.
+- A cover is one of its group's pictures. If you chose one for that group, it's that one.
+- A burst's or an occasion's automatic cover is a JPEG or a HEIC, if its shot has one in the same burst
+  or lone shot. The rest of the choice is only tested: which names count as those, which shot and which
+  of its files is taken, a trip's automatic cover, and passing your cover up to a larger group.
+- A name or cover line is refused just when its picture is in no such group, or the group would get two
+  names or two covers. Names and covers can't change the groups, which are made without them.
+
+### The export
+- It has one row for each of the table's, in the same place, with its name and any borrowed location.
+  Each dated picture is in just one row, even after clock lines.
+- Two dated pictures share an album just when they share an occasion, even ignoring the case of A to Z.
+- The rest is only tested: the folders' names, that an occasion's folder is inside its trip's, which
+  number a burst has, and the `cover` cells.
 
 ## What's only tested
 - **On generated input:** that no row or edit is lost in reading, and that each printed label means
