@@ -57,3 +57,66 @@ The likeliest to hurt come first. None of these runs gives a warning.
     write, with all five files at `10:00:00`: A.JPG and C.JPG with `+09:00` and B.NEF and B.jpeg with
     none, from one device, and P.JPG with `Z` from another. B's files land in two occasions, and B.NEF
     is a cover. The ticket's rule that no file changes its occasion calls for that.
+
+## 2027-01-09, a second look (8fe55fa)
+**One bug found.** The gaps above still stand, and aren't repeated.
+
+### Bug: a short visit to the old home puts off the date of a move
+**Input.** Thirteen rows like `a,2022-08-01 12:00,phone,51.5074,-0.1278`, all at noon, with no edits:
+- London (51.5074,-0.1278) on the 1st of each month from 2022-08 to 2022-12.
+- Paris (48.8566,2.3522) on the 1st of each month from 2023-01 to 2023-06.
+- A weekend back in London, on 2023-01-21 and 2023-01-22.
+
+**The right answer** is that Paris is home from 2023-01-01, as it is without those last two rows, and
+the weekend is a trip. NOTES.md says that a new home is "home from its first stay that isn't followed
+by one at the old home that's over 3 days longer", and this one is a day longer. README.md lists
+"short visits don't change the date of a move" as tested.
+
+**What it did,** with `--show trips`, and no warning:
+
+    Home 2022-08-01 to 2023-01-22 near 51.5074,-0.1278
+    Home 2023-02-01 to 2023-06-01 near 48.8566,2.3522
+    Trip 2023-01-01 near 48.8566,2.3522, 344 km from home, 1 picture, cover …
+
+**It can be off by most of a year.** Take London weekly from 2022-01-02 to 2022-12-25, and Paris every
+14 days from 2023-01-03 to 2024-12-31. Add twelve visits to London, 28 days apart from 2023-01-27, each
+with a picture on four days running. The first stay in Paris lasts 14 days and the visit after it 3, so
+the move is on 2023-01-03. The program says 2023-12-05, and lists 24 trips to Paris and none to London.
+With visits of three days it's right.
+
+Of 1,000 made-up moves with one to four visits of up to three days, 85 were dated 7 to 210 days later
+than NOTES.md's rule, and none earlier. In 82 of those, pictures came every 14 or 30 days on average.
+Gap 6 above is about long holidays, and doesn't cover this. In both examples London is seen on more
+days during the disputed time, so README.md's looser "most months and days" could be read either way.
+
+### What was tried
+All of it went through the built program.
+- 4,000 random rolls against a separate model of the rules for occasions, bursts and borrowed
+  locations, with pauses on each limit, mixed offsets, the poles, the date line, and the years 1969 and
+  9990. Every one agreed.
+- About 50 more spellings of a time, and 30 odd edits, with `#`, escapes and huge shifts. Repeated
+  options, closed input and output, a link to the table, and the table twice over.
+- 50,000 pictures with 300 more columns, 50,000 devices, 5,000 homes or 75,000 edits, and a roll of a
+  million. The slowest took under 4 seconds. Nothing panicked.
+
+### For the owner to decide
+None of these runs gives a warning.
+1. **One file that's stamped in UTC cuts up a camera's occasion.** The phone has `10:00+02:00` and
+   `11:00+02:00` in Paris, and a camera with no offset shoots every five minutes between them. Add a
+   video from 12:22, written as `10:22Z`. The camera's 10:05 to 10:25 become a second occasion, listed
+   after the first, and lose their location. A friend's picture from another zone does the same.
+   README.md's Limits name neither. `clock +2:00` on that one video mends it.
+2. **Two cameras of one model are one device,** if the column is exiftool's `Model`. A clock line for
+   one then shifts the other's pictures too. A `device` column is the way out.
+3. **The albums can get into the next table.** make_albums.py puts them where it's run, so a new scan of
+   that folder has both ./D1.JPG and ./albums/…/D1.JPG. Each such pair is a burst of two. A backup
+   folder would do the same. Should copies be one shot?
+4. **A journey can hide in an occasion at home.** Nine pictures at home, and then seven at 25-minute
+   steps to a town 220 km away, are one occasion at home, with no trip.
+5. **The night that the clocks go back can put a camera out of order.** With the phone at `00:50+01:00`,
+   `01:45+01:00` and `01:15+00:00`, a camera that was left alone has its 01:19 to 01:47 listed before
+   its 00:55 to 01:15.
+6. **Some columns can surprise.** One called `Name` wins over `SourceFile`, so the export may have no
+   paths. `OffsetTimeOriginal` is ignored. `2024-05-04 10-05` is read as 10:00 with an offset of -05:00.
+7. **`--albums --albums` is accepted,** though NOTES.md says that an option given twice is refused. It
+   does no harm.
