@@ -127,6 +127,60 @@ test "a row's time and location are the first that it has, in any of their colum
     == (locations.first_where(cells => cells.is_place)?.text else "")
 }
 
+table Ref  | of_lat: Str | of_lon: Str | sign: Int? {
+  blank    | ""          | " "         | 0
+  dash     | "-"         | " - "       | 0
+  plus     | "N"         | "e"         | 1
+  plus_too | " north"    | "EAST"      | 1
+  minus    | "s"         | "W "        | -1
+  long     | "SOUTH"     | "West"      | -1
+  swapped  | "W"         | "N"         | none
+  unknown  | "Unknown"   | "We"        | none
+}
+
+type Degrees = Int where -1 <= it <= 1
+
+// A latitude or a longitude. The table has a Ref column for it, unless `ref` is none.
+data Half { degrees: Degrees, is_gps: Bool, ref: Ref? }
+
+// The degrees that the table gives, or none if it makes no sense.
+fn Half.meant(self) -> Int? {
+  sign = if @is_gps and @ref is some(ref) { try ref.sign } else { 0 }
+  if sign == 0 { return @degrees }
+  if sign > 0 and @degrees < 0 { none } else { sign * @degrees.abs() }
+}
+
+test "a location is in the hemispheres that its own columns give, or its row is refused" (
+  lat: Half,
+  lon: Half,
+  is_reversed: Bool,
+) {
+  // The first pair of columns may have a location of its own, or give way.
+  earlier = each(",", "0,0", "5,6")
+  var columns: List<(Text, Text)> = [
+    ("lat,lon", earlier),
+    (if lat.is_gps { "GPSLatitude" } else { "latitude" }, "{lat.degrees}"),
+    (if lon.is_gps { "GPSLongitude" } else { "longitude" }, "{lon.degrees}"),
+  ]
+  if lat.ref is some(ref) { columns.push(("GPSLatitudeRef", ref.of_lat)) }
+  if lon.ref is some(ref) { columns.push((" gpslongituderef", ref.of_lon)) }
+  if is_reversed { columns.reverse() }
+  text = """
+    file,time,{columns.map(column => column.0).join(",")}
+    a,2024-05-04 10:00,{columns.map(column => column.1).join(",")}
+    """
+
+  if earlier == "5,6" {
+    expect parse(text).pictures[0].place == Place.of(5.0, 6.0)
+  } else if lat.degrees == 0 and lon.degrees == 0 {
+    expect parse(text).pictures[0].place is none
+  } else if lat.meant() is some(north) and lon.meant() is some(east) {
+    expect parse(text).pictures[0].place == Place.of(F64(north), F64(east))
+  } else {
+    expect parse(text) fails BadLine { line: 2, .. }
+  }
+}
+
 // Each cell has its value, or is missing. A row may be refused, as for half a location.
 test "a missing value is read alike as a blank or a dash, in any columns" (missing: [Bool; 8]) {
   dash = each("-", " - ", `"-"`)
