@@ -22,6 +22,7 @@ None.
 13. One shot alone is never listed as a burst.
 14. Shots never move a file. Each is listed and exported once, in the occasion and the trip that it
     would have if it were a shot of its own.
+15. A location is never put in another hemisphere than the one that my table gives.
 
 ## Other rules
 - Clocks are taken to show the local time, unless a clock line corrects them. Times are printed as
@@ -45,6 +46,8 @@ None.
 - An option that's given twice is refused, so all the edits go in one file.
 - Of several columns for one thing, the first that has a value counts, in README.md's order.
   Latitudes and longitudes go in pairs.
+- If `lat` is paired with `GPSLongitude`, or `GPSLatitude` with `lon`, the GPS half still takes its Ref.
+  Zero degrees aren't negative, even with a minus.
 - Pictures that share both a name and a second are told apart by `~2`, `~3` and so on after the time.
   A label that's another picture's own name is skipped.
 - Control characters and direction marks in a name are printed as U+FFFD. An edit may have either.

@@ -43,8 +43,14 @@ It's CSV in UTF-8, with a header and rows in any order. Other columns are ignore
 | `time` | SubSecDateTimeOriginal, DateTimeOriginal | `2024-05-04 10:30:00` or `2024:05:04 10:30:00`, perhaps with a fraction and an offset such as `+02:00`. Blank if it's undated. |
 | `device` | Model | Optional. |
 | `lat`, `lon` | latitude, GPSLatitude; lng, longitude, GPSLongitude | Optional, in signed decimal degrees. |
+| `GPSLatitudeRef`, `GPSLongitudeRef` | | Optional. N, S, North or South, and E, W, East or West, in either case. |
 
 A lone `-` counts as blank, except as a file's name.
+
+The two Ref columns apply just to `GPSLatitude` and `GPSLongitude`. South and west make the degrees
+negative, whether or not they have a minus already, and a blank leaves the sign as written. North or
+east beside negative degrees is refused, and so is any other word. Both cells are ignored if the row
+has no location, or takes it from other columns.
 
 ## Shots
 A shot is the files from one press of the shutter, such as D1.NEF and D1.JPG. Files are one shot if

@@ -15,6 +15,14 @@ table Column | may_be_blank: Bool | headings: List<Text> {
   device     | true               | ["device", "model"]
   lat        | true               | ["lat", "latitude", "gpslatitude"]
   lon        | true               | ["lon", "lng", "longitude", "gpslongitude"]
+  lat_ref    | true               | ["gpslatituderef"]
+  lon_ref    | true               | ["gpslongituderef"]
+}
+
+// Exif keeps the hemisphere apart from the degrees. A Ref column is only for those under `heading`.
+table Axis  | degrees: Column | ref: Column | heading: Str   | positive: Str | negative: Str {
+  latitude  | :lat            | :lat_ref    | "gpslatitude"  | "north"       | "south"
+  longitude | :lon            | :lon_ref    | "gpslongitude" | "east"        | "west"
 }
 
 pub fn parse(text: Str) -> Roll {
@@ -34,7 +42,7 @@ fn parse_rows(text: Str) -> Roll {
       fail csv.ParseError { line: reader.line, kind: :wrong_cell_count }
     }
 
-    place = parse_place(layout.cells(reader.row, :lat), layout.cells(reader.row, :lon), reader.line)
+    place = layout.place(reader.row, reader.line)
     name = layout.first_filled(reader.row, :file)
       else fail BadLine { line: reader.line, message: "the file has no name" }
     times = layout.cells(reader.row, :time)
@@ -57,7 +65,7 @@ fn parse_rows(text: Str) -> Roll {
 }
 
 // Where each column's cells are in a row, in the order of its headings.
-type Layout { positions: Map<Column, List<Size>> }
+type Layout { headings: List<Text>, positions: Map<Column, List<Size>> }
 
 fn Layout.new(headings: [Text], line: Size) -> Layout {
   var positions = Map<Column, List<Size>>()
@@ -75,7 +83,7 @@ fn Layout.new(headings: [Text], line: Size) -> Layout {
     fail BadLine { line, message: "there's no column called {missing.name}" }
   }
 
-  Layout { positions }
+  Layout { headings, positions }
 }
 
 // Some exports write a dash for a missing value.
@@ -91,13 +99,16 @@ fn Layout.first_filled(self, row: [Text], column: Column) -> Text? {
 }
 
 // The columns go in pairs, so that half of one location can't complete another.
-fn parse_place(lats: [Str], lons: [Str], line: Size) -> Place? {
+fn Layout.place(self, row: [Text], line: Size) -> Place? {
+  (lats, lons) = (@cells(row, :lat), @cells(row, :lon))
   for pair in 0..max(lats.size, lons.size) {
     (lat, lon) = (lats.get(pair) else "", lons.get(pair) else "")
     if lat.is_empty() and lon.is_empty() { continue }
     if lat.to_float() is some(north) and lon.to_float() is some(east) {
       if north == 0.0 and east == 0.0 { continue }  // Devices write this when they have no fix.
-      if Place.of(north, east) is some(place) { return place }
+      latitude = signed(north, @ref_cell(row, :latitude, pair), :latitude, line)
+      longitude = signed(east, @ref_cell(row, :longitude, pair), :longitude, line)
+      if Place.of(latitude, longitude) is some(place) { return place }
     }
 
     fail BadLine {
@@ -107,4 +118,28 @@ fn parse_place(lats: [Str], lons: [Str], line: Size) -> Place? {
   }
 
   none
+}
+
+// The hemisphere that the row gives for this pair's degrees, if any.
+fn Layout.ref_cell(self, row: [Text], axis: Axis, pair: Size) -> Text? {
+  heading = @headings[@positions[axis.degrees][pair]]
+  if heading == axis.heading { @first_filled(row, axis.ref) } else { none }
+}
+
+fn signed(degrees: F64, ref_cell: Text?, axis: Axis, line: Size) -> F64 {
+  word = ref_cell else return degrees
+  if means(word, axis.negative) { return -degrees.abs() }
+  if not means(word, axis.positive) {
+    fail BadLine { line, message: "\"{word}\" isn't {axis.positive} or {axis.negative}" }
+  }
+
+  if degrees < 0.0 {
+    fail BadLine { line, message: "\"{word}\" is beside negative degrees" }
+  }
+
+  degrees
+}
+
+fn means(word: Str, direction: Str) -> Bool {
+  word.equals_no_case_ascii(direction) or word.equals_no_case_ascii(direction.first_bytes(1))
 }

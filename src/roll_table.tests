@@ -225,6 +225,8 @@ test "a mistake is reported with its line" {
     == "2: a row has a different number of cells than the header"
   expect problem("file,time\n\n,2024-05-04 10:00") == "3: the file has no name"
   expect problem("file,time\na,\"noon") == "2: a quote isn't closed"
+  expect problem("file,time,GPSLatitude,GPSLongitude,GPSLatitudeRef\na,2024-05-04 10:00,1,2,W")
+    == `2: "W" isn't north or south`
   expect problem("file,time\na,noon")
     == `2: "noon" isn't a date and time such as 2024-05-04 10:30:00`
 }
