@@ -1,5 +1,6 @@
 // These tests run the real main on a simulated machine.
 import server/scenarios { CommandResult, run_command, start_command, write_file }
+import ./clocks
 
 const small_roll = """
   file,time,device,lat,lon
@@ -199,6 +200,67 @@ test "edits that can't stand give a message and no list" with scenarios {
 fn run_edited(roll: Str, lines: Str, options: Str = "") -> CommandResult {
   write_file("edits", lines)
   run_command("--edits edits {options}", input: roll)
+}
+
+const london = "51.5074,-0.1278"
+const paris = "48.8566,2.3522"
+
+// A table with a picture at noon on each date. Each series is named from its letter and 1.
+fn table_of(series: [(Text, Text, List<Text>)]) -> Text {
+  var roll = "file,time,device,lat,lon\n"
+  for (letter, place, dates) in series {
+    for i, date in dates { roll.add("{letter}{i + 1},{date} 12:00:00,phone,{place}\n") }
+  }
+
+  roll
+}
+
+fn date_after(first: Str, days: Int) -> Text {
+  midnight = clocks.parse("{first} 00:00") else panic("it's a date")
+  clocks.date_text(midnight.local + days * 24h)
+}
+
+test "a weekend at the old home doesn't put off a move that's seen once a month" with scenarios {
+  with_tool(() => {
+    roll = table_of([
+      ("L", london, List.filled_by(5, i => "2022-{(i + 8).zero_pad(2)}-01")),
+      ("F", paris, List.filled_by(6, i => "2023-0{i + 1}-01")),
+      ("V", london, ["2023-01-21", "2023-01-22"]),
+    ])
+    expect run_command("--show trips", input: roll) == CommandResult {
+      stdout: """
+        Home 2022-08-01 to 2022-12-01 near 51.5074,-0.1278
+        Home 2023-01-01 to 2023-06-01 near 48.8566,2.3522
+        Trip 2023-01-21 to 2023-01-22 near 51.5074,-0.1278, 344 km from home, 2 pictures, cover V2
+
+        """,
+    }
+  })
+}
+
+test "a year of visits to the old home are trips, as are earlier ones to the new" with scenarios {
+  with_tool(() => {
+    visits = List.filled_by(48, i => date_after("2023-01-27", i / 4 * 28 + i % 4))
+    roll = table_of([
+      ("L", london, List.filled_by(52, i => date_after("2022-01-02", i * 7))),
+      ("W", paris, ["2022-03-04", "2022-03-05", "2022-03-11", "2022-03-12"]),
+      ("F", paris, List.filled_by(53, i => date_after("2023-01-03", i * 14))),
+      ("V", london, visits),
+    ])
+    var expected = """
+      Home 2022-01-02 to 2022-12-25 near 51.5074,-0.1278
+      Home 2023-01-03 to 2024-12-31 near 48.8566,2.3522
+      Trip 2022-03-04 to 2022-03-05 near 48.8566,2.3522, 344 km from home, 2 pictures, cover W2
+      Trip 2022-03-11 to 2022-03-12 near 48.8566,2.3522, 344 km from home, 2 pictures, cover W4
+
+      """
+    for i in 0..48 by 4 {
+      dates = "{visits[i]} to {visits[i + 3]}"
+      expected.add("Trip {dates} near {london}, 344 km from home, 4 pictures, cover V{i + 3}\n")
+    }
+
+    expect run_command("--show trips", input: roll) == CommandResult { stdout: expected }
+  })
 }
 
 const one_holiday = """
