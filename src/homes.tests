@@ -125,6 +125,42 @@ test "short visits before and after a move don't change its date" (
   expect homes[0].last() == before.size - 1
 }
 
+// Days in Paris, a pause, days in London and another pause.
+data Round { there: u8, back: u8, pause: u8 }
+
+// Adds a stay with a picture on its first and last days, and every `step` days in between.
+fn add_stay(edit shots: List<Shot>, seen: Place, pause: Int, length: Int, step: Int = 1) {
+  start = (shots.last()?.after.seconds() else 0) / day.seconds() + pause
+  shots += stay(seen, start, start + length, step) + [shot(day * (start + length), seen)]
+}
+
+test "a move dates from the first stay after the holidays, however sparse the pictures" (
+  holidays: List<Round>,
+  visits: List<Round>,
+  steps: (u8, u8),
+) {
+  (london_step, paris_step) = (1 + Int(steps.0) % 30, 1 + Int(steps.1) % 30)
+  var shots = stay(london, 0, 365, london_step)
+  for round in holidays.first_items(3) {
+    add_stay(edit shots, paris, 1, Int(round.there) % 21)
+    add_stay(edit shots, london, 1 + Int(round.pause) % 4, Int(round.back) % 6)
+  }
+
+  add_stay(edit shots, london, 1, 100, london_step)
+  moved = shots.size
+  for round in visits.first_items(12) {
+    // No visit is over 3 days longer than the stay before it.
+    (length, pause) = (Int(round.there) % 15, 1 + Int(round.pause) % 20)
+    add_stay(edit shots, paris, pause, length, paris_step)
+    add_stay(edit shots, london, pause, length + 3 - Int(round.back) % (length + 4))
+  }
+
+  add_stay(edit shots, paris, 1, 365, paris_step)
+  homes = find(roll_of(shots).fixes())
+  expect homes.map(home => (home.place, home.first)) == [(london, 0), (paris, moved)]
+  expect homes[0].last() == moved - 1
+}
+
 test "a place that's visited every week isn't home" {
   expect homes_of(stay(windsor, 0, 700, 7) + stay(london, 1, 700, 3)) == [london]
 }
