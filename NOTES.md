@@ -1,7 +1,10 @@
 # Notes
 
 ## Open questions
-None.
+- **Does "followed by" a longer stay at the old home mean next, or at any later time?** Taken as next,
+  two weekends of house hunting would be the move. Taken as any time, a long visit back years later
+  would put it off. The program takes the middle way that's under "Other rules", and reads "months"
+  as eight weeks.
 
 ## Rules that must always hold
 1. Every dated picture of mine is in exactly one occasion.
@@ -60,8 +63,13 @@ None.
   60 days. If no area can, the list says "Home unknown", and every located occasion is on a trip.
 - A new home needs about eight monthly sightings, or four at either end of the roll. With fewer,
   they're listed as trips. It's home from its first stay that isn't followed by one at the old home
-  that's over 3 days longer, unless that would leave it under 21 days. The earliest home covers all
-  before.
+  that's over 3 days longer, unless that would leave either home under 21 days. The earliest home
+  covers all before.
+- A stay runs from its first picture to its last, with none at the other home between. If the new
+  home is seen again after a short visit back, the next stay back is measured against all that time.
+- A stay at the new home is a holiday, and so are all before it, if eight weeks at the old home follow.
+  Stays there that are over 3 days longer than the visit before them add up, less the visits between.
+  They stop counting where the months and days that are seen begin to favor the new home.
 - An occasion's place is the most central of its pictures' locations, and decides whether it's away.
 - A burst that's split or joined is so for every device that was shooting at the time.
 - A join of bursts takes its pictures into the burst of its first one, even out of a burst that

@@ -191,6 +191,11 @@ exiftool's SourceFile does.
 - **Home**, unless you name it, is the area that's seen in the most months and days, however many
   pictures are taken elsewhere. About 15 weeks in one other place count as a move, or 7 at either end
   of the roll.
+- **A move** dates from the first stay at the new home that isn't followed by one at the old home
+  that's over 3 days longer, however sparse the pictures, unless that would leave either home under 21
+  days. Earlier holidays there, with months at the old home after them, stay trips. A stay is only as
+  long as its pictures show, so lone pictures from each town in turn count as visits to the old one.
+  Where the pictures can't settle the date, home lines do.
 - **A trip** is a run of occasions over 50 km from the home of that time, with any unlocated ones
   between them. It ends at an occasion at home, or after 3 days without a located one (10 days, if
   it's over 500 km away).
@@ -281,7 +286,8 @@ three gaps:
 - **On generated input:** that no row or edit is lost in reading, and that each printed label means
   one picture. That a dash is read as a blank. That clock lines give the list of a table corrected by
   hand, in any order of lines. That named homes go by the dates as they're printed. That outings don't
-  change where home is, and short visits don't change the date of a move. The search for homes,
+  change where home is, and that holidays before a move and short visits after it don't change its
+  date, with pictures up to 30 days apart. The search for homes,
   against trying every history. Which offset a time without one takes, against a plain version of the
   rule. That the groups stay the same wherever midnight falls, with or without offsets, and whatever
   zones the times are written in. Distances, against the haversine formula. That the printed list has

@@ -21,6 +21,9 @@ const short_roll = day * 60
 // If two stays differ by no more than this, either may have been the visit.
 const long_weekend = day * 3
 
+// A stay at the new home was a holiday if this much time at the old one was still to come.
+const months_at_old_home = day * 56
+
 // `first` is the picture at which it takes over, or the end of the roll if it never does.
 pub data Home { place: Place, first: Size, source: Source }
 
@@ -129,34 +132,65 @@ fn best_history(sightings: [Sighting]) -> List<Size> {
   path.reversed()
 }
 
-// The position of each home's first sighting.
-//
-// An area's first sighting earns a month of credit, so the best history may move there on an early
-// visit. It was a visit if a clearly longer stay at the old home came next.
+// The position of each home's first sighting. The best history says which places were home, but not
+// since when: a first visit earns a month of credit, and visits back can outweigh sparse pictures.
 fn find_arrivals(sightings: [Sighting]) -> List<Size> {
-  var arrivals = List<Size>(), old_area: Size? = none
+  var arrivals = List<Size>()
   for period in best_history(sightings).chunks_by(at => sightings[at].area) {
     (first, last) = (period[0], period[period.size - 1])
-    area = sightings[first].area
-    in_either = List
-      .filled_by(last + 1 - first, i => Size(first + i))
-      .filter(at => sightings[at].area == area or old_area == sightings[at].area)
-
-    // These take turns, and begin and end at the new home.
-    stays = in_either.chunks_by(at => sightings[at].area)
-    lengths = stays.map(stay => length_of(sightings[stay[0]..stay[stay.size - 1] + 1]))
-    var next = 0
-    while next + 2 < stays.size
-        and lengths[next + 1] - lengths[next] > long_weekend
-        and length_of(sightings[stays[next + 2][0]..last + 1]) >= shortest_residence {
-      next += 2
-    }
-
-    arrivals.push(stays[next][0])
-    old_area = area
+    arrivals.push(
+      arrivals.last().map(previous => find_move(sightings, previous, first, last)) else first
+    )
   }
 
   arrivals
+}
+
+// A run of sightings at one home, with none at the other. `first` is its first one's position.
+data Stay { first: Size, start: Moment, end: Moment }
+
+fn Stay.length(self) -> Duration { @end - @start }
+
+// The stays at the areas of these two sightings, from the one to the other. They take turns.
+fn stays_between(sightings: [Sighting], first: Size, last: Size) -> List<Stay> {
+  in_either = List
+    .filled_by(last + 1 - first, i => Size(first + i))
+    .filter(at => [sightings[first].area, sightings[last].area].has(sightings[at].area))
+  in_either.chunks_by(at => sightings[at].area).map(run => Stay {
+    first: run[0],
+    start: sightings[run[0]].fix.time,
+    end: sightings[run[run.size - 1]].fix.time,
+  })
+}
+
+// Finds the first stay at the new home that wasn't a holiday, or else the last that could begin it.
+// The old home began at `previous`, and the best history has the new one from `favored` to `last`.
+fn find_move(sightings: [Sighting], previous: Size, favored: Size, last: Size) -> Size {
+  stays = stays_between(sightings, previous, last)
+  var arrival: Size? = none, latest_start = sightings[last].fix.time, lived_at_old = 0s
+  for turn in reverse 0..stays.size / 2 {
+    (before, stay) = (stays[2 * turn], stays[2 * turn + 1])
+    if stays.get(2 * turn + 2) is some(back) {
+      // No stay back may be clearly longer than the new home had lasted by then.
+      latest_start = min(latest_start, stay.end - back.length() + long_weekend)
+
+      // Visits can break up the months at the old home, so those stays add up, less the visits.
+      // They don't past `favored`, or a summer there would undo a move that's years old.
+      if back.first < favored and back.length() - stay.length() > long_weekend {
+        lived_at_old += back.length()
+      }
+    }
+
+    if lived_at_old >= months_at_old_home { break }
+    lived_at_old = max(lived_at_old - stay.length(), 0s)
+
+    shorter_home = min(before.end - stays[0].start, sightings[last].fix.time - stay.start)
+    if shorter_home >= shortest_residence and (arrival is none or stay.start <= latest_start) {
+      arrival = stay.first
+    }
+  }
+
+  arrival else panic("it takes over 21 days to earn the cost of a move, at either home")
 }
 
 // Takes one fix a day, so that a busy afternoon across town doesn't move the house.

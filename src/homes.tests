@@ -88,6 +88,65 @@ test "a long weekend back at the old home doesn't put off the move, and a longer
   expect homes[1].first == if days_back == 4 { 365 } else { shots.size }
 }
 
+// The day on which Paris becomes home, if these pictures come between a year in each town.
+fn day_of_move(shots: [Shot]) -> Int {
+  end = shots[shots.size - 1].after.seconds() / day.seconds() + 1
+  life = stay(london, -365, 0) + shots + stay(paris, end, end + 365)
+  [_, new] = find(roll_of(life).fixes()) else panic("there's one move")
+  life[new.first].after.seconds() / day.seconds()
+}
+
+test "a stay back is measured against all the time since the move, with its visits" {
+  weekends = stay(paris, 0, 2) + stay(london, 2, 7) + stay(paris, 7, 9)
+  expect day_of_move(weekends + stay(london, 9, 21)) == 0
+  expect day_of_move(weekends + stay(london, 9, 22)) == 22
+}
+
+test "a long visit back doesn't put off a move that's months old" {
+  var shots = List<Shot>()
+  for start in 0..196 by 28 {
+    shots += stay(paris, start, start + 15, 14) + stay(london, start + 24, start + 28)
+  }
+
+  expect day_of_move(shots + stay(paris, 196, 197) + stay(london, 200, 240)) == 0
+}
+
+test "visits back don't add up to months at the old home, with as long at the new one between" {
+  var shots = stay(paris, 0, 15, 14)
+  for start in 15..375 by 60 {
+    shots += stay(london, start, start + 14) + stay(paris, start + 15, start + 30, 14)
+    shots += stay(london, start + 30, start + 44) + stay(paris, start + 50, start + 51)
+  }
+
+  expect day_of_move(shots) == 0
+}
+
+test "a holiday stays a trip before eight weeks at the old home, even if weekends break them up" {
+  (fortnights, expected) = each((4, 0), (5, 104))
+  var shots = stay(paris, 0, 21)
+  for start in 21..21 + 17 * fortnights by 17 {
+    shots += stay(london, start, start + 15) + stay(paris, start + 15, start + 16)
+  }
+
+  expect day_of_move(shots) == expected
+}
+
+test "a move isn't brought forward so far that the old home lasts under 21 days" {
+  var shots = List<Shot>()
+  for start in 0..700 by 7 {
+    shots += stay(london, start, start + 4) + stay(paris, start + 5, start + 6)
+  }
+
+  expect find(roll_of(shots + stay(paris, 700, 1000)).fixes()) is [earlier, _]
+    and shots[earlier.last()].after == day * 24
+}
+
+test "a move back is dated by the same rule" {
+  away = stay(london, 0, 365, 7) + stay(paris, 365, 730, 7)
+  back = stay(london, 730, 1100, 30) + stay(paris, 750, 752) + stay(paris, 780, 784)
+  expect find(roll_of(away + back).fixes()) is [_, _, last] and last.first == away.size
+}
+
 test "a move isn't put off so long that the new home lasts under 21 days" {
   var shots = stay(london, 0, 100)
   for month in 0..30 {
