@@ -11,6 +11,7 @@ import ./named_homes { NamedHome, NamedHomes, SameDate }
 import ./places { Place }
 import ./roll_table { BadLine }
 import ./rolls { Roll }
+import ./shots
 import ./spans { Span }
 
 // Groups the roll as the text says. Names and covers wait until the groups are made.
@@ -26,6 +27,11 @@ data Parsed { edits: Edits, choices: List<Choice> }
 // Applies the clock lines to the roll, and returns the other lines, which go by its corrected
 // order.
 fn apply(text: Str, edit roll: Roll, edit labels: Labels) -> Parsed {
+  // No split leaves a file of its own shot behind.
+  claim if succeeds {
+    every split in result.edits.splits { shots.is_first_file(split.at, roll.pictures) }
+  }
+
   lines = text.trim_prefix("\u{feff}")
     .replace("\r\n", "\n")
     .replace("\r", "\n")

@@ -250,7 +250,8 @@ fn ShotModel.list(self, plain: [Str]) -> Text {
   list.join("").replace("+", ".")
 }
 
-// A file may have a time of its own, and an edit may come between a shot's files.
+// A file may have a time of its own, and a join may end between a shot's files. A split at any file
+// is one at its shot's first.
 test "shots change just the bursts and the covers, as a plain model does" (
   presses: List<(Shot, List<(Format, Time?)>)>,
   splits: List<(Level, u8)>,
@@ -274,19 +275,25 @@ test "shots change just the bursts and the covers, as a plain model does" (
   dated = files.filter(file => file.taken.time is not :undated)
   if dated.is_empty() { return }
   picks = List.filled_by(256, n => dated[n % dated.size].name("%"))
-  var lines = splits.first_items(3).map(((level, pick)) => "split {level.name} {picks[pick]}")
-  lines.push("home 51.5,-0.12")
+  var lines: List<Text> = ["home 51.5,-0.12"]
   if joined is some((level, one, other)) {
     lines.push("join {level.name} {picks[one]} {picks[other]}")
   }
 
   if shifted is some(pick) { lines.push("clock +13:50 {picks[pick]} {picks[pick]}") }
-  dotted = lines.map(line => line.replace("%", "."))
+  var dotted = lines.map(line => line.replace("%", "."))
+  var plain_lines = lines.map(line => line.replace("%", "+"))
 
-  (plain, plain_export) = printed(
-    table_of(files, "+"),
-    lines.map(line => line.replace("%", "+")),
-  ) catch BadLine(refusal) {
+  groups = groups_in(printed(table_of(files, "+"), plain_lines).0.lines())
+  in_order = groups.filter(group => group.level is :occasion).flat_map(group => group.names)
+  unsplit = ShotModel { plain: Model { groups, lines: [] }, files: by_name }
+  for (level, pick) in splits.first_items(3) {
+    file = dated[Int(pick) % dated.size]
+    dotted.push("split {level.name} {file.name(".")}")
+    plain_lines.push("split {level.name} {unsplit.files_of_shot(file.name(), in_order)[0]}")
+  }
+
+  (plain, plain_export) = printed(table_of(files, "+"), plain_lines) catch BadLine(refusal) {
     expect printed(table_of(files, "."), dotted) fails refusal
     return
   }

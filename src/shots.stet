@@ -31,6 +31,12 @@ pub fn are_several(files: [Size], pictures: [Picture]) -> Bool {
   files.any(at => not are_one(pictures[at], pictures[files[0]]))
 }
 
+// No earlier picture is of this one's shot.
+pub spec fn is_first_file(at: Int, pictures: [Picture]) -> Bool {
+  0 <= at < pictures.size
+    and every earlier in 0..at { not are_one(pictures[earlier], pictures[at]) }
+}
+
 // Each shot's files, in the order of their first ones.
 pub fn group(files: [Size], pictures: [Picture]) -> List<List<Size>> {
   proved require every at in files { at < pictures.size }
