@@ -24,8 +24,10 @@
 12. Names and covers never change the groups.
 13. One shot alone is never listed as a burst.
 14. Shots never move a file. Each is listed and exported once, in the occasion and the trip that it
-    would have if it were a shot of its own.
+    would have if it were a shot of its own. The one exception is that a split is at its shot's first
+    file.
 15. A location is never put in another hemisphere than the one that my table gives.
+16. A split means the same whichever file of a shot I name.
 
 ## Other rules
 - Clocks are taken to show the local time, unless a clock line corrects them. Times are printed as
@@ -85,6 +87,7 @@
   and `Z` is `+00:00`, but a time without an offset is never the same as one that has one.
 - A clock line neither makes a shot nor parts one, since shots go by the times in the table.
 - A join of one shot's files is accepted, as one of a single picture is, and lists no burst.
-- A split between one shot's files stands. Each part counts as a shot where it lands, and a cover
+- A split that parts another shot's files stands. Each part counts as a shot where it lands, and a cover
   that falls on it is picked from the shot's files in that burst, or for a lone part, in that occasion.
+- Rows with the same name, device and time are one shot, so a split at any of them is at the first.
 - A cover that I choose is just that file, even a RAW file that has a JPEG.

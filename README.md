@@ -63,15 +63,15 @@ raw/D1.NEF and jpg/D1.JPG are two shots. A shot may have one file, two or more.
 - A cover that falls on a shot is its first file that ends in `.jpg`, `.jpeg` or `.heic`, in either
   case, or else its first file. One that you choose is just the file that you name.
 - Counts such as `6 pictures` count files, and every file has its own line and its own row.
-- Your edits name files. A split between one shot's files stands, so split at a shot's first file to
-  keep it whole.
+- A split that names any file of a shot is a split at that shot's first file in the list, also in
+  deciding whether it's inside a join. Your other edits mean just the files that they name.
 
 ## Splits and joins
 Keep your edits in a file, one on each line and in any order, and pass it on every run:
 
     tmp/main examples/roll.csv --edits examples/edits.txt --show bursts
 
-- `split GROUP PICTURE` begins a new group at that picture, and new smaller groups with it.
+- `split GROUP PICTURE` begins a new group at that picture's shot, and new smaller groups with it.
 - `join GROUP PICTURE PICTURE` puts both, and all the pictures between them, in one group. Joining a
   trip makes one, even at home.
 
@@ -213,6 +213,9 @@ occasion can be cut up, and no picture is listed as doubtful. There are two such
   pictures from that trip a clock line, which drops the offset. Use `+0:00` if its clock showed the
   local time, and the difference, such as `+9:00`, if that was left on home time too.
 
+The files of two shots can alternate at one instant, as in D1.DNG, D2.DNG, D1.HEIC, D2.HEIC. A split
+at D2 still stands at its first file, D2.DNG, even though that parts D1's files.
+
 ## What's proved
 These rules hold for any table and edits that can be read, in a run that doesn't crash. They share
 three gaps:
@@ -262,6 +265,8 @@ three gaps:
   home line is refused just when another has the same date, or neither has one.
 
 ### Your splits, joins, titles and covers
+- A split is always at the first file of some shot, and every file of a shot has the same first file.
+  That it's the shot that you named is only tested.
 - Every join holds its pictures in one group, and no group that you split runs across the split.
   A split promises no more than that: a part that it leaves with no location can drop off its trip.
 - Splits and joins are refused as contradictory just when a split is inside a join of the same or a
@@ -295,7 +300,8 @@ three gaps:
   each cover inside its group. The list's titles and covers and every cell of the export, against a
   plain model, in any order of lines. That names and titles come back from the CSV as they were written.
   That shots change just the bursts and the covers, as a plain model does, and leave each file in its
-  place, its occasion and its trip, with its location and its folder.
+  place, its occasion and its trip, with its location and its folder, once each split is at its shot's
+  first file.
 - **On examples:** the formats of times, shifts and places, the messages and exit codes, the order of
   pictures at one instant, the printed times, and the choice of breaks, homes and covers. The script
   above that makes folders, on real files.

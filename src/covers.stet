@@ -62,7 +62,7 @@ pub fn of_occasion(occasion: Occasion, pictures: [Picture], chosen: Choices) -> 
   longest = bursts[largest(bursts.map(burst => shots.group(burst, pictures).size))]
   if shots.are_several(longest, pictures) { return of_burst(longest, pictures, chosen) }
 
-  // A split of bursts may have parted this lone shot's files, so look in the whole occasion.
+  // This lone shot's files may have been parted, so look in the whole occasion.
   members = List.filled_by(occasion.span.size(), i => Size(occasion.span.start + i))
   prove every at in occasion.span.start..occasion.span.end {
     members[at - occasion.span.start] == at and members.has(at)

@@ -10,7 +10,7 @@ import ./labels { Labels }
 import ./named_homes { NamedHome, NamedHomes, SameDate }
 import ./places { Place }
 import ./roll_table { BadLine }
-import ./rolls { Roll }
+import ./rolls { Picture, Roll }
 import ./shots
 import ./spans { Span }
 
@@ -44,7 +44,7 @@ fn apply(text: Str, edit roll: Roll, edit labels: Labels) -> Parsed {
     labels.follow(roll.positions)
   }
 
-  parse_others(lines, labels)
+  parse_others(lines, roll.pictures, labels)
 }
 
 fn choose(lines: [Choice], album: Album, roll: Roll, labels: Labels) -> Choices {
@@ -90,7 +90,8 @@ fn explain(refusal: Refusal, labels: Labels) -> BadLine {
   BadLine { line: refusal.line, message }
 }
 
-fn parse_others(lines: [Words], labels: Labels) -> Parsed {
+fn parse_others(lines: [Words], pictures: [Picture], labels: Labels) -> Parsed {
+  first_files = shots.first_files(pictures)
   var splits = List<Split>(), joins = List<Join>(), homes = NamedHomes.empty()
   var chosen = List<Choice>()
   for index, content in lines {
@@ -101,7 +102,7 @@ fn parse_others(lines: [Words], labels: Labels) -> Parsed {
       ["split", group, picture] => {
         splits.push(Split {
           level: parse_level(group, line),
-          at: find(labels, picture, line),
+          at: first_files[find(labels, picture, line)],
           line,
         })
       }

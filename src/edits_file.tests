@@ -285,10 +285,10 @@ test "a label means the same picture after a clock line, even among twins" (
   old_labels = Labels(before.pictures)
   names = List.filled_by(records.size, at => "{old_labels.of(at)}")
   shifted = names[before.positions[0]]
-  lines = names.map(name => "split occasion {name}") + ["clock {shift.text} {shifted} {shifted}"]
+  lines = names.map(name => "cover occasion {name}") + ["clock {shift.text} {shifted} {shifted}"]
   var roll = copy before, labels = copy old_labels
-  for at, split in apply(lines.join("\n"), edit roll, edit labels).edits.splits {
-    expect roll.pictures[split.at].place == before.pictures[at].place
-    expect labels.of(split.at) == names[at]
+  for at, choice in apply(lines.join("\n"), edit roll, edit labels).choices {
+    expect roll.pictures[choice.at].place == before.pictures[at].place
+    expect labels.of(choice.at) == names[at]
   }
 }

@@ -894,26 +894,48 @@ test "a split is inside a join just when its shot's first file is" with scenario
   })
 }
 
-test "a split between a shot's files stands, and each cover stays in its group" with scenarios {
+test "a split stands even if it parts another shot, and each cover stays in its group"
+    with scenarios {
   with_tool(() => {
-    lines = "split occasion D1.NEF\nsplit occasion D2.JPG\nsplit burst D3.NEF"
-    expect run_edited(pair_and_burst, lines, "--show bursts").stdout == """
+    roll = """
+      file,time
+      D1.DNG,2024-05-04 10:00
+      D1.HEIC,2024-05-04 10:00
+      D2.DNG,2024-05-04 10:00
+      D2.HEIC,2024-05-04 10:00
+      """
+    expect run_edited(roll, "split occasion {each("D2.DNG", "D2.HEIC")}").stdout == """
       Home unknown
-      Occasion 2024-05-04 10:00, 1 picture, cover D1.JPG
-      Occasion 2024-05-04 10:00, 1 picture, cover D1.NEF
-      Occasion 2024-05-04 10:05, 6 pictures, cover D4.JPG
-        Burst 10:05:00, 3 pictures, cover D3.JPG
-        Burst 10:05:01, 3 pictures, cover D4.JPG
+      Occasion 2024-05-04 10:00, 1 picture, cover D1.DNG
+        10:00:00 D1.DNG
+      Occasion 2024-05-04 10:00, 3 pictures, cover D1.HEIC
+        Burst 10:00:00, 3 pictures, cover D1.HEIC
+          10:00:00 D2.DNG
+          10:00:00 D1.HEIC
+          10:00:00 D2.HEIC
 
       """
   })
 }
 
-test "a lone shot's JPEG covers its occasion, even if a split of bursts parts it" with scenarios {
+test "a lone shot's JPEG covers its occasion, even if a guessed offset parts it" with scenarios {
   with_tool(() => {
-    roll = "file,time\nD1.JPG,2024-05-04 10:00\nD1.NEF,2024-05-04 10:00"
-    expect run_edited(roll, "split burst D1.NEF", "--show bursts").stdout
-      == "Home unknown\nOccasion 2024-05-04 10:00, 2 pictures, cover D1.JPG\n"
+    roll = """
+      file,time
+      B.NEF,2024-05-04 10:00
+      C.JPG,2024-05-04 10:00Z
+      B.jpeg,2024-05-04 10:00
+      P.jpeg,2024-05-04 10:00+00:10
+      """
+    expect run_edited(roll, "split burst P.jpeg\nsplit burst C.JPG").stdout == """
+      Home unknown
+      Occasion 2024-05-04 10:00, 4 pictures, cover B.jpeg
+        10:00:00 B.jpeg
+        10:00:00 P.jpeg
+        10:00:00 B.NEF
+        10:00:00 C.JPG
+
+      """
   })
 }
 

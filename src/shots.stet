@@ -37,6 +37,26 @@ pub spec fn is_first_file(at: Int, pictures: [Picture]) -> Bool {
     and every earlier in 0..at { not are_one(pictures[earlier], pictures[at]) }
 }
 
+// For each picture, the position of its shot's first file. They needn't be neighbors.
+pub fn first_files(pictures: [Picture]) -> List<Size> {
+  claim result.size == pictures.size
+  claim every at, first in result {
+    is_first_file(first, pictures) and are_one(pictures[first], pictures[at])
+  }
+
+  var by_shot = Map<(Reading, Str, Str), Size>(), firsts = List<Size>()
+  for at, picture in pictures {
+    invariant every i in 0..at { by_shot.get(key(pictures[i])) == firsts[i] }
+    invariant every shot, first in by_shot {
+      is_first_file(first, pictures) and key(pictures[first]) == shot
+    }
+
+    firsts.push(by_shot.get_or_insert(key(picture), at))
+  }
+
+  firsts
+}
+
 // Each shot's files, in the order of their first ones.
 pub fn group(files: [Size], pictures: [Picture]) -> List<List<Size>> {
   proved require every at in files { at < pictures.size }
