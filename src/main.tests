@@ -598,6 +598,28 @@ test "the export of an empty table is its header" with scenarios {
   })
 }
 
+test "a pasted export's borrowed locations aren't lent on" with scenarios {
+  with_tool(() => {
+    headings =
+      each("SourceFile,DateTimeOriginal,Model,GPSLatitude,GPSLongitude", "file,time,device,lat,lon")
+    roll = """
+      {headings},file,album,burst,cover,lat,lon
+      a.jpg,2024:05:04 10:00:00,phone,48.8566,2.3522,a.jpg,2024-05-04 1000,,,,
+      b.jpg,2024:05:04 10:50:00,reflex,,,b.jpg,2024-05-04 1000,,occasion,48.8566,2.3522
+      c.jpg,2024:05:04 11:40:00,reflex,,,c.jpg,2024-05-04 1000,,,,
+      """
+    expect run_command("--albums", input: roll) == CommandResult {
+      stdout: """
+        file,album,burst,cover,lat,lon
+        a.jpg,2024-05-04 1000,,,,
+        b.jpg,2024-05-04 1000,,occasion,48.8566,2.3522
+        c.jpg,2024-05-04 1000,,,,
+
+        """,
+    }
+  })
+}
+
 test "--albums can't be used with --show" with scenarios {
   with_tool(() => {
     expect run_command("--albums --show {each(report.Detail.all).name}", input: five_months)
