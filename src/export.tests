@@ -308,6 +308,46 @@ test "shots change just the bursts and the covers, as a plain model does" (
   expect rows.map(row => row[1]) == csv.rows(plain_export, ',')[1..].map(row => row[1])
 }
 
+fn saved_as(separator: csv.Separator, sheet: [List<Text>]) -> Text {
+  var writer = csv.Writer.for_programs(separator)
+  for row in sheet { writer.write_row(row) }
+  writer.take_text()
+}
+
+// A row that's none is a blank line, which a spreadsheet keeps and the export doesn't. Each paste
+// goes before one of the table's columns or after the last, and may have its headings in capitals.
+test "pasting the export beside the table changes neither the list nor the next export" (
+  rows: List<Shot?>,
+  pastes: List<(u8, Bool)>,
+) {
+  if pastes.is_empty() { return }
+  headings = each("file,time,device,lat,lon", "SourceFile,time,Model,GPSLatitude,GPSLongitude")
+  var lines: List<Text> = [headings, "first,2024-05-04 10:00,phone,51.5,-0.12"]
+  for number, row in rows {
+    lines.push(
+      row.map(shot => "p{number},{shot.time.cell},{shot.device.name},{shot.spot.cells}") else ""
+    )
+  }
+
+  title: List<Text> = ["name occasion first 'Ann, Bo; Cy|Di'"]
+  before = printed(lines.join("\n"), title)
+  exported = csv.rows(before.1, ',')
+  var sheet =
+    csv.rows(lines.map(line => if line.is_empty() { ",,,," } else { line }).join("\n"), ',')
+  for (column, is_shouted) in pastes.first_items(3).sorted_by(paste => -(Int(paste.0) % 6)) {
+    for number, edit row in sheet {
+      for cell in (exported.get(number) else List<Text>.filled(6, "")).reversed() {
+        row.insert(
+          Int(column) % 6,
+          if number == 0 and is_shouted { " {cell.upper_ascii()}" } else { cell },
+        )
+      }
+    }
+  }
+
+  expect printed(saved_as(each(',', ';', '\t'), sheet), title) == before
+}
+
 test "any name and title come back from the export as they were written" (name: Text, title: Text) {
   if name.trim().is_empty() or choices.Title.of(title) is none { return }
   quoted = "\"{name.replace("\"", "\"\"")}\""
