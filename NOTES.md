@@ -28,6 +28,7 @@
     file.
 15. A location is never put in another hemisphere than the one that my table gives.
 16. A split means the same whichever file of a shot I name.
+17. Pasting the export beside my table never changes the list or the next export.
 
 ## Other rules
 - Clocks are taken to show the local time, unless a clock line corrects them. Times are printed as
@@ -53,6 +54,8 @@
   Latitudes and longitudes go in pairs.
 - If `lat` is paired with `GPSLongitude`, or `GPSLatitude` with `lon`, the GPS half still takes its Ref.
   Zero degrees aren't negative, even with a minus.
+- A pasted export's headings are matched without regard to case or the spaces around them, but not by
+  their other names, such as `latitude`. A row that's empty apart from a pasted export is a blank line.
 - Pictures that share both a name and a second are told apart by `~2`, `~3` and so on after the time.
   A label that's another picture's own name is skipped.
 - Control characters and direction marks in a name are printed as U+FFFD. An edit may have either.

@@ -123,7 +123,9 @@ lines for one group, or two cover lines, even if they agree.
 
 ## The export
 `--albums` prints CSV in place of the list, and can't be used with `--show`. It has one row for each
-picture, in the table's own order, so you can paste it beside the table.
+picture, in the table's own order, so you can paste it beside the table. That doesn't change the next
+run: wherever the export's six headings stand side by side in their order, those columns are ignored.
+A blank line in the table has no row in the export, so take those out if the rows are to line up.
 
     $ tmp/main examples/roll.csv --albums
     file,album,burst,cover,lat,lon
@@ -299,6 +301,7 @@ three gaps:
   just the groups and the pictures' locations that the proofs are about, with the right counts, and
   each cover inside its group. The list's titles and covers and every cell of the export, against a
   plain model, in any order of lines. That names and titles come back from the CSV as they were written.
+  That pasting the export beside the table changes neither the list nor the next export.
   That shots change just the bursts and the covers, as a plain model does, and leave each file in its
   place, its occasion and its trip, with its location and its folder, once each split is at its shot's
   first file.

@@ -9,8 +9,10 @@ import ./places { Place }
 import ./rolls { Picture, Roll }
 import ./shots
 
+pub const headings: List<Text> = ["file", "album", "burst", "cover", "lat", "lon"]
+
 pub fn render(roll: Roll, album: Album, chosen: Choices) -> Text {
-  var text = "file,album,burst,cover,lat,lon\n"
+  var text = headings.join(",") + "\n"
   for row in rows_of(roll, album, chosen) {
     burst = row.burst.map(number => "{number}") else ""
     cover = row.cover_of.map(level => level.name).join(" ")

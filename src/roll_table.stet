@@ -1,6 +1,7 @@
 // Reads a roll from a CSV table.
 import csv
 import ./clocks
+import ./export
 import ./places { Place }
 import ./rolls { Entry, Record, Roll }
 
@@ -42,6 +43,7 @@ fn parse_rows(text: Str) -> Roll {
       fail csv.ParseError { line: reader.line, kind: :wrong_cell_count }
     }
 
+    if layout.was_blank_line(reader.row) { continue }
     place = layout.place(reader.row, reader.line)
     name = layout.first_filled(reader.row, :file)
       else fail BadLine { line: reader.line, message: "the file has no name" }
@@ -64,10 +66,18 @@ fn parse_rows(text: Str) -> Roll {
   Roll(records, entries)
 }
 
-// Where each column's cells are in a row, in the order of its headings.
-type Layout { headings: List<Text>, positions: Map<Column, List<Size>> }
+// Where each column's cells are in a row, in the order of its headings. A pasted export's
+// columns have no heading here.
+type Layout { headings: List<Text?>, positions: Map<Column, List<Size>> }
 
-fn Layout.new(headings: [Text], line: Size) -> Layout {
+fn Layout.new(written: [Text], line: Size) -> Layout {
+  var headings = written.map(heading => some(heading))
+  for start in 0..written.size {
+    if written[start..].first_items(export.headings.size) == export.headings {
+      for at in start..start + export.headings.size { headings[at] = none }
+    }
+  }
+
   var positions = Map<Column, List<Size>>()
   for column in Column.all {
     if column.headings.any(heading => headings.count(other => other == heading) > 1) {
@@ -84,6 +94,15 @@ fn Layout.new(headings: [Text], line: Size) -> Layout {
   }
 
   Layout { headings, positions }
+}
+
+// A blank line of the table isn't blank once the export has been pasted beside it.
+fn Layout.was_blank_line(self, row: [Text]) -> Bool {
+  for at, cell in row {
+    if @headings[at] is not none and not cell.is_empty() { return false }
+  }
+
+  @headings.has(none)
 }
 
 // Some exports write a dash for a missing value.

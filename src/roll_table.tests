@@ -203,6 +203,20 @@ test "columns that aren't used may share a heading" {
   expect problem("file,time,Keyword,Keyword\na,2024-05-04 10:00,cat,garden") == "none"
 }
 
+test "only the export's six headings, side by side and in order, are ignored" {
+  headings = each("file,album,burst,cover,lon,lat", "name,album,burst,cover,lat,lon")
+  expect parse("time,{headings}\n2024-05-04 10:00,a,,,,1,1").pictures[0].place is not none
+  expect parse("file,album,burst,cover,time,lat,lon\na,,,,2024-05-04 10:00,1,1").pictures[0].place
+    is not none
+  expect problem("time,file,album,burst,cover,lat,lon\n") == "1: there's no column called file"
+}
+
+test "a pasted export doesn't name a picture that has no name" {
+  expect problem("file,time,file,album,burst,cover,lat,lon\n,2024-05-04 10:00,a,,,,,")
+    == "2: the file has no name"
+  expect problem("file,time\n,") == "2: the file has no name"
+}
+
 test "a time with no digits is undated" {
   expect parse("file,time\na,{each("    :  :     :  :  ", "-")}").undated() == ["a"]
 }
