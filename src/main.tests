@@ -1025,6 +1025,15 @@ test "input that's wrong or missing gives a message and no list" with scenarios 
   })
 }
 
+test "a time with an hour but no minutes gives a message and no list" with scenarios {
+  with_tool(() => {
+    time = each("2024-05-04 10-05", "2024-05-04 10", "2024-05-04T10Z")
+    roll = "file,time,device,lat,lon\na.jpg,{time},phone,,\nb.jpg,2024-05-04 10-14,phone,,\n"
+    message = "\"{time}\" isn't a date and time such as 2024-05-04 10:30:00"
+    expect run_command("", input: roll) == refusal(1, "standard input, line 2: {message}")
+  })
+}
+
 test "a name can't forge a line of the list" with scenarios {
   with_tool(() => {
     expect run_command("", input: "file,time\n\"a\nTrip\",").stdout.contains("a\u{fffd}Trip")
