@@ -54,6 +54,46 @@ test "a second passes across midnight, and no more" {
   expect parse(after) == Reading { ..first, local: first.local + 1s }
 }
 
+// The ways to write 2024-05-04, and what each puts between the parts of a time of day.
+table Form | date: Str     | mark: Str {
+  spaced   | "2024-05-04 " | ":"
+  exif     | "2024:05:04 " | ":"
+  iso      | "2024-05-04T" | ":"
+  lower    | "2024-05-04t" | ":"
+  basic    | "20240504T"   | ""
+  week     | "2024-W18-6T" | ":"
+  ordinal  | "2024125T"    | ""
+}
+
+table Ending | text: Str           | offset: Duration? {
+  nothing    | ""                  | none
+  utc        | "Z"                 | 0s
+  hours      | "-05"               | -5h
+  run_on     | "+0530"             | 330m
+  colon      | "-05:30"            | -330m
+  tagged     | "+08:00[GMT+08:00]" | 8h
+}
+
+type Hour = Int where 0 <= it < 24
+type Sixtieths = Int where 0 <= it < 60
+
+test "a time is read just when it has its minutes, and then as it was written" (
+  hour: Hour,
+  minute: Sixtieths,
+  second: Sixtieths,
+) {
+  (form, ending, count) = (each(Form.all), each(Ending.all), each(0..4))
+  written = [hour, minute, second].first_items(count).map(part => part.zero_pad(2)).join(form.mark)
+  reading = parse("{form.date}{written}{ending.text}")
+  if count < 2 {
+    expect reading is none
+  } else {
+    midnight = Moment.from_seconds(1_714_780_800)
+    local = midnight + hour * 1h + minute * 1m + if count == 3 { second * 1s } else { 0s }
+    expect reading == Reading { local, offset: ending.offset }
+  }
+}
+
 test "a shift's sign covers its minutes and seconds, and it may have any number of hours" {
   expect parse_shift(each("+9:00", "+09:00:00", "+0000000000000000000000009:00")) == 9h
   expect parse_shift("-0:02:30") == -150s
