@@ -45,8 +45,8 @@
   somewhere else at about that time. In doubt, a picture stays without a location.
 - A burst doesn't set the pace, so two lone bursts under six hours apart can share an occasion.
 - Pictures with the same time are ordered by device and then by name, shorter names first.
-- A row that can't be read stops the run. That includes a date without a time of day, and a latitude
-  without a longitude.
+- A row that can't be read stops the run. That includes a date without a time of day, an hour without
+  minutes, with or without an offset, and a latitude without a longitude.
 - A time in the year 0000, or with nothing but spaces, colons and dashes, is undated. A word such as
   "noon" is a row that can't be read. A location of 0,0 is no location.
 - An option that's given twice is refused, so all the edits go in one file.

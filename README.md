@@ -40,7 +40,7 @@ It's CSV in UTF-8, with a header and rows in any order. Other columns are ignore
 | Column | Also called | Holds |
 |-|-|-|
 | `file` | name, SourceFile, FileName | The picture's name. One that's shared is shown as `NAME@2024-05-04T10:30:00`. |
-| `time` | SubSecDateTimeOriginal, DateTimeOriginal | `2024-05-04 10:30:00` or `2024:05:04 10:30:00`, perhaps with a fraction and an offset such as `+02:00`. Blank if it's undated. |
+| `time` | SubSecDateTimeOriginal, DateTimeOriginal | `2024-05-04 10:30:00` or `2024:05:04 10:30:00`, perhaps with a fraction and an offset such as `+02:00`. The seconds may be left out, but not the minutes. Blank if it's undated. |
 | `device` | Model | Optional. |
 | `lat`, `lon` | latitude, GPSLatitude; lng, longitude, GPSLongitude | Optional, in signed decimal degrees. |
 | `GPSLatitudeRef`, `GPSLongitudeRef` | | Optional. N, S, North or South, and E, W, East or West, in either case. |
@@ -291,20 +291,20 @@ three gaps:
 
 ## What's only tested
 - **On generated input:** that no row or edit is lost in reading, and that each printed label means
-  one picture. That a dash is read as a blank. That clock lines give the list of a table corrected by
-  hand, in any order of lines. That named homes go by the dates as they're printed. That outings don't
-  change where home is, and that holidays before a move and short visits after it don't change its
-  date, with pictures up to 30 days apart. The search for homes,
-  against trying every history. Which offset a time without one takes, against a plain version of the
-  rule. That the groups stay the same wherever midnight falls, with or without offsets, and whatever
-  zones the times are written in. Distances, against the haversine formula. That the printed list has
-  just the groups and the pictures' locations that the proofs are about, with the right counts, and
-  each cover inside its group. The list's titles and covers and every cell of the export, against a
-  plain model, in any order of lines. That names and titles come back from the CSV as they were written.
-  That pasting the export beside the table changes neither the list nor the next export.
-  That shots change just the bursts and the covers, as a plain model does, and leave each file in its
-  place, its occasion and its trip, with its location and its folder, once each split is at its shot's
-  first file.
+  one picture. That a dash is read as a blank. That a location is in the hemispheres that the table
+  gives, and that a time is read just when it has its minutes. That clock lines give the list of a
+  table corrected by hand, in any order of lines. That named homes go by the dates as they're printed.
+  That outings don't change where home is, and that holidays before a move and short visits after it
+  don't change its date, with pictures up to 30 days apart. The search for homes, against trying every
+  history. Which offset a time without one takes, against a plain version of the rule. That the groups
+  stay the same wherever midnight falls, with or without offsets, and whatever zones the times are
+  written in. Distances, against the haversine formula. That the printed list has just the groups and
+  the pictures' locations that the proofs are about, with the right counts, and each cover inside its
+  group. The list's titles and covers and every cell of the export, against a plain model, in any
+  order of lines. That names and titles come back from the CSV as they were written. That pasting the
+  export beside the table changes neither the list nor the next export. That shots change just the
+  bursts and the covers, as a plain model does, and leave each file in its place, its occasion and its
+  trip, with its location and its folder, once each split is at its shot's first file.
 - **On examples:** the formats of times, shifts and places, the messages and exit codes, the order of
   pictures at one instant, the printed times, and the choice of breaks, homes and covers. The script
   above that makes folders, on real files.

@@ -15,10 +15,12 @@ pub fn is_undated(text: Str) -> Bool {
 }
 
 // Reads ISO 8601, or Exif's form with colons in the date. A date alone is refused: it would pass
-// for midnight, and join the picture to the evening before.
+// for midnight, and join the picture to the evening before. So is an hour alone, since the minutes
+// of 10-05 would pass for an offset.
 pub fn parse(text: Str) -> Reading? {
-  if text.size <= "2024-05-04".size { return none }
-  parsed = try zone.parse_iso8601(with_iso_date(text))
+  iso = with_iso_date(text)
+  if not has_minutes(iso) { return none }
+  parsed = try zone.parse_iso8601(iso)
   local = parsed.local_time()
   Reading {
     local: local.date.at(local.time),
@@ -30,6 +32,13 @@ pub fn parse(text: Str) -> Reading? {
 fn with_iso_date(text: Str) -> Text {
   (date, some(rest)) = text.cut(' ') else return text
   if date.contains("T") { text } else { "{date.replace(":", "-")} {rest}" }
+}
+
+const before_hour = ascii_set("Tt ")
+
+// The hour's two digits are followed by a colon, or in the basic form, by the minutes themselves.
+fn has_minutes(iso: Str) -> Bool {
+  iso.find_in(before_hour) is some(at) and iso.get(at + 3) is some(':' | '0'..='9')
 }
 
 // Reads a sign, any number of hours, `:MM` and perhaps `:SS`. Hours that are too many for a
