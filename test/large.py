@@ -59,9 +59,9 @@ def live(home, first_day):
             day += 3
 
 
-def run(table, *options):
+def run(table, *options, header="file,time,device,lat,lon"):
     with open("roll.csv", "w") as file:
-        file.write("\n".join(["file,time,device,lat,lon", *table]) + "\n")
+        file.write("\n".join([header, *table]) + "\n")
     started = time.monotonic()
     command = [os.environ["PROGRAM"], "roll.csv", *options]
     output = subprocess.run(command, check=True, stdout=subprocess.PIPE, text=True).stdout
@@ -156,6 +156,35 @@ assert [frozenset(names) for names in groups(paired, "Occasion")] == [
     for names in true_occasions
 ]
 assert run(rows + raws, "--albums").startswith(run(rows, "--albums"))
+
+# A split at a shot's JPEG is one at its RAW file.
+seconds = [names[1] for names in occasions if len(names) > 1]
+exports = []
+for ending in (".jpg", ".NEF"):
+    with open("edits.txt", "w") as file:
+        for name in seconds:
+            if not name.startswith("phone"):
+                file.write(f"split occasion {name.replace('.jpg', ending)}\n")
+    exports.append(run(rows + raws, "--edits", "edits.txt", "--albums"))
+assert exports[0] == exports[1] != run(rows + raws, "--albums")
+
+
+def as_exif(row):
+    name, written, device, lat, lon = row.split(",")
+    refs = ("S" if "-" in lat else "N", "W" if "-" in lon else "E")
+    return ",".join([name, written, device, lat.lstrip("-"), lon.lstrip("-"), *refs])
+
+
+# Write the hemispheres apart from the degrees, and paste the export beside the table.
+heading, *cells = run(rows, "--albums").splitlines()
+exif = "SourceFile,DateTimeOriginal,Model,GPSLatitude,GPSLongitude,GPSLatitudeRef,GPSLongitudeRef"
+pasted = [f"{as_exif(row)},{beside}" for row, beside in zip(rows, cells)]
+assert run(pasted, header=f"{exif},{heading}") == output
+
+# A move that's followed by 25,000 visits to the old home, which is seen on as many days.
+towns = ["51.5,-0.1"] * 400 + ["48.9,2.4", "51.5,-0.1"] * 25_000 + ["48.9,2.4"] * 400
+torn = [f"{n},{FIRST_DAY + datetime.timedelta(days=n)},,{town}" for n, town in enumerate(towns)]
+assert run(torn, "--show", "trips").splitlines()[1].startswith("Home 2016-02-05 to ")
 
 # One shot of 50,000 files, and one burst of 25,000 pairs.
 lone = run([f"D.{n},2024-05-04 10:00,,," for n in range(49_999)] + ["D.jpeg,2024-05-04 10:00,,,"])
