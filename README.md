@@ -64,7 +64,7 @@ raw/D1.NEF and jpg/D1.JPG are two shots. A shot may have one file, two or more.
   case, or else its first file. One that you choose is just the file that you name.
 - Counts such as `6 pictures` count files, and every file has its own line and its own row.
 - A split that names any file of a shot is a split at that shot's first file in the list, also in
-  deciding whether it's inside a join. Your other edits mean just the files that they name.
+  deciding whether it's inside a join. A join means just the files that it names.
 
 ## Splits and joins
 Keep your edits in a file, one on each line and in any order, and pass it on every run:
@@ -195,8 +195,9 @@ exiftool's SourceFile does.
   of the roll.
 - **A move** dates from the first stay at the new home that isn't followed by one at the old home
   that's over 3 days longer, however sparse the pictures, unless that would leave either home under 21
-  days. Earlier holidays there, with months at the old home after them, stay trips. A stay is only as
-  long as its pictures show, so lone pictures from each town in turn count as visits to the old one.
+  days. Earlier holidays there stay trips if eight weeks at the old home come after them, or a stay
+  there that's over 3 days longer than the new home would have lasted by then. A stay is only as long
+  as its pictures show, so lone pictures from each town in turn are taken for life at the new home.
   Where the pictures can't settle the date, home lines do.
 - **A trip** is a run of occasions over 50 km from the home of that time, with any unlocated ones
   between them. It ends at an occasion at home, or after 3 days without a located one (10 days, if
@@ -267,8 +268,7 @@ three gaps:
   home line is refused just when another has the same date, or neither has one.
 
 ### Your splits, joins, titles and covers
-- A split is always at the first file of some shot, and every file of a shot has the same first file.
-  That it's the shot that you named is only tested.
+- A split is always at a shot's first file. That it's the shot that you named is only tested.
 - Every join holds its pictures in one group, and no group that you split runs across the split.
   A split promises no more than that: a part that it leaves with no location can drop off its trip.
 - Splits and joins are refused as contradictory just when a split is inside a join of the same or a
