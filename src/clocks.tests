@@ -81,8 +81,10 @@ test "a time is read just when it has its minutes, and then as it was written" (
   hour: Hour,
   minute: Sixtieths,
   second: Sixtieths,
+  form: Form,
+  ending: Ending,
 ) {
-  (form, ending, count) = (each(Form.all), each(Ending.all), each(0..4))
+  count = each(0..4)
   written = [hour, minute, second].first_items(count).map(part => part.zero_pad(2)).join(form.mark)
   reading = parse("{form.date}{written}{ending.text}")
   if count < 2 {
