@@ -1,6 +1,15 @@
 // Helpers for the tests of the whole command, which this folder has by subject.
 import server/scenarios { CommandResult, run_command, write_file }
 
+pub const weekend_away = """
+  file,time,lat,lon
+  garden,2024-04-01 10:00,51.5074,-0.1278
+  tower,2024-05-04 23:50,48.8566,2.3522
+  moon,2024-05-05 00:10,,
+  cafe,2024-05-05 09:00,48.8566,2.3522
+  cat,2024-05-06 08:00,51.5074,-0.1278
+  """
+
 // New Year's Eve in London, a weekend in Paris and a morning back home, with the rows out of order.
 pub const five_months = """
   file,time,device,lat,lon
