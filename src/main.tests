@@ -63,6 +63,12 @@ test "a second file of edits is refused, and doesn't replace the first" with sce
   })
 }
 
+test "an option without a value may be repeated" with scenarios {
+  with_tool(() => {
+    expect run_command("roll.csv --albums --albums") == run_command("roll.csv --albums")
+  })
+}
+
 test "input that's wrong or missing gives a message and no list" with scenarios {
   with_tool(() => {
     expect run_command("x") == refusal(2, `"x": no such file or folder`)

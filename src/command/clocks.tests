@@ -176,3 +176,39 @@ test "a clock line mends an occasion beside a camera that writes its home offset
     expect occasions_in(run_edited(roll, "clock {shift} e e")) == "a; b tokyo c d e"
   })
 }
+
+test "a clock line's mistake is reported before that of an earlier line" with scenarios {
+  with_tool(() => {
+    roll = """
+      file,time,device,lat,lon
+      D1,2024-05-04 10:00,reflex,,
+      D2,2024-05-04 10:05,reflex,,
+      """
+    expect run_edited(roll, "split day D2\nclock 9:00 D1 D2\n")
+      == refusal(1, `edits, line 2: "9:00" isn't a shift such as +9:00 or -0:02:30`)
+  })
+}
+
+test "shifted files are still told apart as shots by a fraction of a millisecond" with scenarios {
+  with_tool(() => {
+    roll = """
+      file,time,device,lat,lon
+      D1.JPG,2024-05-04 10:00:00.0001,reflex,,
+      D1.NEF,2024-05-04 10:00:00.0002,reflex,,
+      D2.JPG,2024-05-04 10:05:00.5Z,reflex,,
+      D2.NEF,2024-05-04 10:05:00.50+00:00,reflex,,
+      """
+    expect run_edited(roll, "clock +1:00 D1.JPG D2.NEF\n") == CommandResult {
+      stdout: """
+        Home unknown
+        Occasion 2024-05-04 11:00 to 11:05, 4 pictures, cover D1.NEF
+          Burst 11:00:00, 2 pictures, cover D1.NEF
+            11:00:00 D1.JPG (reflex)
+            11:00:00 D1.NEF (reflex)
+          11:05:00 D2.JPG (reflex)
+          11:05:00 D2.NEF (reflex)
+
+        """,
+    }
+  })
+}

@@ -132,3 +132,22 @@ test "a pasted export's borrowed locations aren't lent on" with scenarios {
     }
   })
 }
+
+test "a pasted export may come first, and have the only cells of a row" with scenarios {
+  with_tool(() => {
+    roll = """
+      FILE,Album,Burst,Cover,Lat,Lon,file,time,lat,GPSLongitude,GPSLongitudeRef
+      a.jpg,2024-05-04 1000,,,,,a.jpg,2024-05-04 10:00,40.7,74.0,W
+      b.jpg,2024-05-04 1000,,occasion,40.7000,-74.0000,,,,,
+      ,,,,,,b.jpg,2024-05-04 10:05,,,
+      """
+    expect run_command("--albums", input: roll) == CommandResult {
+      stdout: """
+        file,album,burst,cover,lat,lon
+        a.jpg,2024-05-04 1000,,,,
+        b.jpg,2024-05-04 1000,,occasion,40.7000,-74.0000
+
+        """,
+    }
+  })
+}

@@ -124,3 +124,66 @@ test "named homes are listed even without a picture, the undated one first" with
       == "Home at 1.0000,2.0000\nHome from 0001-01-01 at 3.0000,4.0000\n"
   })
 }
+
+test "a trip goes on through 3 silent days but not a minute more, or 10 if it's far away"
+    with scenarios {
+  with_tool(() => {
+    roll = """
+      file,time,device,lat,lon
+      F1,2024-05-01 12:00,phone,48.86,2.35
+      D1,2024-05-02 12:00,reflex,,
+      F2,2024-05-04 12:00,phone,48.86,2.35
+      F3,2024-05-07 12:01,phone,48.86,2.35
+      D2,2024-05-08 12:00,reflex,,
+      T1,2024-06-01 12:00,phone,35.68,139.69
+      T2,2024-06-11 12:00,phone,35.68,139.69
+      """
+    expect run_edited(roll, "home 51.5,-0.12\n", "--show occasions") == CommandResult {
+      stdout: """
+        Home at 51.5000,-0.1200
+        Trip 2024-05-01 to 2024-05-04 near 48.8600,2.3500, 342 km from home, 3 pictures, cover D1
+          Occasion 2024-05-01 12:00 near 48.8600,2.3500, 1 picture, cover F1
+          Occasion 2024-05-02 12:00, 1 picture, cover D1
+          Occasion 2024-05-04 12:00 near 48.8600,2.3500, 1 picture, cover F2
+        Trip 2024-05-07 near 48.8600,2.3500, 342 km from home, 1 picture, cover F3
+          Occasion 2024-05-07 12:01 near 48.8600,2.3500, 1 picture, cover F3
+        Occasion 2024-05-08 12:00, 1 picture, cover D2
+        Trip 2024-06-01 to 2024-06-11 near 35.6800,139.6900, 9,560 km from home, 2 pictures, cover T2
+          Occasion 2024-06-01 12:00 near 35.6800,139.6900, 1 picture, cover T1
+          Occasion 2024-06-11 12:00 near 35.6800,139.6900, 1 picture, cover T2
+
+        """,
+    }
+  })
+}
+
+test "a move is put off by a stay back that's 4 days longer than the stay before it"
+    with scenarios {
+  with_tool(() => {
+    roll = """
+      file,time,device,lat,lon
+      L1,2022-08-01 12:00,phone,51.5074,-0.1278
+      L2,2022-09-01 12:00,phone,51.5074,-0.1278
+      L3,2022-10-01 12:00,phone,51.5074,-0.1278
+      L4,2022-11-01 12:00,phone,51.5074,-0.1278
+      L5,2022-12-01 12:00,phone,51.5074,-0.1278
+      F1,2023-01-01 12:00,phone,48.8566,2.3522
+      F2,2023-02-01 12:00,phone,48.8566,2.3522
+      F3,2023-03-01 12:00,phone,48.8566,2.3522
+      F4,2023-04-01 12:00,phone,48.8566,2.3522
+      F5,2023-05-01 12:00,phone,48.8566,2.3522
+      F6,2023-06-01 12:00,phone,48.8566,2.3522
+      F7,2023-07-01 12:00,phone,48.8566,2.3522
+      V1,2023-01-20 12:00,phone,51.5074,-0.1278
+      V2,2023-01-24 12:00,phone,51.5074,-0.1278
+      """
+    expect run_command("--show trips", input: roll) == CommandResult {
+      stdout: """
+        Home 2022-08-01 to 2023-01-24 near 51.5074,-0.1278
+        Home 2023-02-01 to 2023-07-01 near 48.8566,2.3522
+        Trip 2023-01-01 near 48.8566,2.3522, 344 km from home, 1 picture, cover F1
+
+        """,
+    }
+  })
+}

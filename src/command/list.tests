@@ -1,5 +1,5 @@
 // The shape of the list, and the names in it.
-import server/scenarios { run_command, write_file }
+import server/scenarios { CommandResult, run_command, write_file }
 import /src/main { with_tool }
 import ./helpers { first_words, weekend_away }
 
@@ -44,5 +44,33 @@ test "a name with a direction mark can be copied from the list into an edit" wit
     write_file("edits", "split occasion {each("\u{fffd}b", "\u{200f}b")}")
     expect first_words(run_command("--edits edits --show occasions", input: roll))
       == "Home Occasion Occasion"
+  })
+}
+
+test "a pause ends an occasion or a burst at one pace, and not at another" with scenarios {
+  with_tool(() => {
+    roll = """
+      file,time,device,lat,lon
+      A1,2024-05-04 10:00:00,reflex,,
+      A2,2024-05-04 10:00:08,reflex,,
+      A3,2024-05-04 10:01:08,reflex,,
+      A4,2024-05-04 10:02:08,reflex,,
+      A5,2024-05-04 11:32:08,reflex,,
+      B1,2024-05-05 10:00:00,reflex,,
+      B2,2024-05-05 10:00:08,reflex,,
+      B3,2024-05-05 10:20:08,reflex,,
+      B4,2024-05-05 10:40:08,reflex,,
+      B5,2024-05-05 12:10:08,reflex,,
+      """
+    expect run_command("--show bursts", input: roll) == CommandResult {
+      stdout: """
+        Home unknown
+        Occasion 2024-05-04 10:00 to 10:02, 4 pictures, cover A3
+        Occasion 2024-05-04 11:32, 1 picture, cover A5
+        Occasion 2024-05-05 10:00 to 12:10, 5 pictures, cover B2
+          Burst 10:00:00, 2 pictures, cover B2
+
+        """,
+    }
   })
 }

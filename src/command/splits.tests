@@ -91,3 +91,32 @@ test "a split stands even if it parts another shot, and each cover stays in its 
       """
   })
 }
+
+test "a join can make a burst of two devices, and a split can part a shot's files" with scenarios {
+  with_tool(() => {
+    roll = """
+      file,time,device,lat,lon
+      P1.HEIC,2024-05-04 10:00:00,phone,,
+      C1.JPG,2024-05-04 10:00:01,compact,,
+      C2.JPG,2024-05-04 10:00:02,compact,,
+      D1.DNG,2024-05-05 10:00:00,phone,,
+      D1.HEIC,2024-05-05 10:00:00,phone,,
+      D2.DNG,2024-05-05 10:00:00,phone,,
+      D2.HEIC,2024-05-05 10:00:00,phone,,
+      """
+    expect run_edited(roll, "join burst P1.HEIC C1.JPG\nsplit occasion D2.HEIC\n", "--albums")
+      == CommandResult {
+        stdout: """
+          file,album,burst,cover,lat,lon
+          P1.HEIC,2024-05-04 1000,1,,,
+          C1.JPG,2024-05-04 1000,1,occasion burst,,
+          C2.JPG,2024-05-04 1000,1,,,
+          D1.DNG,2024-05-05 1000,,occasion,,
+          D1.HEIC,2024-05-05 1000 (2),1,occasion burst,,
+          D2.DNG,2024-05-05 1000 (2),1,,,
+          D2.HEIC,2024-05-05 1000 (2),1,,,
+
+          """,
+      }
+  })
+}

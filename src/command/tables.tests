@@ -70,3 +70,30 @@ test "a time with an hour but no minutes gives a message and no list" with scena
     expect run_command("", input: roll) == refusal(1, "standard input, line 2: {message}")
   })
 }
+
+test "a table may have semicolons, and come from standard input beside a file of edits"
+    with scenarios {
+  with_tool(() => {
+    roll = """
+      file;time;device;lat;lon
+      P1;2024-05-04 10:00;phone;51.5074;-0.1278
+      D1;2024-05-04 10:30;reflex;;
+      P2;2024-05-04 12:00;phone;51.4839;-0.6044
+      D2;2024-05-04 13:00;reflex;;
+      D3;2024-05-04 13:01;reflex;;
+      """
+    expect run_edited(roll, "home 51.5074,-0.1278\n") == CommandResult {
+      stdout: """
+        Home at 51.5074,-0.1278
+        Occasion 2024-05-04 10:00 to 10:30 near 51.5074,-0.1278, 2 pictures, cover D1
+          10:00:00 P1 (phone) at 51.5074,-0.1278
+          10:30:00 D1 (reflex)
+        Occasion 2024-05-04 12:00 to 13:01 near 51.4839,-0.6044, 3 pictures, cover D2
+          12:00:00 P2 (phone) at 51.4839,-0.6044
+          13:00:00 D2 (reflex) near 51.4839,-0.6044, from P2
+          13:01:00 D3 (reflex)
+
+        """,
+    }
+  })
+}
