@@ -1,24 +1,24 @@
-import ./samples { Shot, roll_of, shot }
+import ./samples { Photo, roll_of, photo }
 
-fn leaders_of(shots: [Shot]) -> List<Size> {
-  find_leaders(roll_of(shots).pictures, Span { start: 0, end: shots.size }, Edits.empty())
+fn leaders_of(photos: [Photo]) -> List<Size> {
+  find_leaders(roll_of(photos).pictures, Span { start: 0, end: photos.size }, Edits.empty())
 }
 
 test "retakes are a burst at a slow pace, and separate pictures at a fast one" {
-  expect leaders_of([shot(0s), shot(8s), shot(5m), shot(10m)]) == [0, 0, 2, 3]
-  expect leaders_of([shot(0s), shot(8s), shot(23s), shot(25s), shot(40s)]) == [0, 1, 2, 2, 4]
+  expect leaders_of([photo(0s), photo(8s), photo(5m), photo(10m)]) == [0, 0, 2, 3]
+  expect leaders_of([photo(0s), photo(8s), photo(23s), photo(25s), photo(40s)]) == [0, 1, 2, 2, 4]
 }
 
 test "a burst's pauses are at most a tenth of the pace, and two seconds always do" {
-  expect leaders_of([shot(0s), shot(5s), shot(55s), shot(60s + 1ms)]) == [0, 0, 2, 3]
-  expect leaders_of([shot(0s), shot(2s), shot(13s), shot(15s + 1ms)]) == [0, 0, 2, 3]
+  expect leaders_of([photo(0s), photo(5s), photo(55s), photo(60s + 1ms)]) == [0, 0, 2, 3]
+  expect leaders_of([photo(0s), photo(2s), photo(13s), photo(15s + 1ms)]) == [0, 0, 2, 3]
 }
 
 test "no pause in a burst is over ten seconds" {
-  expect leaders_of([shot(0s), shot(10s), shot(21s), shot(1h), shot(2h)]) == [0, 0, 2, 3, 4]
+  expect leaders_of([photo(0s), photo(10s), photo(21s), photo(1h), photo(2h)]) == [0, 0, 2, 3, 4]
 }
 
 test "another device neither joins a burst nor breaks it" {
-  expect leaders_of([shot(0s), shot(1s, device: "phone"), shot(2s), shot(3s, device: "phone")])
+  expect leaders_of([photo(0s), photo(1s, device: "phone"), photo(2s), photo(3s, device: "phone")])
     == [0, 1, 0, 1]
 }

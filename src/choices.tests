@@ -1,19 +1,19 @@
 import ./edits { Edits }
 import ./rolls { Roll }
-import ./samples { day, london, paris, roll_of, shot }
+import ./samples { day, london, paris, roll_of, photo }
 
 // At home, 0 stands alone, and so does 1. The trip has 2 to 6 in one occasion and 7 in another. Its
 // bursts are 2 and 4, and 3 and 5, which two devices took at once.
 fn sample_roll() -> Roll {
   roll_of([
-    shot(0s, london),
-    shot(day * 40, london),
-    shot(day * 50, paris),
-    shot(day * 50 + 1s, device: "phone"),
-    shot(day * 50 + 2s),
-    shot(day * 50 + 3s, device: "phone"),
-    shot(day * 50 + 5m),
-    shot(day * 51, paris),
+    photo(0s, london),
+    photo(day * 40, london),
+    photo(day * 50, paris),
+    photo(day * 50 + 1s, device: "phone"),
+    photo(day * 50 + 2s),
+    photo(day * 50 + 3s, device: "phone"),
+    photo(day * 50 + 5m),
+    photo(day * 51, paris),
   ])
 }
 

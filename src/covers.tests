@@ -1,7 +1,7 @@
 import ./albums
 import ./choices { Choice }
 import ./edits { Edits, Level }
-import ./samples { day, london, paris, roll_of, shot }
+import ./samples { day, london, paris, roll_of, photo }
 import ./spans { Span }
 
 // Its bursts have these sizes, and follow each other from the picture `start`.
@@ -12,7 +12,7 @@ fn occasion_of(start: Size, burst_sizes: [Size]) -> Occasion {
 }
 
 // Each is a shot of its own.
-fn single_files() -> List<Picture> { roll_of(List.filled(25, shot(0s))).pictures }
+fn single_files() -> List<Picture> { roll_of(List.filled(25, photo(0s))).pictures }
 
 expect of_burst([4, 6, 7], single_files(), Choices.empty()) == 6
 
@@ -31,8 +31,8 @@ test "a trip's cover is from its occasion with the most subjects, and not the mo
 // The trip's first occasion has the bursts 2 to 4 and 5 to 6, and its second has the burst 7 to 8.
 // Returns the covers of the trip, its occasions and their bursts.
 fn covers_with(lines: [(Level, Size)]) -> (Size, List<Size>, List<Size>) {
-  away = [0s, 1s, 2s, 5m, 5m + 1s, day, day + 1s].map(after => shot(day * 50 + after, paris))
-  roll = roll_of([shot(0s, london), shot(day * 40, london)] + away)
+  away = [0s, 1s, 2s, 5m, 5m + 1s, day, day + 1s].map(after => photo(day * 50 + after, paris))
+  roll = roll_of([photo(0s, london), photo(day * 40, london)] + away)
   album = albums.arrange(roll, Edits.empty())
   wishes = lines.map(((level, at)) => Choice { wish: :cover, level, at, line: 1 })
   chosen = Choices(wishes, album, roll.pictures)

@@ -1,5 +1,5 @@
 import ./albums { Album }
-import ./samples { Shot, bounds, day, london, paris, roll_of, shot }
+import ./samples { Photo, bounds, day, london, paris, roll_of, photo }
 
 fn split_at(level: Level, at: Size) -> Split { Split { level, at, line: 1 } }
 
@@ -10,12 +10,12 @@ fn join_of(level: Level, first: Size, last: Size) -> Join {
 // Two days at home, two in Paris and one more at home. Each day has a burst of two pictures.
 fn edited(splits: [Split], joins: [Join]) -> Album {
   days = [(0, london), (40, london), (50, paris), (51, paris), (52, london)]
-  var shots = List<Shot>()
+  var photos = List<Photo>()
   for (number, seen) in days {
-    shots.extend([shot(day * number, seen), shot(day * number + 1s, seen)])
+    photos.extend([photo(day * number, seen), photo(day * number + 1s, seen)])
   }
 
-  albums.arrange(roll_of(shots), Edits(splits, joins))
+  albums.arrange(roll_of(photos), Edits(splits, joins))
 }
 
 fn occasion_starts(album: Album) -> List<Size> {
@@ -64,7 +64,7 @@ test "a split may be at either edge of a join" {
 }
 
 test "edits don't change the homes or what's lent" {
-  roll = roll_of([shot(0s, london), shot(1m), shot(2m), shot(day, paris), shot(day + 1m)])
+  roll = roll_of([photo(0s, london), photo(1m), photo(2m), photo(day, paris), photo(day + 1m)])
   level = each(Level.all)
   plain = albums.arrange(roll, Edits.empty())
   album = albums.arrange(roll, Edits([split_at(level, 1)], [join_of(level, 2, 3)]))

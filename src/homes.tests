@@ -1,23 +1,25 @@
-import ./samples { Shot, london, paris, place, roll_of, shot, soho, sydney, windsor }
+import ./samples { Photo, london, paris, place, roll_of, photo, soho, sydney, windsor }
 
 // A picture every `step` days.
-fn stay(seen: Place, first_day: Int, end_day: Int, step: Int = 1) -> List<Shot> {
-  var shots = List<Shot>()
-  for number in first_day..end_day by step { shots.push(shot(day * number, seen)) }
-  shots
+fn stay(seen: Place, first_day: Int, end_day: Int, step: Int = 1) -> List<Photo> {
+  var photos = List<Photo>()
+  for number in first_day..end_day by step { photos.push(photo(day * number, seen)) }
+  photos
 }
 
-fn homes_of(shots: [Shot]) -> List<Place> { find(roll_of(shots).fixes()).map(home => home.place) }
+fn homes_of(photos: [Photo]) -> List<Place> {
+  find(roll_of(photos).fixes()).map(home => home.place)
+}
 
 fn Home.last(self) -> Size {
   :learned(last) = @source else panic("these homes are learned")
   last
 }
 
-test "without a location there's no home" { expect homes_of([shot(0s)]) == [] }
+test "without a location there's no home" { expect homes_of([photo(0s)]) == [] }
 
 test "a holiday with a thousand pictures doesn't outweigh a few at home" {
-  holiday = List.filled_by(1000, at => shot(day * 100 + 30m * at, paris))
+  holiday = List.filled_by(1000, at => photo(day * 100 + 30m * at, paris))
   expect homes_of(stay(london, 0, 90, 30) + holiday + stay(london, 150, 200, 30)) == [london]
 }
 
@@ -60,9 +62,9 @@ test "at either end of the roll, it takes 7 weeks, or four monthly sightings" {
 }
 
 test "an area has to be seen over 21 days, unless the roll is under 60" {
-  expect homes_of([shot(0s, paris), shot(day * 21, paris), shot(day * 60, sydney)]) == [paris]
-  expect homes_of([shot(1s, paris), shot(day * 21, paris), shot(day * 60 + 1s, sydney)]) == []
-  expect homes_of([shot(1s, paris), shot(day * 21, paris), shot(day * 60, sydney)]) == [paris]
+  expect homes_of([photo(0s, paris), photo(day * 21, paris), photo(day * 60, sydney)]) == [paris]
+  expect homes_of([photo(1s, paris), photo(day * 21, paris), photo(day * 60 + 1s, sydney)]) == []
+  expect homes_of([photo(1s, paris), photo(day * 21, paris), photo(day * 60, sydney)]) == [paris]
 }
 
 test "a move is dated by the first picture there, despite visits before and after" {
@@ -83,15 +85,15 @@ test "a weekend of house hunting isn't the move" {
 
 test "a long weekend back at the old home doesn't put off the move, and a longer stay does" {
   days_back = each(4, 5)
-  shots = stay(london, 0, 365) + stay(paris, 365, 366) + stay(london, 385, 385 + days_back)
-  homes = find(roll_of(shots + stay(paris, 400, 700)).fixes())
-  expect homes[1].first == if days_back == 4 { 365 } else { shots.size }
+  photos = stay(london, 0, 365) + stay(paris, 365, 366) + stay(london, 385, 385 + days_back)
+  homes = find(roll_of(photos + stay(paris, 400, 700)).fixes())
+  expect homes[1].first == if days_back == 4 { 365 } else { photos.size }
 }
 
 // The day on which Paris becomes home, if these pictures come between a year in each town.
-fn day_of_move(shots: [Shot]) -> Int {
-  end = shots[shots.size - 1].after.seconds() / day.seconds() + 1
-  life = stay(london, -365, 0) + shots + stay(paris, end, end + 365)
+fn day_of_move(photos: [Photo]) -> Int {
+  end = photos[photos.size - 1].after.seconds() / day.seconds() + 1
+  life = stay(london, -365, 0) + photos + stay(paris, end, end + 365)
   [_, new] = find(roll_of(life).fixes()) else panic("there's one move")
   life[new.first].after.seconds() / day.seconds()
 }
@@ -103,42 +105,42 @@ test "a stay back is measured against all the time since the move, with its visi
 }
 
 test "a long visit back doesn't put off a move that's months old" {
-  var shots = List<Shot>()
+  var photos = List<Photo>()
   for start in 0..196 by 28 {
-    shots += stay(paris, start, start + 15, 14) + stay(london, start + 24, start + 28)
+    photos += stay(paris, start, start + 15, 14) + stay(london, start + 24, start + 28)
   }
 
-  expect day_of_move(shots + stay(paris, 196, 197) + stay(london, 200, 240)) == 0
+  expect day_of_move(photos + stay(paris, 196, 197) + stay(london, 200, 240)) == 0
 }
 
 test "visits back don't add up to months at the old home, with as long at the new one between" {
-  var shots = stay(paris, 0, 15, 14)
+  var photos = stay(paris, 0, 15, 14)
   for start in 15..375 by 60 {
-    shots += stay(london, start, start + 14) + stay(paris, start + 15, start + 30, 14)
-    shots += stay(london, start + 30, start + 44) + stay(paris, start + 50, start + 51)
+    photos += stay(london, start, start + 14) + stay(paris, start + 15, start + 30, 14)
+    photos += stay(london, start + 30, start + 44) + stay(paris, start + 50, start + 51)
   }
 
-  expect day_of_move(shots) == 0
+  expect day_of_move(photos) == 0
 }
 
 test "a holiday stays a trip before eight weeks at the old home, even if weekends break them up" {
   (fortnights, expected) = each((4, 0), (5, 104))
-  var shots = stay(paris, 0, 21)
+  var photos = stay(paris, 0, 21)
   for start in 21..21 + 17 * fortnights by 17 {
-    shots += stay(london, start, start + 15) + stay(paris, start + 15, start + 16)
+    photos += stay(london, start, start + 15) + stay(paris, start + 15, start + 16)
   }
 
-  expect day_of_move(shots) == expected
+  expect day_of_move(photos) == expected
 }
 
 test "a move isn't brought forward so far that the old home lasts under 21 days" {
-  var shots = List<Shot>()
+  var photos = List<Photo>()
   for start in 0..700 by 7 {
-    shots += stay(london, start, start + 4) + stay(paris, start + 5, start + 6)
+    photos += stay(london, start, start + 4) + stay(paris, start + 5, start + 6)
   }
 
-  expect find(roll_of(shots + stay(paris, 700, 1000)).fixes()) is [earlier, _]
-    and shots[earlier.last()].after == day * 24
+  expect find(roll_of(photos + stay(paris, 700, 1000)).fixes()) is [earlier, _]
+    and photos[earlier.last()].after == day * 24
 }
 
 test "a move back is dated by the same rule" {
@@ -148,28 +150,33 @@ test "a move back is dated by the same rule" {
 }
 
 test "a move isn't put off so long that the new home lasts under 21 days" {
-  var shots = stay(london, 0, 100)
+  var photos = stay(london, 0, 100)
   for month in 0..30 {
     start = 100 + 30 * month
-    shots += stay(paris, start, start + 8) + stay(london, start + 10, start + 30, 15)
+    photos += stay(paris, start, start + 8) + stay(london, start + 10, start + 30, 15)
   }
 
-  expect find(roll_of(shots).fixes()) is [_, new]
-    and shots[new.last()].after - shots[new.first].after == day * 37
+  expect find(roll_of(photos).fixes()) is [_, new]
+    and photos[new.last()].after - photos[new.first].after == day * 37
 }
 
 // Each visit takes up to six days, with a picture on each. The two to five weeks at home between
 // visits have a picture at least once a week, and one on the last day.
-fn life_with_visits(home: Place, visited: Place, start: Int, visits: [(u8, u8, u8)]) -> List<Shot> {
-  var shots = List<Shot>(), today = start
+fn life_with_visits(
+  home: Place,
+  visited: Place,
+  start: Int,
+  visits: [(u8, u8, u8)],
+) -> List<Photo> {
+  var photos = List<Photo>(), today = start
   for (days_at_home, step, days_away) in visits.first_items(3) {
     leaving = today + 14 + Int(days_at_home) % 22
-    shots += stay(home, today, leaving - 1, 1 + Int(step) % 7) + stay(home, leaving - 1, leaving)
+    photos += stay(home, today, leaving - 1, 1 + Int(step) % 7) + stay(home, leaving - 1, leaving)
     today = leaving + 1 + Int(days_away) % 6
-    shots += stay(visited, leaving, today)
+    photos += stay(visited, leaving, today)
   }
 
-  shots + stay(home, today, today + 15, 7)
+  photos + stay(home, today, today + 15, 7)
 }
 
 test "short visits before and after a move don't change its date" (
@@ -188,9 +195,9 @@ test "short visits before and after a move don't change its date" (
 data Round { there: u8, back: u8, pause: u8 }
 
 // Adds a stay with a picture on its first and last days, and every `step` days in between.
-fn add_stay(edit shots: List<Shot>, seen: Place, pause: Int, length: Int, step: Int = 1) {
-  start = (shots.last()?.after.seconds() else 0) / day.seconds() + pause
-  shots += stay(seen, start, start + length, step) + [shot(day * (start + length), seen)]
+fn add_stay(edit photos: List<Photo>, seen: Place, pause: Int, length: Int, step: Int = 1) {
+  start = (photos.last()?.after.seconds() else 0) / day.seconds() + pause
+  photos += stay(seen, start, start + length, step) + [photo(day * (start + length), seen)]
 }
 
 test "a move dates from the first stay after the holidays, however sparse the pictures" (
@@ -199,23 +206,23 @@ test "a move dates from the first stay after the holidays, however sparse the pi
   steps: (u8, u8),
 ) {
   (london_step, paris_step) = (1 + Int(steps.0) % 30, 1 + Int(steps.1) % 30)
-  var shots = stay(london, 0, 365, london_step)
+  var photos = stay(london, 0, 365, london_step)
   for round in holidays.first_items(3) {
-    add_stay(edit shots, paris, 1, Int(round.there) % 21)
-    add_stay(edit shots, london, 1 + Int(round.pause) % 4, Int(round.back) % 6)
+    add_stay(edit photos, paris, 1, Int(round.there) % 21)
+    add_stay(edit photos, london, 1 + Int(round.pause) % 4, Int(round.back) % 6)
   }
 
-  add_stay(edit shots, london, 1, 100, london_step)
-  moved = shots.size
+  add_stay(edit photos, london, 1, 100, london_step)
+  moved = photos.size
   for round in visits.first_items(12) {
     // No visit is over 3 days longer than the stay before it.
     (length, pause) = (Int(round.there) % 15, 1 + Int(round.pause) % 20)
-    add_stay(edit shots, paris, pause, length, paris_step)
-    add_stay(edit shots, london, pause, length + 3 - Int(round.back) % (length + 4))
+    add_stay(edit photos, paris, pause, length, paris_step)
+    add_stay(edit photos, london, pause, length + 3 - Int(round.back) % (length + 4))
   }
 
-  add_stay(edit shots, paris, 1, 365, paris_step)
-  homes = find(roll_of(shots).fixes())
+  add_stay(edit photos, paris, 1, 365, paris_step)
+  homes = find(roll_of(photos).fixes())
   expect homes.map(home => (home.place, home.first)) == [(london, 0), (paris, moved)]
   expect homes[0].last() == moved - 1
 }
@@ -225,7 +232,7 @@ test "a place that's visited every week isn't home" {
 }
 
 test "an outing to each side of town doesn't hand home to the cottage" {
-  outings = [shot(-day, place(51.6874, -0.1278)), shot(day * 351, place(51.4474, -0.1278))]
+  outings = [photo(-day, place(51.6874, -0.1278)), photo(day * 351, place(51.4474, -0.1278))]
   expect homes_of(outings + stay(london, 0, 700, 7) + stay(paris, 3, 700, 14)) == [london]
 }
 
@@ -236,27 +243,27 @@ fn near_london(north: i8, east: i8) -> Place {
 
 test "a few outings don't change where home is" (outings: List<(u16, i8, i8)>) {
   // Home is a town of about 6 km across, and the first outing comes before any picture there.
-  var shots = stay(paris, 3, 700, 14)
+  var photos = stay(paris, 3, 700, 14)
   for week in 0..100 {
-    shots.push(shot(day * 7 * week, near_london(i8(week % 5 * 6 - 12), i8(week % 3 * 12 - 12))))
+    photos.push(photo(day * 7 * week, near_london(i8(week % 5 * 6 - 12), i8(week % 3 * 12 - 12))))
   }
 
   for i, (number, north, east) in outings.first_items(8) {
-    shots.push(
-      shot(if i == 0 { -day } else { day * (Int(number) % 700) }, near_london(north, east))
+    photos.push(
+      photo(if i == 0 { -day } else { day * (Int(number) % 700) }, near_london(north, east))
     )
   }
 
-  expect homes_of(shots) is [home] and home.is_within(5000, london)
+  expect homes_of(photos) is [home] and home.is_within(5000, london)
 }
 
 test "one busy day doesn't move the house" {
-  expect homes_of(List.filled(100, shot(0s, soho)) + stay(london, 1, 9)) == [london]
+  expect homes_of(List.filled(100, photo(0s, soho)) + stay(london, 1, 9)) == [london]
 }
 
 test "a town that falls into two areas is one home" {
   (west, edge, beyond) = (place(0.0, 10.0), place(0.0, 10.22), place(0.0, 10.23))
-  roll = roll_of([shot(0s, west)] + stay(edge, 1, 300) + stay(beyond, 300, 600))
+  roll = roll_of([photo(0s, west)] + stay(edge, 1, 300) + stay(beyond, 300, 600))
   expect find(roll.fixes()) == [Home { place: beyond, first: 0, source: :learned(599) }]
 
   // An earlier home in the west is the center of an area that ends between the two.
@@ -268,15 +275,15 @@ test "homes follow each other, and each is where its own pictures were" (
   stays: List<(u8, u8, u8)>,
 ) {
   towns = [london, soho, windsor, paris, sydney]
-  var shots = List<Shot>(), today = 0
+  var photos = List<Photo>(), today = 0
   for (town, days, step) in stays {
-    shots += stay(towns[Int(town) % towns.size], today, today + Int(days), 7 + Int(step) % 40)
+    photos += stay(towns[Int(town) % towns.size], today, today + Int(days), 7 + Int(step) % 40)
     today += Int(days)
   }
 
-  homes = find(roll_of(shots).fixes())
+  homes = find(roll_of(photos).fixes())
   for i, home in homes {
-    expect shots[home.first..home.last() + 1].any(taken => taken.place == home.place)
+    expect photos[home.first..home.last() + 1].any(taken => taken.place == home.place)
     if i > 0 {
       expect homes[i - 1].last() < home.first and homes[i - 1].place != home.place
     }
@@ -297,14 +304,14 @@ fn plain_credit(sightings: [Sighting], at_home: [Size]) -> Duration {
 }
 
 test "no history has more credit than the best one" (steps: List<(u8, u8, Bool)>) {
-  var shots = List<Shot>(), today = 0, town = 0
+  var photos = List<Photo>(), today = 0, town = 0
   for (days, next_town, moves) in steps.first_items(11) {
     today += Int(days) % 40
     if moves { town = Int(next_town) % 3 }
-    shots.push(shot(day * today, [london, paris, sydney][town]))
+    photos.push(photo(day * today, [london, paris, sydney][town]))
   }
 
-  sightings = sightings_of(roll_of(shots).fixes())
+  sightings = sightings_of(roll_of(photos).fixes())
   positions = List.filled_by(sightings.size, at => Size(at))
   credits = List.filled_by(2.pow(sightings.size), choice => {
     plain_credit(sightings, positions.filter(at => choice / 2.pow(at) % 2 == 1))

@@ -3,7 +3,7 @@ import ./albums
 import ./edits { Edits, Join, Level, Split }
 import ./places { Place }
 import ./rolls
-import ./samples { Shot, dated_roll, day, london, paris, roll_of, shot, soho, sydney }
+import ./samples { Photo, dated_roll, day, london, paris, roll_of, photo, soho, sydney }
 
 table Pause | length: Duration {
   instant   | 1ms
@@ -29,14 +29,14 @@ table Spot | place: Place? {
 type Device = phone | camera
 data Step { pause: Pause, spot: Spot, device: Device }
 
-fn shots_of(steps: [Step], start: Duration = 0s) -> List<Shot> {
-  var shots = List<Shot>(), now = start
+fn photos_of(steps: [Step], start: Duration = 0s) -> List<Photo> {
+  var photos = List<Photo>(), now = start
   for step in steps {
     now += step.pause.length
-    shots.push(shot(now, step.spot.place, step.device.name))
+    photos.push(photo(now, step.spot.place, step.device.name))
   }
 
-  shots
+  photos
 }
 
 // The lines of the list on which the groups around a picture begin, and what follows its device.
@@ -51,8 +51,8 @@ fn Listed.shares(self, level: Level, other: Listed) -> Bool {
 }
 
 // Reads the list back by its indentation, and checks each heading's count and cover on the way.
-fn print_and_read(shots: [Shot], edits: Edits) -> List<Listed> {
-  roll = roll_of(shots)
+fn print_and_read(photos: [Photo], edits: Edits) -> List<Listed> {
+  roll = roll_of(photos)
   lines = render(
     roll,
     Labels(roll.pictures),
@@ -71,7 +71,7 @@ fn print_and_read(shots: [Shot], edits: Edits) -> List<Listed> {
         trip: heading(lines, open, "Trip"),
         occasion: heading(lines, open, "Occasion") else panic("a picture is outside any occasion"),
         burst: heading(lines, open, "Burst"),
-        location: line.cut(')').1 else panic("each shot has a device"),
+        location: line.cut(')').1 else panic("each photo has a device"),
       })
     }
 
@@ -122,10 +122,10 @@ test "each picture is listed once, and every edit stands" (
   cuts: List<(Level, u8)>,
   ties: List<(Level, u8, u8)>,
 ) {
-  shots = shots_of([first] + rest)
-  count = shots.size
+  photos = photos_of([first] + rest)
+  count = photos.size
   edits = edits_of(count, cuts, ties)
-  listed = print_and_read(shots, edits)
+  listed = print_and_read(photos, edits)
   expect listed.map(member => member.picture) == List.filled_by(count, at => at)
   for join in edits.joins {
     for member in listed[join.span.start..join.span.end] {
@@ -147,13 +147,13 @@ test "the list has just the album's groups and locations" (
   cuts: List<(Level, u8)>,
   ties: List<(Level, u8, u8)>,
 ) {
-  shots = shots_of([first] + rest)
-  edits = edits_of(shots.size, cuts, ties)
-  album = albums.arrange(roll_of(shots), edits)
-  listed = print_and_read(shots, edits)
+  photos = photos_of([first] + rest)
+  edits = edits_of(photos.size, cuts, ties)
+  album = albums.arrange(roll_of(photos), edits)
+  listed = print_and_read(photos, edits)
   leaders = album.occasions.flat_map(occasion => occasion.leaders)
   for at, member in listed {
-    own = shots[at].place.map(place => " at {place.text()}")
+    own = photos[at].place.map(place => " at {place.text()}")
     borrowed = album.lenders[at].map(fix => " near {fix.place.text()}, from {fix.at}")
     expect member.location == (own else borrowed else "")
 
@@ -167,8 +167,8 @@ test "the list has just the album's groups and locations" (
 }
 
 test "the groups are the same wherever midnight falls" (steps: List<Step>, minutes: u16) {
-  expect print_and_read(shots_of(steps, Int(minutes) * 1m), Edits.empty())
-    == print_and_read(shots_of(steps), Edits.empty())
+  expect print_and_read(photos_of(steps, Int(minutes) * 1m), Edits.empty())
+    == print_and_read(photos_of(steps), Edits.empty())
 }
 
 table Letter    | text: Str {
@@ -197,7 +197,7 @@ test "each picture's label, as it's printed, means that picture alone" (names: L
 
 test "a trip's distance is from the home of its time" {
   roll = roll_of(List.filled_by(100, week => {
-    shot(day * 7 * week, if week < 50 or week == 80 { london } else { paris })
+    photo(day * 7 * week, if week < 50 or week == 80 { london } else { paris })
   }))
 
   list = render(
@@ -218,18 +218,18 @@ table Zone | offset: Duration {
 }
 
 // The same moment, on a clock that's set to the zone.
-fn in_zone(taken: Shot, zone: Zone) -> Shot {
-  Shot { ..taken, after: taken.after + zone.offset, offset: zone.offset }
+fn in_zone(taken: Photo, zone: Zone) -> Photo {
+  Photo { ..taken, after: taken.after + zone.offset, offset: zone.offset }
 }
 
 // A step with `at_once` is at the same instant as the one before it.
 data ZonedStep { step: Step, zone: Zone, at_once: Bool }
 
 test "the groups are the same whatever zones the times are written in" (steps: List<ZonedStep>) {
-  var plain = List<Shot>(), zoned = List<Shot>(), now = 0s
+  var plain = List<Photo>(), zoned = List<Photo>(), now = 0s
   for ZonedStep { step, zone, at_once } in steps {
     if not at_once { now += step.pause.length }
-    taken = shot(now, step.spot.place, step.device.name)
+    taken = photo(now, step.spot.place, step.device.name)
     plain.push(taken)
     zoned.push(in_zone(taken, zone))
   }
@@ -242,8 +242,8 @@ test "the groups are the same wherever midnight falls, when offsets are lent" (
   steps: List<(Step, Zone?)>,
   minutes: u16,
 ) {
-  var shots = shots_of(steps.map(((step, _)) => step))
-  for at, (_, zone) in steps { shots[at].offset = zone?.offset }
-  later = shots.map(taken => Shot { ..taken, after: taken.after + Int(minutes) * 1m })
-  expect print_and_read(later, Edits.empty()) == print_and_read(shots, Edits.empty())
+  var photos = photos_of(steps.map(((step, _)) => step))
+  for at, (_, zone) in steps { photos[at].offset = zone?.offset }
+  later = photos.map(taken => Photo { ..taken, after: taken.after + Int(minutes) * 1m })
+  expect print_and_read(later, Edits.empty()) == print_and_read(photos, Edits.empty())
 }

@@ -18,25 +18,25 @@ pub const windsor: Place = place(51.4839, -0.6044)  // 33 km
 pub const paris: Place = place(48.8566, 2.3522)     // 344 km
 pub const sydney: Place = place(-33.8688, 151.2093)
 
-// `after` is the time since a midnight, on the device's own clock.
-pub data Shot {
+// One dated file. `after` is the time since a midnight, on the device's own clock.
+pub data Photo {
   after: Duration,
   place: Place? = none,
   device: Text = "camera",
   offset: Duration? = none,
 }
 
-pub fn shot(after: Duration, seen: Place? = none, device: Str = "camera") -> Shot {
-  Shot { after, place: seen, device }
+pub fn photo(after: Duration, seen: Place? = none, device: Str = "camera") -> Photo {
+  Photo { after, place: seen, device }
 }
 
-// Each picture is named after its position in `shots`.
-pub fn roll_of(shots: [Shot]) -> Roll {
-  records = List.filled_by(shots.size, at => Record {
+// Each picture is named after its position in `photos`.
+pub fn roll_of(photos: [Photo]) -> Roll {
+  records = List.filled_by(photos.size, at => Record {
     name: "{at}",
-    device: shots[at].device,
-    reading: Reading { local: Moment.epoch() + shots[at].after, offset: shots[at].offset },
-    place: shots[at].place,
+    device: photos[at].device,
+    reading: Reading { local: Moment.epoch() + photos[at].after, offset: photos[at].offset },
+    place: photos[at].place,
   })
 
   dated_roll(records)
@@ -46,6 +46,6 @@ pub fn dated_roll(records: [Record]) -> Roll {
   Roll(records, List.filled_by(records.size, row => Entry.dated(row)))
 }
 
-pub fn album_of(shots: [Shot]) -> Album { albums.arrange(roll_of(shots), Edits.empty()) }
+pub fn album_of(photos: [Photo]) -> Album { albums.arrange(roll_of(photos), Edits.empty()) }
 
 pub fn bounds(groups: [Span]) -> List<(Int, Int)> { groups.map(span => (span.start, span.end)) }
