@@ -7,9 +7,10 @@ import ./clocks
 import ./corrections { Correction, Refusal }
 import ./edits { Contradiction, Edits, Join, Level, Split }
 import ./labels { Labels }
+import ./locations
+import ./mistakes { BadLine }
 import ./named_homes { NamedHome, NamedHomes, SameDate }
 import ./places { Place }
-import ./roll_table { BadLine }
 import ./rolls { Picture, Roll }
 import ./shots
 import ./spans { Span }
@@ -158,15 +159,7 @@ fn add_home(edit homes: NamedHomes, place: Str, since: Date?, line: Int) {
 
 fn parse_place(word: Str, line: Int) -> Place {
   (lat, lon) = word.cut(',')
-  if lat.to_float() is some(north) and lon?.to_float() is some(east) {
-    if north == 0.0 and east == 0.0 { fail BadLine { line, message: "0,0 is no location" } }
-    if Place.of(north, east) is some(place) { return place }
-  }
-
-  fail BadLine {
-    line,
-    message: "\"{word}\" isn't a latitude and longitude such as 51.5074,-0.1278",
-  }
+  locations.parse(lat, lon, line) else fail BadLine { line, message: "0,0 is no location" }
 }
 
 fn parse_date(word: Str, line: Int) -> Date {

@@ -4,8 +4,9 @@
 import csv
 import ./edits_file
 import ./labels { Labels }
+import ./mistakes { BadLine }
 import ./report
-import ./roll_table { BadLine }
+import ./roll_table
 
 table Time | cell: Str {
   undated  | ""

@@ -8,6 +8,7 @@ import ./edits { Edits }
 import ./edits_file
 import ./export
 import ./labels { Labels }
+import ./mistakes { BadLine }
 import ./report
 import ./roll_table
 import ./rolls { Roll }
@@ -43,7 +44,7 @@ fn read_text(path: Path?, name: Str) -> Text {
   bytes.into_text() else fail Failure { exit_code: mistake, message: "{name}: this isn't UTF-8" }
 }
 
-fn mistake_in(name: Str, bad: roll_table.BadLine) -> Failure {
+fn mistake_in(name: Str, bad: BadLine) -> Failure {
   Failure { exit_code: mistake, message: "{name}, line {bad.line}: {bad.message}" }
 }
 

@@ -2,11 +2,10 @@
 import csv
 import ./clocks
 import ./export
+import ./locations
+import ./mistakes { BadLine }
 import ./places { Place }
 import ./rolls { Entry, Record, Roll }
-
-// A mistake in one of the owner's files.
-pub data BadLine { line: Int, message: Text }
 
 // If a table has several of these headings, the first that has a value is used. The longer ones are
 // exiftool's.
@@ -21,9 +20,9 @@ table Column | may_be_blank: Bool | headings: List<Text> {
 }
 
 // Exif keeps the hemisphere apart from the degrees. A Ref column is only for those under `heading`.
-table Axis  | degrees: Column | ref: Column | heading: Str   | positive: Str | negative: Str {
-  latitude  | :lat            | :lat_ref    | "gpslatitude"  | "north"       | "south"
-  longitude | :lon            | :lon_ref    | "gpslongitude" | "east"        | "west"
+table Axis  | degrees: Column | ref: Column | heading: Str {
+  latitude  | :lat            | :lat_ref    | "gpslatitude"
+  longitude | :lon            | :lon_ref    | "gpslongitude"
 }
 
 pub fn parse(text: Str) -> Roll {
@@ -123,17 +122,9 @@ fn Layout.place(self, row: [Text], line: Size) -> Place? {
   for pair in 0..max(lats.size, lons.size) {
     (lat, lon) = (lats.get(pair) else "", lons.get(pair) else "")
     if lat.is_empty() and lon.is_empty() { continue }
-    if lat.to_float() is some(north) and lon.to_float() is some(east) {
-      if north == 0.0 and east == 0.0 { continue }  // Devices write this when they have no fix.
-      latitude = signed(north, @ref_cell(row, :latitude, pair), :latitude, line)
-      longitude = signed(east, @ref_cell(row, :longitude, pair), :longitude, line)
-      if Place.of(latitude, longitude) is some(place) { return place }
-    }
-
-    fail BadLine {
-      line,
-      message: "\"{lat},{lon}\" isn't a latitude and longitude such as 51.5074,-0.1278",
-    }
+    lat_ref = @ref_cell(row, :latitude, pair) else ""
+    lon_ref = @ref_cell(row, :longitude, pair) else ""
+    if locations.parse(lat, lon, line, lat_ref, lon_ref) is some(place) { return place }
   }
 
   none
@@ -141,24 +132,6 @@ fn Layout.place(self, row: [Text], line: Size) -> Place? {
 
 // The hemisphere that the row gives for this pair's degrees, if any.
 fn Layout.ref_cell(self, row: [Text], axis: Axis, pair: Size) -> Text? {
-  heading = @headings[@positions[axis.degrees][pair]]
+  heading = @headings[try @positions[axis.degrees].get(pair)]
   if heading == axis.heading { @first_filled(row, axis.ref) } else { none }
-}
-
-fn signed(degrees: F64, ref_cell: Text?, axis: Axis, line: Size) -> F64 {
-  word = ref_cell else return degrees
-  if means(word, axis.negative) { return -degrees.abs() }
-  if not means(word, axis.positive) {
-    fail BadLine { line, message: "\"{word}\" isn't {axis.positive} or {axis.negative}" }
-  }
-
-  if degrees < 0.0 {
-    fail BadLine { line, message: "\"{word}\" is beside negative degrees" }
-  }
-
-  degrees
-}
-
-fn means(word: Str, direction: Str) -> Bool {
-  word.equals_no_case_ascii(direction) or word.equals_no_case_ascii(direction.first_bytes(1))
 }
