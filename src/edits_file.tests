@@ -1,5 +1,6 @@
-import ./report
-import ./roll_table
+import ./arrangements { Arrangement, arranged, printed }
+import ./edits { Contradiction, Edits }
+import ./rolls
 import ./samples
 
 const small_roll = """
@@ -11,16 +12,10 @@ const small_roll = """
   scan,
   """
 
-fn edits_of(text: Str) -> Edits {
-  var roll = roll_table.parse(small_roll)
-  var labels = Labels(roll.pictures)
-  apply(text, edit roll, edit labels).edits
-}
+fn edits_of(text: Str) -> Edits { arranged(small_roll, text).edits }
 
 fn problem(text: Str) -> Text {
-  var roll = roll_table.parse(small_roll)
-  var labels = Labels(roll.pictures)
-  _ = arrange(text, edit roll, edit labels) catch BadLine(e) { return "{e.line}: {e.message}" }
+  _ = arranged(small_roll, text) catch BadLine(e) { return "{e.line}: {e.message}" }
   "none"
 }
 
@@ -207,16 +202,10 @@ fn Row.text(self, name: Str, shift: Duration?) -> Text {
   "{name},{clocks.date_text(local)} {clocks.second_text(local)}{suffix},{@device.cell},{@spot.cells}"
 }
 
-fn roll_of_lines(lines: [Text]) -> Roll {
-  roll_table.parse("file,time,device,lat,lon\n" + lines.join("\n"))
-}
-
 // The list, or none if the edits are refused.
 fn list_of(rows: [Text], lines: [Text]) -> Text? {
-  var roll = roll_of_lines(rows)
-  var labels = Labels(roll.pictures)
-  (album, chosen) = arrange(lines.join("\n"), edit roll, edit labels) catch _ { return none }
-  report.render(roll, labels, album, chosen, :pictures)
+  (list, _) = printed("file,time,device,lat,lon\n" + rows.join("\n"), lines) catch _ { return none }
+  list
 }
 
 test "clock lines give the list of a table that was corrected by hand, in any order of lines" (
@@ -285,10 +274,11 @@ test "a label means the same picture after a clock line, even among twins" (
   old_labels = Labels(before.pictures)
   names = List.filled_by(records.size, at => "{old_labels.of(at)}")
   shifted = names[before.positions[0]]
-  lines = names.map(name => "cover occasion {name}") + ["clock {shift.text} {shifted} {shifted}"]
-  var roll = copy before, labels = copy old_labels
-  for at, choice in apply(lines.join("\n"), edit roll, edit labels).choices {
-    expect roll.pictures[choice.at].place == before.pictures[at].place
-    expect labels.of(choice.at) == names[at]
+  lines = names.map(name => "join trip {name} {name}") + ["clock {shift.text} {shifted} {shifted}"]
+  after = Arrangement(before, lines.join("\n"))
+  expect after.edits.joins.size == names.size
+  for at, join in after.edits.joins {
+    expect after.roll.pictures[join.span.start].place == before.pictures[at].place
+    expect after.labels.of(join.span.start) == names[at]
   }
 }

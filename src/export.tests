@@ -2,11 +2,8 @@
 // edits to the text that's printed. The model begins with the list as it is without names or
 // covers.
 import csv
-import ./edits_file
-import ./labels { Labels }
+import ./arrangements { printed }
 import ./mistakes { BadLine }
-import ./report
-import ./roll_table
 
 table Time | cell: Str {
   undated  | ""
@@ -42,14 +39,6 @@ data Line { gift: Gift, level: Level, name: Text }
 fn Line.text(self) -> Text {
   title = @gift.title else return "cover {@level.name} {@name}"
   "name {@level.name} {@name} '{title}'"
-}
-
-// The list and the export.
-fn printed(table_text: Str, lines: [Text]) -> (Text, Text) {
-  var roll = roll_table.parse(table_text)
-  var labels = Labels(roll.pictures)
-  (album, chosen) = edits_file.arrange(lines.join("\n"), edit roll, edit labels)
-  (report.render(roll, labels, album, chosen, :pictures), render(roll, album, chosen))
 }
 
 // A heading of the list, which is on the line `number`, and the pictures under it.

@@ -1,14 +1,10 @@
-import ./edits_file
-import ./labels { Labels }
-import ./roll_table
+import ./arrangements { arranged }
 
 // The pictures are named after their positions in `times`.
 fn folders_of(times: [Str], lines: Str) -> List<Text> {
   rows = List.filled_by(times.size, at => "{at},{times[at]}")
-  var roll = roll_table.parse("file,time\n" + rows.join("\n"))
-  var labels = Labels(roll.pictures)
-  (album, chosen) = edits_file.arrange(lines, edit roll, edit labels)
-  of_occasions(roll.pictures, album, chosen)
+  made = arranged("file,time\n" + rows.join("\n"), lines)
+  of_occasions(made.roll.pictures, made.album, made.chosen)
 }
 
 const three_days: List<Str> = ["2024-05-04 09:05", "2024-05-05 23:59:59", "2024-05-06 10:00"]

@@ -2,12 +2,8 @@
 import cli
 import io
 import system
-import ./albums { Album }
-import ./choices { Choices }
-import ./edits { Edits }
-import ./edits_file
+import ./arrangements { Arrangement }
 import ./export
-import ./labels { Labels }
 import ./mistakes { BadLine }
 import ./report
 import ./roll_table
@@ -54,24 +50,20 @@ fn read_roll(file: cli.File?) -> Roll {
   roll_table.parse(text) catch e { fail mistake_in(name, e) }
 }
 
-fn arrange_with_edits(file: cli.File, edit roll: Roll, edit labels: Labels) -> (Album, Choices) {
-  text = read_text(file.path(), file.text())
-  edits_file.arrange(text, edit roll, edit labels) catch e { fail mistake_in(file.text(), e) }
+fn arrange(take roll: Roll, edits: cli.File?) -> Arrangement {
+  name = edits?.text() else ""
+  text = if edits is some(file) { read_text(file.path(), name) } else { "" }
+  Arrangement(roll, text) catch e { fail mistake_in(name, e) }
 }
 
 fn run(options: Options) {
-  var roll = read_roll(options.file?.file())
-  var labels = Labels(roll.pictures)
-  (album, chosen) = if options.edits is some(file) {
-    arrange_with_edits(file, edit roll, edit labels)
-  } else {
-    (albums.arrange(roll, Edits.empty()), Choices.empty())
-  }
-
+  roll = read_roll(options.file?.file())
+  arranged = arrange(roll, options.edits)
   output = if options.albums {
-    export.render(roll, album, chosen)
+    export.render(arranged.roll, arranged.album, arranged.chosen)
   } else {
-    report.render(roll, labels, album, chosen, options.show else :pictures)
+    detail = options.show else :pictures
+    report.render(arranged.roll, arranged.labels, arranged.album, arranged.chosen, detail)
   }
 
   io.with_stdout(add => add(output)) catch e {
