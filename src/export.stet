@@ -3,16 +3,15 @@ import ./albums { Album }
 import ./choices { Choices }
 import ./covers
 import ./edits { Level }
+import ./export_columns
 import ./folders
 import ./occasions { Occasion }
 import ./places { Place }
 import ./rolls { Picture, Roll }
 import ./shots
 
-pub const headings: List<Text> = ["file", "album", "burst", "cover", "lat", "lon"]
-
 pub fn render(roll: Roll, album: Album, chosen: Choices) -> Text {
-  var text = headings.join(",") + "\n"
+  var text = export_columns.headings.join(",") + "\n"
   for row in rows_of(roll, album, chosen) {
     burst = row.burst.map(number => "{number}") else ""
     cover = row.cover_of.map(level => level.name).join(" ")

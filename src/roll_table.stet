@@ -1,28 +1,36 @@
 // Reads a roll from a CSV table.
 import csv
 import ./clocks
-import ./export
+import ./export_columns
 import ./locations
 import ./mistakes { BadLine }
 import ./places { Place }
 import ./rolls { Entry, Record, Roll }
 
-// If a table has several of these headings, the first that has a value is used. The longer ones are
-// exiftool's.
-table Column | may_be_blank: Bool | headings: List<Text> {
-  file       | false              | ["file", "name", "sourcefile", "filename"]
-  time       | true               | ["time", "subsecdatetimeoriginal", "datetimeoriginal"]
-  device     | true               | ["device", "model"]
-  lat        | true               | ["lat", "latitude", "gpslatitude"]
-  lon        | true               | ["lon", "lng", "longitude", "gpslongitude"]
-  lat_ref    | true               | ["gpslatituderef"]
-  lon_ref    | true               | ["gpslongituderef"]
-}
+// What a column holds. Exif keeps a location's hemispheres apart from its degrees.
+type Field = file | time | device | lat | lon | hemisphere
 
-// Exif keeps the hemisphere apart from the degrees. A Ref column is only for those under `heading`.
-table Axis  | degrees: Column | ref: Column | heading: Str {
-  latitude  | :lat            | :lat_ref    | "gpslatitude"
-  longitude | :lon            | :lon_ref    | "gpslongitude"
+// If a table has several headings for one field, the first here that has a value is used. The
+// longer ones are exiftool's. `ref` is the column that may give the hemisphere for those degrees.
+table Heading            | field: Field | ref: Heading? {
+  file                   | :file        | none
+  name                   | :file        | none
+  sourcefile             | :file        | none
+  filename               | :file        | none
+  time                   | :time        | none
+  subsecdatetimeoriginal | :time        | none
+  datetimeoriginal       | :time        | none
+  device                 | :device      | none
+  model                  | :device      | none
+  lat                    | :lat         | none
+  latitude               | :lat         | none
+  gpslatitude            | :lat         | :gpslatituderef
+  lon                    | :lon         | none
+  lng                    | :lon         | none
+  longitude              | :lon         | none
+  gpslongitude           | :lon         | :gpslongituderef
+  gpslatituderef         | :hemisphere  | none
+  gpslongituderef        | :hemisphere  | none
 }
 
 pub fn parse(text: Str) -> Roll {
@@ -65,73 +73,74 @@ fn parse_rows(text: Str) -> Roll {
   Roll(records, entries)
 }
 
-// Where each column's cells are in a row, in the order of its headings. A pasted export's
-// columns have no heading here.
-type Layout { headings: List<Text?>, positions: Map<Column, List<Size>> }
+// The position in a row of a column's cell, and that of its Ref if the table has one.
+data Column { at: Size, ref_at: Size? }
 
-fn Layout.new(written: [Text], line: Size) -> Layout {
-  var headings = written.map(heading => some(heading))
-  for start in 0..written.size {
-    if written[start..].first_items(export.headings.size) == export.headings {
-      for at in start..start + export.headings.size { headings[at] = none }
-    }
+type Layout {
+  // The positions of all the columns, used or not, that aren't a pasted export's.
+  own: List<Size>,
+  // Each field's columns, in the order of their headings in `Heading`.
+  columns: Map<Field, List<Column>>,
+}
+
+fn Layout.new(headings: [Text], line: Size) -> Layout {
+  own = export_columns.own_columns(headings)
+  var positions = Map<Heading, Size>()
+  for at in own {
+    heading = Heading.from_name(headings[at]) else continue
+    if positions.has(heading) { fail csv.ParseError { line, kind: :duplicate_column } }
+    positions[heading] = at
   }
 
-  var positions = Map<Column, List<Size>>()
-  for column in Column.all {
-    if column.headings.any(heading => headings.count(other => other == heading) > 1) {
-      fail csv.ParseError { line, kind: :duplicate_column }
-    }
-
-    positions[column] = column.headings.filter_map(heading => headings.find(heading))
+  var columns = Map.of(Field.all, field => (field, List<Column>()))
+  for heading in Heading.all {
+    at = positions.get(heading) else continue
+    ref_at = if heading.ref is some(ref) { positions.get(ref) } else { none }
+    columns[heading.field].push(Column { at, ref_at })
   }
 
-  var needed: List<Column> = [:file, :time]
-  if positions[:lat].size + positions[:lon].size > 0 { needed.extend([:lat, :lon]) }
-  if needed.first_where(column => positions[column].is_empty()) is some(missing) {
+  var needed: List<Field> = [:file, :time]
+  if columns[:lat].size + columns[:lon].size > 0 { needed.extend([:lat, :lon]) }
+  if needed.first_where(field => columns[field].is_empty()) is some(missing) {
     fail BadLine { line, message: "there's no column called {missing.name}" }
   }
 
-  Layout { headings, positions }
+  Layout { own, columns }
 }
 
 // A blank line of the table isn't blank once the export has been pasted beside it.
 fn Layout.was_blank_line(self, row: [Text]) -> Bool {
-  for at, cell in row {
-    if @headings[at] is not none and not cell.is_empty() { return false }
-  }
-
-  @headings.has(none)
+  has_pasted_cells = @own.size < row.size
+  has_pasted_cells and @own.all(at => row[at].is_empty())
 }
 
-// Some exports write a dash for a missing value.
-fn Layout.cells(self, row: [Text], column: Column) -> List<Str> {
-  @positions[column].map(at => {
-    cell = row[at].trim()
-    if column.may_be_blank and cell == "-" { "" } else { cell }
-  })
+fn Layout.cells(self, row: [Text], field: Field) -> List<Str> {
+  @columns[field].map(column => cell_at(row, column.at, field))
 }
 
-fn Layout.first_filled(self, row: [Text], column: Column) -> Text? {
-  @cells(row, column).first_where(cell => not cell.is_empty())
+fn Layout.first_filled(self, row: [Text], field: Field) -> Text? {
+  @cells(row, field).first_where(cell => not cell.is_empty())
 }
 
 // The columns go in pairs, so that half of one location can't complete another.
 fn Layout.place(self, row: [Text], line: Size) -> Place? {
-  (lats, lons) = (@cells(row, :lat), @cells(row, :lon))
+  (lats, lons) = (@columns[:lat], @columns[:lon])
   for pair in 0..max(lats.size, lons.size) {
-    (lat, lon) = (lats.get(pair) else "", lons.get(pair) else "")
+    (north, east) = (lats.get(pair), lons.get(pair))
+    (lat, lon) = (cell_at(row, north?.at, :lat), cell_at(row, east?.at, :lon))
     if lat.is_empty() and lon.is_empty() { continue }
-    lat_ref = @ref_cell(row, :latitude, pair) else ""
-    lon_ref = @ref_cell(row, :longitude, pair) else ""
+    lat_ref = cell_at(row, north?.ref_at, :hemisphere)
+    lon_ref = cell_at(row, east?.ref_at, :hemisphere)
     if locations.parse(lat, lon, line, lat_ref, lon_ref) is some(place) { return place }
   }
 
   none
 }
 
-// The hemisphere that the row gives for this pair's degrees, if any.
-fn Layout.ref_cell(self, row: [Text], axis: Axis, pair: Size) -> Text? {
-  heading = @headings[try @positions[axis.degrees].get(pair)]
-  if heading == axis.heading { @first_filled(row, axis.ref) } else { none }
+// It's blank if the table has no such column. Some tools write a dash for a missing value, but that
+// may be a file's name.
+fn cell_at(row: [Text], position: Size?, field: Field) -> Str {
+  at = position else return ""
+  cell = row[at].trim()
+  if cell == "-" and field is not :file { "" } else { cell }
 }
