@@ -28,6 +28,7 @@ pub fn apply(roll: Roll, corrections: [Correction]) -> Roll {
   }
 
   pictures = roll.pictures
+  shown = pictures.map(picture => picture.reading.local)
   var records = pictures.map(picture => picture.record())
   var shifted_by: List<Int?> = List.filled(pictures.size, none)
   for done, correction in corrections {
@@ -40,9 +41,9 @@ pub fn apply(roll: Roll, corrections: [Correction]) -> Roll {
 
     Correction { shift, one, other, line } = correction
     prove is_allowed(done, corrections, pictures) or not are_allowed(corrections, pictures)
-    (a, b) = (pictures[one], pictures[other])
-    if a.device != b.device { fail Refusal { line, reason: :different_devices } }
-    (earliest, latest) = (min(a.local, b.local), max(a.local, b.local))
+    device = pictures[one].device
+    if pictures[other].device != device { fail Refusal { line, reason: :different_devices } }
+    (earliest, latest) = (min(shown[one], shown[other]), max(shown[one], shown[other]))
     for at, picture in pictures {
       invariant every k in 0..at { may_shift(done, pictures[k], corrections, pictures) }
       invariant every k in 0..at {
@@ -53,17 +54,17 @@ pub fn apply(roll: Roll, corrections: [Correction]) -> Roll {
         is_up_to_date(records[k], shifted_by[k], pictures[k], done, corrections, pictures)
       }
 
-      if not (earliest <= picture.local <= latest and picture.device == a.device) { continue }
+      if not (earliest <= shown[at] <= latest and picture.device == device) { continue }
       if shifted_by[at] is some(earlier) {
         fail Refusal { line, reason: :already_shifted(at, earlier) }
       }
 
-      local = picture.local + shift
+      local = shown[at] + shift
       if not (start_of_year_1 <= local < end_of_year_9999) {
         fail Refusal { line, reason: :outside_years(at) }
       }
 
-      records[at].reading = Reading { local, offset: none }
+      records[at].reading = Reading { ..picture.reading, local, offset: none }
       shifted_by[at] = line
     }
   }
@@ -74,8 +75,10 @@ pub fn apply(roll: Roll, corrections: [Correction]) -> Roll {
 spec fn covers(correction: Correction, picture: Picture, pictures: [Picture]) -> Bool {
   one = pictures.get(correction.one) else return false
   other = pictures.get(correction.other) else return false
+  local = picture.reading.local
   picture.device == one.device
-    and (one.local <= picture.local <= other.local or other.local <= picture.local <= one.local)
+    and (one.reading.local <= local <= other.reading.local
+      or other.reading.local <= local <= one.reading.local)
 }
 
 // Each is for one device, no picture is covered twice, and no time leaves the years 0001 to 9999.
@@ -97,7 +100,7 @@ spec fn may_shift(
 ) -> Bool {
   correction = corrections.get(j) else return false
   not covers(correction, picture, pictures)
-    or (start_of_year_1 <= picture.local + correction.shift < end_of_year_9999
+    or (start_of_year_1 <= picture.reading.local + correction.shift < end_of_year_9999
       and every i in 0..j { not covers(corrections[i], picture, pictures) })
 }
 
@@ -112,12 +115,12 @@ spec fn is_up_to_date(
 ) -> Bool {
   done <= corrections.size
     and (record.name, record.device, record.place) == (picture.name, picture.device, picture.place)
-    and record.original == picture.in_table
+    and record.in_table == picture.in_table
     and (shifted_by is not none) == (any i in 0..done { covers(corrections[i], picture, pictures) })
-    and (shifted_by is not none or record.reading == picture.record().reading)
+    and (shifted_by is not none or record.reading == picture.reading)
     and every i in 0..done {
       if covers(corrections[i], picture, pictures) {
-        record.reading.local - picture.local == corrections[i].shift
+        record.reading.local - picture.reading.local == corrections[i].shift
           and record.reading.offset is none
       }
     }
@@ -135,11 +138,11 @@ spec fn is_corrected(
     and after.in_table == before.in_table
     and (every correction in corrections {
       if covers(correction, before, pictures) {
-        after.local - before.local == correction.shift and not after.has_offset
+        after.reading.local - before.reading.local == correction.shift
+          and after.reading.offset is none
       }
     })
     and ((any correction in corrections { covers(correction, before, pictures) })
-      or (after.local == before.local
-        and after.has_offset == before.has_offset
-        and (not before.has_offset or after.time == before.time)))
+      or (after.reading == before.reading
+        and (before.reading.offset is none or after.time == before.time)))
 }

@@ -8,7 +8,7 @@ fn correction(shift: Duration, one: Size, other: Size, line: Int = 1) -> Correct
 // The clock time of each picture, in the order from before the corrections.
 fn times_after(photos: [Photo], corrections: [Correction]) -> List<Duration> {
   roll = apply(roll_of(photos), corrections)
-  roll.positions.map(at => roll.pictures[at].local - Moment.epoch())
+  roll.positions.map(at => roll.pictures[at].reading.local - Moment.epoch())
 }
 
 test "a correction covers its device from one picture to the other, in either order" {
@@ -72,7 +72,7 @@ test "a shift of nothing drops an offset, and a neighbor that had taken it takes
   ]
 
   roll = apply(roll_of(photos), [correction(0s, 1, 1)])
-  expect roll.pictures.map(picture => picture.local - picture.time) == [9h, 9h, 9h]
+  expect roll.pictures.map(picture => picture.reading.local - picture.time) == [9h, 9h, 9h]
 }
 
 test "the table's rows follow their pictures to the corrected order" {

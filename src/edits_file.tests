@@ -259,15 +259,12 @@ test "a label means the same picture after a clock line, even among twins" (
 ) {
   records = List.filled_by(rest.size + 1, at => {
     row = rest.get(at) else first
-    rolls.Record {
-      name: "a",
-      device: row.device.cell,
-      reading: clocks.Reading {
-        local: Moment.epoch() + Int(row.tick) % 3 * 40m,
-        offset: if row.zone is :tokyo { 9h } else { none },
-      },
-      place: samples.place(1.0, F64(at) / 100.0),
+    reading = clocks.Reading {
+      local: Moment.epoch() + Int(row.tick) % 3 * 40m,
+      offset: if row.zone is :tokyo { 9h } else { none },
     }
+
+    rolls.Record("a", row.device.cell, reading, samples.place(1.0, F64(at) / 100.0))
   })
 
   before = samples.dated_roll(records)

@@ -36,7 +36,7 @@ pub fn of_occasions(pictures: [Picture], album: Album, chosen: Choices) -> List<
 }
 
 fn name_of(level: Level, group: Span, pictures: [Picture], chosen: Choices) -> Text {
-  start = pictures[group.start].local
+  start = pictures[group.start].reading.local
   title = chosen.title(level, group)
     else if level is :trip { "Trip" } else { clocks.minute_text(start).replace(":", "") }
   "{clocks.date_text(start)} {title}"

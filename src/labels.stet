@@ -26,7 +26,8 @@ pub fn Labels.new(pictures: [Picture]) -> Labels {
   for at, picture in pictures {
     invariant are_below(pictures.size, by_word)
 
-    timed = "{names[at]}@{clocks.date_text(picture.local)}T{clocks.second_text(picture.local)}"
+    local = picture.in_table.local
+    timed = "{names[at]}@{clocks.date_text(local)}T{clocks.second_text(local)}"
 
     // It may be taken by a twin, or be another picture's own name.
     var long = copy timed

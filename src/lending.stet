@@ -38,7 +38,11 @@ fn lender_for(pictures: [Picture], at: Size, fixes: [Fix], by_clock: [Fix]) -> F
   if picture.place is not none { return none }
   lender = try find_lender(fixes, picture.time)
   prove is_nearest(lender.time, picture, pictures)
-  if picture.has_offset or clocks_agree(by_clock, lender.place, picture.local) { return lender }
+  if picture.reading.offset is not none
+      or clocks_agree(by_clock, lender.place, picture.reading.local) {
+    return lender
+  }
+
   none
 }
 
@@ -69,8 +73,8 @@ pub spec fn is_sound(lender: Fix, borrower: Picture, pictures: [Picture]) -> Boo
 spec fn speaks_against(other: Picture, lent: Place, borrower: Picture) -> Bool {
   other.place is some(seen)
     and (not agrees(seen, lent, (other.time - borrower.time).abs())
-      or (not borrower.has_offset
-        and (other.local - borrower.local).abs() <= 2h
+      or (borrower.reading.offset is none
+        and (other.reading.local - borrower.reading.local).abs() <= 2h
         and not seen.is_within(5000, lent)))
 }
 

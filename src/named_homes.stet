@@ -39,7 +39,8 @@ pub fn NamedHomes.in_roll(self, pictures: [Picture]) -> List<Home> {
 
   @by_date.map(home => {
     midnight = home.since?.start_of_day()
-    first = pictures.find_where(picture => midnight is not some(start) or picture.local >= start)
+    first =
+      pictures.find_where(picture => midnight is not some(start) or picture.reading.local >= start)
     Home { place: home.place, first: first else pictures.size, source: :named(home.since) }
   })
 }
@@ -69,5 +70,5 @@ pub spec fn are_followed(named: NamedHomes, pictures: [Picture], all_homes: [Hom
 
 spec fn has_taken_over(home: NamedHome, at: Int, pictures: [Picture]) -> Bool {
   home.since is not some(date)
-    or any k, picture in pictures { k <= at and picture.local >= date.start_of_day() }
+    or any k, picture in pictures { k <= at and picture.reading.local >= date.start_of_day() }
 }

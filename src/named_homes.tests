@@ -40,7 +40,7 @@ test "of the homes that began before the roll, the latest is home" {
 fn plain_homes(pictures: [Picture], named: [NamedHome]) -> List<Place?> {
   var latest_date = "", found = List<Place?>()
   for picture in pictures {
-    latest_date = max(latest_date, clocks.date_text(picture.local))
+    latest_date = max(latest_date, clocks.date_text(picture.reading.local))
     current = named.filter(home => home.date_text() <= latest_date).max_by(home => home.date_text())
     found.push(current?.place else named.min_by(home => home.date_text())?.place)
   }

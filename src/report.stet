@@ -35,6 +35,9 @@ type Report {
 
 fn Report.shows(self, detail: Detail) -> Bool { Int(detail) <= Int(@detail) }
 
+// Times are printed as the clocks showed them, and never in UTC.
+fn Report.local(self, at: Size) -> Moment { @pictures[at].reading.local }
+
 // Names come from the table, so they mustn't be able to start a line or drive the terminal.
 fn Report.add_line(edit self, depth: Size, line: Str) {
   @text.add("{"  ".repeat(depth)}{printf.replace_control_chars(line)}\n")
@@ -44,7 +47,7 @@ fn Report.add_homes(edit self) {
   if @album.homes.is_empty() { @add_line(0, "Home unknown") }
   for home in @album.homes {
     words = match home.source {
-      :learned(last) => "{dates_text(@pictures[home.first].local, @pictures[last].local)} near"
+      :learned(last) => "{dates_text(@local(home.first), @local(last))} near"
       :named(some(date)) => "from {date} at"
       :named(none) => "at"
     }
@@ -65,7 +68,7 @@ fn Report.add_groups(edit self) {
 }
 
 fn Report.add_trip(edit self, trip: Span, contents: [Occasion]) {
-  dates = dates_text(@pictures[trip.start].local, @pictures[trip.end - 1].local)
+  dates = dates_text(@local(trip.start), @local(trip.end - 1))
   var line = "Trip{@title_text(:trip, trip)} {dates}"
   if places.most_central(contents.filter_map(occasion => occasion.place)) is some(place) {
     line.add(" near {place.text()}")
@@ -82,7 +85,7 @@ fn Report.add_trip(edit self, trip: Span, contents: [Occasion]) {
 fn Report.add_occasion(edit self, depth: Size, occasion: Occasion) {
   if not @shows(:occasions) { return }
   span = occasion.span
-  times = times_text(@pictures[span.start].local, @pictures[span.end - 1].local)
+  times = times_text(@local(span.start), @local(span.end - 1))
   near = occasion.place.map(place => " near {place.text()}") else ""
   contents = @contents_text(span.size(), covers.of_occasion(occasion, @pictures, @chosen))
   @add_line(depth, "Occasion{@title_text(:occasion, span)} {times}{near}, {contents}")
@@ -97,7 +100,7 @@ fn Report.add_occasion(edit self, depth: Size, occasion: Occasion) {
 
 fn Report.add_burst(edit self, depth: Size, burst: [Size]) {
   if not @shows(:bursts) { return }
-  start = clocks.second_text(@pictures[burst[0]].local)
+  start = clocks.second_text(@local(burst[0]))
   contents = @contents_text(burst.size, covers.of_burst(burst, @pictures, @chosen))
   @add_line(depth, "Burst {start}, {contents}")
   for at in burst { @add_picture(depth + 1, at) }
@@ -106,7 +109,7 @@ fn Report.add_burst(edit self, depth: Size, burst: [Size]) {
 fn Report.add_picture(edit self, depth: Size, at: Size) {
   if not @shows(:pictures) { return }
   picture = @pictures[at]
-  var line = "{clocks.second_text(picture.local)} {@labels.of(at)}"
+  var line = "{clocks.second_text(@local(at))} {@labels.of(at)}"
   if not picture.device.is_empty() { line.add(" ({picture.device})") }
   if picture.place is some(place) { line.add(" at {place.text()}") }
   if @album.lenders[at] is some(lender) {

@@ -180,11 +180,10 @@ table Letter    | text: Str {
 }
 
 test "each picture's label, as it's printed, means that picture alone" (names: List<[Letter; 2]>) {
-  records = List.filled_by(names.size, at => rolls.Record {
-    name: names[at].map(letter => letter.text).join(""),
-    device: "{at.zero_pad(6)}",
-    reading: clocks.Reading { local: Moment.epoch() + at / 2 * 1m },
-    place: none,
+  records = List.filled_by(names.size, at => {
+    name = names[at].map(letter => letter.text).join("")
+    reading = clocks.Reading { local: Moment.epoch() + at / 2 * 1m }
+    rolls.Record(name, device: "{at.zero_pad(6)}", reading, place: none)
   })
 
   roll = dated_roll(records)

@@ -67,7 +67,7 @@ fn parse_rows(text: Str) -> Roll {
 
     device = layout.first_filled(reader.row, :device) else ""
     entries.push(:dated(records.size))
-    records.push(Record { name, device, reading, place })
+    records.push(Record(name, device, reading, place))
   }
 
   Roll(records, entries)

@@ -59,7 +59,8 @@ test "a camera takes the phone's offset, and changes it in the longest pause" {
     e,2024-05-06 10:00+09:00
     f,2024-05-07 10:00
     """)
-  expect roll.pictures.map(picture => picture.local - picture.time) == [1h, 1h, 1h, 9h, 9h, 9h]
+  expect roll.pictures.map(picture => picture.reading.local - picture.time)
+    == [1h, 1h, 1h, 9h, 9h, 9h]
 }
 
 test "exiftool's table is read as it is" {
@@ -122,7 +123,8 @@ test "a row's time and location are the first that it has, in any of their colum
     return
   }
 
-  expect roll.pictures.map(picture => some(picture.local)) == [clocks.parse(time.text)?.local]
+  expect roll.pictures.map(picture => some(picture.reading.local))
+    == [clocks.parse(time.text)?.local]
   expect (roll.pictures[0].place?.text() else "")
     == (locations.first_where(cells => cells.is_place)?.text else "")
 }

@@ -1,47 +1,42 @@
 // A camera roll: the pictures in the order in which they were taken.
-import ./clocks
+import ./clocks { Reading }
 import ./places { Place }
 
 // A dated row of the table.
 pub data Record {
   name: Text,
   device: Text,
-  reading: clocks.Reading,
-  place: Place?,
-  // The table's own reading, if a clock line may have replaced it.
-  original: clocks.Reading? = none,
-}
-
-fn Record.in_table(self) -> clocks.Reading { @original else @reading }
-
-// What's left to tell apart two rows with the same time, device and name.
-fn Record.details(self) -> (Duration, Text) { (@reading.offset else -24h, @place?.text() else "") }
-
-pub data Picture {
-  name: Text,
-  device: Text,
-  time: Moment,
-  // What its clock showed, or should have, as if in UTC. Only the owner's edits may go by its hour
-  // or its date.
-  local: Moment,
-  // Without an offset of its own, `time` is a guess.
-  has_offset: Bool,
-  // Its time as the table has it, whatever the clock lines say.
-  in_table: clocks.Reading,
+  // What its clock showed, or should have if a clock line covers it. Only the owner's edits may go
+  // by its hour or its date.
+  reading: Reading,
+  // The reading as the table has it, whatever the clock lines say. Shots go by this.
+  in_table: Reading,
   // Where the device itself said that it was.
   place: Place?,
 }
 
-// The row that it was made from. A guessed offset is left out, to be guessed again.
+// A row as it's read, before any clock line.
+pub fn Record.new(take name: Text, take device: Text, reading: Reading, place: Place?) -> Record {
+  Record { name, device, reading, in_table: reading, place }
+}
+
+// What's left to tell apart two rows with the same time, device and name.
+fn Record.details(self) -> (Duration, Text) { (@reading.offset else -24h, @place?.text() else "") }
+
+// A record's fields, and the time that puts it in order among the rest.
+pub data Picture {
+  name: Text,
+  device: Text,
+  reading: Reading,
+  in_table: Reading,
+  place: Place?,
+  // When it was taken, in UTC. If its reading has no offset, this is a guess.
+  time: Moment,
+}
+
+// The record that it was made from. Its time is left out, since a guess depends on the others.
 pub fn Picture.record(self) -> Record {
-  offset = if @has_offset { @local - @time } else { none }
-  Record {
-    name: @name,
-    device: @device,
-    reading: clocks.Reading { local: @local, offset },
-    place: @place,
-    original: @in_table,
-  }
+  Record { name: @name, device: @device, reading: @reading, in_table: @in_table, place: @place }
 }
 
 // A row of the table. A dated one holds the position of its record, or in a Roll, of its picture.
@@ -55,6 +50,7 @@ pub type Roll {
   pub readonly positions: List<Size>,
 }
   claim is_in_order(@pictures)
+  claim every picture in @pictures { follows_own_offset(picture) }
   claim has_each_once(@entries, @pictures.size)
 
 // The dated entries are just the positions below `count`, once each.
@@ -67,6 +63,11 @@ pub spec fn has_each_once(entries: [Entry], count: Int) -> Bool {
     and every at in 0..count {
       any entry in entries { entry is :dated(found) and found == at }
     }
+}
+
+// If it has an offset, its time is no guess.
+spec fn follows_own_offset(picture: Picture) -> Bool {
+  picture.reading.offset is not some(offset) or picture.time == picture.reading.local - offset
 }
 
 pub spec fn is_in_order(pictures: [Picture]) -> Bool {
@@ -107,16 +108,8 @@ pub fn Roll.new(records: [Record], entries: [Entry]) -> Roll {
 
   order = in_order_of_time(records)
   pictures = order.map(((row, time)) => {
-    record = records[row]
-    Picture {
-      name: record.name,
-      device: record.device,
-      time,
-      local: record.reading.local,
-      has_offset: record.reading.offset is not none,
-      in_table: record.in_table(),
-      place: record.place,
-    }
+    Record { name, device, reading, in_table, place } = records[row]
+    Picture { name, device, reading, in_table, place, time }
   })
 
   rows = order.map(timed => timed.0)
@@ -216,14 +209,19 @@ spec fn row_of_record(record: Record) -> Row {
 }
 
 spec fn row_of_picture(picture: Picture) -> Row {
-  Row { name: picture.name, device: picture.device, local: picture.local, place: picture.place }
+  Row {
+    name: picture.name,
+    device: picture.device,
+    local: picture.reading.local,
+    place: picture.place,
+  }
 }
 
 spec fn is_picture_of(picture: Picture, record: Record) -> Bool {
   row_of_picture(picture) == row_of_record(record)
-    and picture.in_table == (record.original else record.reading)
-    and picture.has_offset == (record.reading.offset is not none)
-    and (record.reading.offset is not some(offset) or picture.time == picture.local - offset)
+    and picture.reading == record.reading
+    and picture.in_table == record.in_table
+    and follows_own_offset(picture)
 }
 
 pub fn pause_before(pictures: [Picture], at: Size) -> Duration {
@@ -250,7 +248,7 @@ pub fn Roll.fixes(self) -> List<Fix> {
   var fixes = List<Fix>()
   for at, picture in @pictures {
     if picture.place is some(place) {
-      fixes.push(Fix { at, time: picture.time, local: picture.local, place })
+      fixes.push(Fix { at, time: picture.time, local: picture.reading.local, place })
     }
   }
 
@@ -260,7 +258,7 @@ pub fn Roll.fixes(self) -> List<Fix> {
 pub spec fn is_fix_of(fix: Fix, pictures: [Picture]) -> Bool {
   fix.at < pictures.size
     and pictures[fix.at].time == fix.time
-    and pictures[fix.at].local == fix.local
+    and pictures[fix.at].reading.local == fix.local
     and pictures[fix.at].place == fix.place
 }
 

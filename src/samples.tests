@@ -32,11 +32,9 @@ pub fn photo(after: Duration, seen: Place? = none, device: Str = "camera") -> Ph
 
 // Each picture is named after its position in `photos`.
 pub fn roll_of(photos: [Photo]) -> Roll {
-  records = List.filled_by(photos.size, at => Record {
-    name: "{at}",
-    device: photos[at].device,
-    reading: Reading { local: Moment.epoch() + photos[at].after, offset: photos[at].offset },
-    place: photos[at].place,
+  records = List.filled_by(photos.size, at => {
+    Photo { after, place: seen, device, offset } = photos[at]
+    Record("{at}", device, Reading { local: Moment.epoch() + after, offset }, seen)
   })
 
   dated_roll(records)

@@ -46,6 +46,6 @@ test "a clock line neither makes a shot nor parts one" {
   (time, is_same) = each(("10:00Z", true), ("10:00", false), ("11:00", false))
   before = roll_of_rows("D1.JPG,2024-05-04 10:00Z,", "D1.NEF,2024-05-04 {time},")
   after = corrections.apply(before, [Correction { shift: 1h, one: 0, other: 0, line: 1 }])
-  expect after.pictures[0].record().reading == after.pictures[1].record().reading
+  expect after.pictures[0].reading == after.pictures[1].reading
   expect is_one_shot(after) == is_same
 }
