@@ -150,47 +150,76 @@ fn find_arrivals(sightings: [Sighting]) -> List<Size> {
 data Stay { first: Size, start: Moment, end: Moment }
 
 fn Stay.length(self) -> Duration { @end - @start }
+fn Stay.outlasts(self, other: Duration) -> Bool { @length() - other > long_weekend }
 
-// The stays at the areas of these two sightings, from the one to the other. They take turns.
-fn stays_between(sightings: [Sighting], first: Size, last: Size) -> List<Stay> {
+// A stay at the new home, between the one before it at the old home and the next one back there.
+data Turn { before: Stay, stay: Stay, back: Stay? }
+
+// The turns from the sighting `first`, at the old home, to `last`, at the new one.
+fn turns_between(sightings: [Sighting], first: Size, last: Size) -> List<Turn> {
   in_either = List
     .filled_by(last + 1 - first, i => Size(first + i))
     .filter(at => [sightings[first].area, sightings[last].area].has(sightings[at].area))
-  in_either.chunks_by(at => sightings[at].area).map(run => Stay {
+  stays = in_either.chunks_by(at => sightings[at].area).map(run => Stay {
     first: run[0],
     start: sightings[run[0]].fix.time,
     end: sightings[run[run.size - 1]].fix.time,
   })
-}
 
-// Finds the first stay at the new home that wasn't a holiday, or else the last that could begin it.
-// The old home began at `previous`, and the best history has the new one from `favored` to `last`.
-fn find_move(sightings: [Sighting], previous: Size, favored: Size, last: Size) -> Size {
-  stays = stays_between(sightings, previous, last)
-  var arrival: Size? = none, latest_start = sightings[last].fix.time, lived_at_old = 0s
-  for turn in reverse 0..stays.size / 2 {
-    (before, stay) = (stays[2 * turn], stays[2 * turn + 1])
-    if stays.get(2 * turn + 2) is some(back) {
-      // No stay back may be clearly longer than the new home had lasted by then.
-      latest_start = min(latest_start, stay.end - back.length() + long_weekend)
-
-      // Visits can break up the months at the old home, so those stays add up, less the visits.
-      // They don't past `favored`, or a summer there would undo a move that's years old.
-      if back.first < favored and back.length() - stay.length() > long_weekend {
-        lived_at_old += back.length()
-      }
-    }
-
-    if lived_at_old >= months_at_old_home { break }
-    lived_at_old = max(lived_at_old - stay.length(), 0s)
-
-    shorter_home = min(before.end - stays[0].start, sightings[last].fix.time - stay.start)
-    if shorter_home >= shortest_residence and (arrival is none or stay.start <= latest_start) {
-      arrival = stay.first
-    }
+  var turns = List<Turn>()
+  for at in 1..stays.size by 2 {
+    turns.push(Turn { before: stays[at - 1], stay: stays[at], back: stays.get(at + 1) })
   }
 
-  arrival else panic("it takes over 21 days to earn the cost of a move, at either home")
+  turns
+}
+
+// Returns the sighting at which the new home begins, by the three tests in NOTES.md. The old home
+// began at `previous`, and the best history has the new one from `favored` to `last`.
+fn find_move(sightings: [Sighting], previous: Size, favored: Size, last: Size) -> Size {
+  turns = turns_between(sightings, previous, last)
+  after_holidays = turns[count_holidays(turns, favored)..]
+
+  // The stay that has `favored` is no holiday, and leaves both homes long enough, so there's always
+  // one that does. The best history only has a home that earns the cost of a move, and that takes
+  // over 44 days at two days' credit a day, after 31 for the first sighting. If the old home began
+  // with a move too, this test has already left it its 21 days.
+  (old_start, new_end) = (sightings[previous].fix.time, sightings[last].fix.time)
+  earliest = after_holidays.find_where(turn => turn.before.end - old_start >= shortest_residence)
+    else panic("the favored stay leaves the old home long enough")
+  latest = after_holidays.find_last_where(turn => new_end - turn.stay.start >= shortest_residence)
+    else panic("the favored stay leaves the new home long enough")
+
+  after_holidays[min(first_lasting(after_holidays, earliest), latest)].stay.first
+}
+
+// A stay was a holiday, and so were all before it, if months at the old home were still to come.
+fn count_holidays(turns: [Turn], favored: Size) -> Size {
+  var still_to_come = 0s
+  for at, turn in reverse turns {
+    // Visits can break up the months at the old home, so those stays add up, less the visits.
+    // They don't past `favored`, or a summer there would undo a move that's years old.
+    if turn.back is some(back) and back.first < favored and back.outlasts(turn.stay.length()) {
+      still_to_come += back.length()
+    }
+
+    if still_to_come >= months_at_old_home { return at + 1 }
+    still_to_come = max(still_to_come - turn.stay.length(), 0s)
+  }
+
+  0
+}
+
+// The first turn, from `earliest` on, after which no stay back outlasts the time at the new home.
+fn first_lasting(turns: [Turn], earliest: Size) -> Size {
+  var first = earliest
+  for at in earliest..turns.size {
+    // A stay back that rules out `first` rules out the turns since then too, as they began later.
+    lasted = turns[at].stay.end - turns[first].stay.start
+    if turns[at].back is some(back) and back.outlasts(lasted) { first = at + 1 }
+  }
+
+  first
 }
 
 // Takes one fix a day, so that a busy afternoon across town doesn't move the house.

@@ -227,6 +227,69 @@ test "a move dates from the first stay after the holidays, however sparse the pi
   expect homes[0].last() == moved - 1
 }
 
+// `find_move` relies on this to find a stay that leaves each home long enough.
+test "earning the cost of a move takes longer than the shortest residence" {
+  expect credit(none) + credit(day) * (shortest_residence / day) < cost_of_moving
+}
+
+// NOTES.md's three tests, tried on each stay at the new home. Those are the odd ones in `stays`.
+fn plain_move(stays: [Stay], favored: Size) -> Size? {
+  lengths = stays.map(each_stay => each_stay.end - each_stay.start)
+  at_new = List.filled_by(stays.size, i => i).filter(i => i % 2 == 1)
+  at_old = List.filled_by(stays.size, i => i).filter(i => i % 2 == 0 and i > 0)
+  holidays = at_new.filter(i => {
+    var lived = 0s
+    for back in at_old.filter(j => j > i and stays[j].first < favored) {
+      if back > i + 1 { lived -= lengths[back - 1] }
+      if lengths[back] > lengths[back - 1] + day * 3 { lived += lengths[back] }
+      if lived >= day * 56 { return true }
+    }
+
+    false
+  })
+
+  possible = at_new.filter(i => {
+    holidays.all(holiday => holiday < i)
+      and stays[i - 1].end - stays[0].start >= day * 21
+      and stays[stays.size - 1].end - stays[i].start >= day * 21
+  })
+
+  lasting = possible.filter(i => {
+    at_old.all(back => back < i or lengths[back] <= stays[back - 1].end - stays[i].start + day * 3)
+  })
+
+  (lasting.first() else possible.last()).map(i => stays[i].first)
+}
+
+test "a move is dated as the written rule says, whatever the stays" (
+  rounds: List<Round>,
+  ends: (u8, u8),
+  step: u8,
+) {
+  var photos = List<Photo>()
+  add_stay(edit photos, london, 0, Int(ends.0))
+  for round in rounds.first_items(12) {
+    pause = 1 + Int(round.pause) % 20
+    add_stay(edit photos, paris, pause, Int(round.there) % 30, 1 + Int(step) % 30)
+    add_stay(edit photos, london, pause, Int(round.back) % 70)
+  }
+
+  add_stay(edit photos, paris, 1, Int(ends.1) * 3)
+  sightings = sightings_of(roll_of(photos).fixes())
+  periods = best_history(sightings).chunks_by(at => sightings[at].area)
+  arrivals = find_arrivals(sightings)
+  for i in 1..periods.size {
+    seen = sightings[arrivals[i - 1]..periods[i][periods[i].size - 1] + 1]
+    stays = seen.chunks_by(sighting => sighting.area).map(run => Stay {
+      first: run[0].fix.at,
+      start: run[0].fix.time,
+      end: run[run.size - 1].fix.time,
+    })
+
+    expect plain_move(stays, favored: periods[i][0]) == arrivals[i]
+  }
+}
+
 test "a place that's visited every week isn't home" {
   expect homes_of(stay(windsor, 0, 700, 7) + stay(london, 1, 700, 3)) == [london]
 }
