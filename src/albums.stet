@@ -93,15 +93,15 @@ pub fn arrange(roll: Roll, edits: Edits) -> Album {
     any home in edits.homes.by_date { homes.place_at(result.homes, at) == home.place }
   }
 
-  // A burst stays inside its occasion.
+  // A burst or a lone shot stays inside its occasion.
   claim every occasion in result.occasions {
     occasion.leaders.size == occasion.span.size()
       and every leader in occasion.leaders { occasion.span.has(leader) }
   }
 
-  // A burst is one device's pictures, seconds apart, unless the owner joined them.
+  // A burst or a lone shot is one device's pictures, seconds apart, unless the owner joined them.
   claim every occasion in result.occasions {
-    bursts.are_bursts(occasion.leaders, occasion.span.start, roll.pictures, edits)
+    bursts.are_subjects(occasion.leaders, occasion.span.start, roll.pictures, edits)
   }
 
   // No location is borrowed against the evidence.
@@ -177,7 +177,7 @@ fn cut_occasions(
     spans.is_piece(occasion.span, starts)
       and occasion.leaders.size == occasion.span.size()
       and bursts.obeys(occasion.leaders, occasion.span.start, edits)
-      and bursts.are_bursts(occasion.leaders, occasion.span.start, pictures, edits)
+      and bursts.are_subjects(occasion.leaders, occasion.span.start, pictures, edits)
   }
 
   spans.cut(starts).map(span => Occasion {

@@ -1,4 +1,4 @@
-import ./samples { Photo, album_of, bounds, day, london, place, photo, soho, windsor }
+import ./samples { Photo, album_of, bounds, day, london, place, photo, soho, subjects_of, windsor }
 
 fn occasions_of(photos: [Photo]) -> List<(Int, Int)> {
   bounds(album_of(photos).occasions.map(occasion => occasion.span))
@@ -32,9 +32,9 @@ test "a camera's evening stays whole at any hour, between pictures from two zone
   expect occasions_of([before] + evening + [after]) == [(0, 1), (1, 5), (5, 6)]
 }
 
-test "an occasion lists its bursts in the order in which they began" {
-  album = album_of([photo(0s), photo(day), photo(day + 1s, device: "phone"), photo(day + 2s)])
-  expect album.occasions[1].bursts() == [[1, 3], [2]]
+test "an occasion lists its subjects in the order in which they began" {
+  photos = [photo(0s), photo(day), photo(day + 1s, device: "phone"), photo(day + 2s)]
+  expect subjects_of(album_of(photos).occasions[1], photos) == [[1, 3], [2]]
 }
 
 test "moving to another town ends an occasion, but moving within one doesn't" {

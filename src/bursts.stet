@@ -1,22 +1,23 @@
-// Bursts: runs of pictures that one device took within seconds.
+// Finds the runs of pictures that one device took within seconds. Each is a subject, which
+// occasions.stet takes for a burst or a lone shot.
 import ./edits { Edits }
 import ./pace
 import ./rolls { Picture }
 import ./spans { Span }
 
-// Returns, for each picture of the occasion, the position of the first picture of its burst.
-// Another device may shoot meanwhile, so a burst's pictures needn't be neighbors in the roll.
+// Returns, for each picture of the occasion, the position of the first picture of its subject.
+// Another device may shoot meanwhile, so a subject's pictures needn't be neighbors in the roll.
 pub fn find_leaders(pictures: [Picture], occasion: Span, edits: Edits) -> List<Size> {
   require occasion.end <= pictures.size
   proved require rolls.is_in_order(pictures)
   claim result.size == occasion.size()
   claim obeys(result, occasion.start, edits)
-  claim are_bursts(result, occasion.start, pictures, edits)
+  claim are_subjects(result, occasion.start, pictures, edits)
 
   limit = pace.burst_limit(rolls.pauses(pictures[occasion.start..occasion.end]))
   var leaders = List<Size>(), latest_by_device = Map<Text, Size>()
   for at in occasion.start..occasion.end {
-    // The bursts so far obey the edits, and none that could go on has a split after it.
+    // The subjects so far obey the edits, and none that could go on has a split after it.
     invariant leaders.size == at - occasion.start and obeys(leaders, occasion.start, edits)
     invariant every _, latest in latest_by_device {
       occasion.start <= latest < at and every split in edits.splits { not latest < split.at < at }
@@ -29,7 +30,7 @@ pub fn find_leaders(pictures: [Picture], occasion: Span, edits: Edits) -> List<S
         or (latest_by_device.get(pictures[earlier].device) is some(latest) and earlier <= latest)
     }
 
-    // The parts of `are_bursts`, for the pictures so far.
+    // The parts of `are_subjects`, for the pictures so far.
     invariant every leader in leaders { leaders[leader - occasion.start] == leader }
     invariant every i in occasion.start..at {
       has_one_device(i, leaders, occasion.start, pictures, edits)
@@ -61,8 +62,8 @@ pub fn find_leaders(pictures: [Picture], occasion: Span, edits: Edits) -> List<S
   leaders
 }
 
-// The leaders are for the pictures from `start` on. No burst begins before that, crosses a split or
-// ends inside a join.
+// The leaders are for the pictures from `start` on. No subject begins before that, crosses a split
+// or ends inside a join.
 pub spec fn obeys(leaders: [Size], start: Int, edits: Edits) -> Bool {
   (every i, leader in leaders { start <= leader <= start + i })
     and (every i, leader in leaders {
@@ -77,8 +78,8 @@ pub spec fn obeys(leaders: [Size], start: Int, edits: Edits) -> Bool {
     }
 }
 
-// What a burst is, for the pictures from `start` on. Its leader is one of its own pictures.
-pub spec fn are_bursts(leaders: [Size], start: Int, pictures: [Picture], edits: Edits) -> Bool {
+// What a subject is, for the pictures from `start` on. Its leader is one of its own pictures.
+pub spec fn are_subjects(leaders: [Size], start: Int, pictures: [Picture], edits: Edits) -> Bool {
   0 <= start
     and start + leaders.size <= pictures.size
     and (every leader in leaders { leaders.get(leader - start) == leader })
@@ -93,7 +94,7 @@ pub spec fn are_bursts(leaders: [Size], start: Int, pictures: [Picture], edits: 
     })
 }
 
-// The picture is from the same device as the first of its burst, unless the owner joined them.
+// The picture is from the same device as the first of its subject, unless the owner joined them.
 spec fn has_one_device(
   at: Int,
   leaders: [Size],
@@ -105,7 +106,7 @@ spec fn has_one_device(
   pictures[at].device == pictures[leader].device or is_tied(leader, at, edits)
 }
 
-// The picture begins its burst, or is within ten seconds of an earlier one there from its device,
+// The picture begins its subject, or is within ten seconds of an earlier one there from its device,
 // or is joined to the picture before it.
 spec fn follows_closely(
   at: Int,
@@ -121,7 +122,7 @@ spec fn follows_closely(
   }
 }
 
-// The picture shares a burst with all that its device took in the two seconds before, unless an
+// The picture shares a subject with all that its device took in the two seconds before, unless an
 // edit comes between them.
 spec fn misses_none(
   at: Int,

@@ -2,9 +2,7 @@
 // its groups. Each is kept with its picture, and a group has those of its own pictures.
 import ./albums { Album }
 import ./edits { Level }
-import ./occasions { Occasion }
 import ./rolls { Picture }
-import ./shots
 import ./spans { Span }
 
 // It has to do as part of a folder's name.
@@ -92,7 +90,7 @@ pub fn Choices.new(lines: [Choice], album: Album, pictures: [Picture]) -> Choice
   made
 }
 
-// The first picture of the listed group that holds `at`. A shot that stands alone is in no burst.
+// The first picture of the group that holds `at`. A shot that stands alone is in no burst.
 fn first_of_group(album: Album, pictures: [Picture], level: Level, at: Size) -> Size? {
   require at < album.size() == pictures.size
   claim (result is not none) == is_listed(level, at, album, pictures)
@@ -101,22 +99,8 @@ fn first_of_group(album: Album, pictures: [Picture], level: Level, at: Size) -> 
   match level {
     :trip => album.trip_of(occasion)?.start
     :occasion => occasion.span.start
-    :burst => if has_other_shot(occasion, at, pictures) { occasion.leader(at) } else { none }
+    :burst => if occasion.subject_of(at, pictures).is_burst { occasion.leader(at) } else { none }
   }
-}
-
-fn has_other_shot(occasion: Occasion, at: Size, pictures: [Picture]) -> Bool {
-  require occasion.span.has(at) and occasion.span.end <= pictures.size
-  claim result == occasion.is_in_burst(at, pictures)
-
-  leader = occasion.leader(at)
-  for other in occasion.span.start..occasion.span.end {
-    if occasion.leader(other) == leader and not shots.are_one(pictures[other], pictures[at]) {
-      return true
-    }
-  }
-
-  false
 }
 
 // The title of a trip or an occasion.

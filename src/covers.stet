@@ -49,7 +49,7 @@ pub fn of_occasion(occasion: Occasion, pictures: [Picture], chosen: Choices) -> 
     if chosen.is_cover(:occasion, at) { chosen.is_cover(:occasion, result) }
   }
 
-  // The same, unless the owner's edits have put that one in another burst.
+  // The same, unless the owner's edits have put that one in another subject.
   claim chosen.is_cover(:occasion, result)
     or chosen.is_cover(:burst, result)
     or every at in occasion.span.start..occasion.span.end {
@@ -58,9 +58,9 @@ pub fn of_occasion(occasion: Occasion, pictures: [Picture], chosen: Choices) -> 
     }
 
   if chosen.cover(:occasion, occasion.span) is some(at) { return at }
-  bursts = occasion.bursts()
-  longest = bursts[largest(bursts.map(burst => shots.group(burst, pictures).size))]
-  if shots.are_several(longest, pictures) { return of_burst(longest, pictures, chosen) }
+  subjects = occasion.subjects(pictures)
+  longest = subjects[largest(subjects.map(subject => subject.shot_count(pictures)))]
+  if longest.is_burst { return of_burst(longest.files, pictures, chosen) }
 
   // This lone shot's files may have been parted, so look in the whole occasion.
   members = List.filled_by(occasion.span.size(), i => Size(occasion.span.start + i))
@@ -68,7 +68,7 @@ pub fn of_occasion(occasion: Occasion, pictures: [Picture], chosen: Choices) -> 
     members[at - occasion.span.start] == at and members.has(at)
   }
 
-  of_shot(members.filter(at => shots.are_one(pictures[at], pictures[longest[0]])), pictures)
+  of_shot(members.filter(at => shots.are_one(pictures[at], pictures[longest.files[0]])), pictures)
 }
 
 // The occasion with the most subjects, so that one long burst doesn't stand for a whole trip.
@@ -85,7 +85,8 @@ pub fn of_trip(trip: [Occasion], pictures: [Picture], chosen: Choices) -> Size {
     if chosen.cover(:trip, occasion.span) is some(at) { return at }
   }
 
-  of_occasion(trip[largest(trip.map(occasion => occasion.bursts().size))], pictures, chosen)
+  busiest = trip[largest(trip.map(occasion => occasion.subjects(pictures).size))]
+  of_occasion(busiest, pictures, chosen)
 }
 
 // Of several that tie, this is the one nearest the middle.

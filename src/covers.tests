@@ -4,10 +4,10 @@ import ./edits { Edits, Level }
 import ./samples { day, london, paris, roll_of, photo }
 import ./spans { Span }
 
-// Its bursts have these sizes, and follow each other from the picture `start`.
-fn occasion_of(start: Size, burst_sizes: [Size]) -> Occasion {
+// Its subjects have these sizes, and follow each other from the picture `start`.
+fn occasion_of(start: Size, sizes: [Size]) -> Occasion {
   var leaders = List<Size>()
-  for size in burst_sizes { leaders.grow_by(size, start + leaders.size) }
+  for size in sizes { leaders.grow_by(size, start + leaders.size) }
   Occasion { span: Span { start, end: start + leaders.size }, leaders, place: none }
 }
 
@@ -41,7 +41,7 @@ fn covers_with(lines: [(Level, Size)]) -> (Size, List<Size>, List<Size>) {
     of_trip(trip, roll.pictures, chosen),
     trip.map(occasion => of_occasion(occasion, roll.pictures, chosen)),
     trip
-      .flat_map(occasion => occasion.bursts())
+      .flat_map(occasion => occasion.bursts(roll.pictures))
       .map(burst => of_burst(burst, roll.pictures, chosen)),
   )
 }

@@ -1,5 +1,5 @@
 import ./albums { Album }
-import ./samples { Photo, bounds, day, london, paris, roll_of, photo }
+import ./samples { Photo, bounds, day, london, paris, roll_of, photo, subjects_of }
 
 fn split_at(level: Level, at: Size) -> Split { Split { level, at, line: 1 } }
 
@@ -8,14 +8,18 @@ fn join_of(level: Level, first: Size, last: Size) -> Join {
 }
 
 // Two days at home, two in Paris and one more at home. Each day has a burst of two pictures.
-fn edited(splits: [Split], joins: [Join]) -> Album {
+fn five_days() -> List<Photo> {
   days = [(0, london), (40, london), (50, paris), (51, paris), (52, london)]
   var photos = List<Photo>()
   for (number, seen) in days {
     photos.extend([photo(day * number, seen), photo(day * number + 1s, seen)])
   }
 
-  albums.arrange(roll_of(photos), Edits(splits, joins))
+  photos
+}
+
+fn edited(splits: [Split], joins: [Join]) -> Album {
+  albums.arrange(roll_of(five_days()), Edits(splits, joins))
 }
 
 fn occasion_starts(album: Album) -> List<Size> {
@@ -31,14 +35,16 @@ test "without edits, there's one trip of two occasions" {
 test "a split cuts the smaller groups, and leaves the larger ones" {
   level = each(Level.all)
   album = edited([split_at(level, 5)], [])
-  expect album.occasions[2].bursts()[0] == [4]
+  expect subjects_of(album.occasions[2], five_days())[0] == [4]
   expect occasion_starts(album).has(5) == (level is not :burst)
   expect bounds(album.trips) == if level is :trip { [(4, 5), (5, 8)] } else { [(4, 8)] }
 }
 
 test "a join holds the larger groups, and leaves the smaller ones" {
-  expect edited([], [join_of(:burst, 1, 2)]).occasions[0].bursts() == [[0, 1, 2, 3]]
-  expect edited([], [join_of(:occasion, 1, 2)]).occasions[0].bursts() == [[0, 1], [2, 3]]
+  expect subjects_of(edited([], [join_of(:burst, 1, 2)]).occasions[0], five_days())
+    == [[0, 1, 2, 3]]
+  expect subjects_of(edited([], [join_of(:occasion, 1, 2)]).occasions[0], five_days())
+    == [[0, 1], [2, 3]]
   expect occasion_starts(edited([], [join_of(:trip, 1, 2)])) == [0, 2, 4, 6, 8]
 }
 

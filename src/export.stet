@@ -5,10 +5,8 @@ import ./covers
 import ./edits { Level }
 import ./export_columns
 import ./folders
-import ./occasions { Occasion }
 import ./places { Place }
 import ./rolls { Picture, Roll }
-import ./shots
 
 pub fn render(roll: Roll, album: Album, chosen: Choices) -> Text {
   var text = export_columns.headings.join(",") + "\n"
@@ -78,45 +76,7 @@ fn rows_of(roll: Roll, album: Album, chosen: Choices) -> List<Row> {
   })
 }
 
-fn listed_bursts(occasion: Occasion, pictures: [Picture]) -> List<List<Size>> {
-  require occasion.span.end <= pictures.size
-  claim every burst in result {
-    burst.size > 0 and every at in burst { occasion.span.has(at) }
-  }
-
-  claim every at in occasion.span.start..occasion.span.end {
-    (any burst in result { burst.has(at) }) == occasion.is_in_burst(at, pictures)
-  }
-
-  bursts = occasion.bursts()
-
-  // A burst has several shots just when each of its files has another shot's beside it.
-  prove every burst in bursts {
-    every at in burst {
-      shots.are_several(burst, pictures) == occasion.is_in_burst(at, pictures)
-    }
-  }
-
-  listed = bursts.filter(burst => shots.are_several(burst, pictures))
-  prove every burst in listed { bursts.has(burst) and shots.are_several(burst, pictures) }
-  prove every burst in listed {
-    every at in burst { occasion.is_in_burst(at, pictures) }
-  }
-
-  prove every burst in bursts {
-    if shots.are_several(burst, pictures) { listed.has(burst) }
-  }
-
-  prove every burst in bursts {
-    every at in burst {
-      if occasion.is_in_burst(at, pictures) { listed.has(burst) }
-    }
-  }
-
-  listed
-}
-
-// For each picture, the number of its burst among those that its occasion lists.
+// For each picture, the number of its burst in its occasion, from 1.
 fn burst_numbers(album: Album, pictures: [Picture]) -> List<Size?> {
   require album.size() == pictures.size
   claim result.size == album.size()
@@ -125,7 +85,7 @@ fn burst_numbers(album: Album, pictures: [Picture]) -> List<Size?> {
   var numbers: List<Size?> = List.filled(album.size(), none)
   for occasion in album.occasions {
     spec before = numbers
-    bursts = listed_bursts(occasion, pictures)
+    bursts = occasion.bursts(pictures)
     for index, burst in bursts {
       invariant numbers.size == pictures.size and every at, number in numbers {
         (number is not none) == (before[at] is not none or any i in 0..index { bursts[i].has(at) })
@@ -155,7 +115,7 @@ fn cover_levels(album: Album, pictures: [Picture], chosen: Choices) -> List<List
 
     for occasion in run {
       levels[covers.of_occasion(occasion, pictures, chosen)].push(:occasion)
-      for burst in listed_bursts(occasion, pictures) {
+      for burst in occasion.bursts(pictures) {
         levels[covers.of_burst(burst, pictures, chosen)].push(:burst)
       }
     }

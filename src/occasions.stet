@@ -8,38 +8,93 @@ import ./spans { Span }
 
 pub data Occasion {
   span: Span,
-  // For each of its pictures, the first picture of that one's burst.
+  // For each of its pictures, the first picture of that one's burst or lone shot.
   leaders: List<Size>,
   place: Place?,
 } where leaders.size == span.size()
 
-// Each burst's pictures. A shot that stands alone is among them, though it isn't listed as a burst.
-pub fn Occasion.bursts(self) -> List<List<Size>> {
-  claim every burst in result {
-    every at in burst { @span.has(at) }
+// The files that have one leader. They're a burst if they're of two shots or more, and otherwise a
+// lone shot.
+pub data Subject { files: List<Size>, is_burst: Bool }
+
+fn Subject.new(take files: List<Size>, pictures: [Picture]) -> Subject {
+  proved require every at in files { at < pictures.size }
+
+  Subject { is_burst: shots.are_several(files, pictures), files }
+}
+
+pub fn Subject.shot_count(self, pictures: [Picture]) -> Size {
+  proved require every at in @files { at < pictures.size }
+
+  if @is_burst { shots.group(@files, pictures).size } else { 1 }
+}
+
+// Its bursts and lone shots, in the order in which they began.
+pub fn Occasion.subjects(self, pictures: [Picture]) -> List<Subject> {
+  require @span.end <= pictures.size
+  claim every subject in result {
+    every at in subject.files { @span.has(at) }
   }
 
   claim every at in @span.start..@span.end {
-    any burst in result { burst.has(at) }
+    any subject in result { subject.files.has(at) }
   }
 
-  // No burst is empty or lists a picture twice.
-  claim every burst in result { burst.size > 0 and is_rising(burst) }
+  // No subject is empty or lists a picture twice.
+  claim every subject in result { subject.files.size > 0 and is_rising(subject.files) }
 
-  // Two pictures share a burst just when they have the same leader.
-  claim every i, burst in result {
+  // Two pictures share a subject just when they have the same leader.
+  claim every i, subject in result {
     every j, other in result {
-      every a in burst {
-        every b in other { (i == j) == (@leader(a) == @leader(b)) }
+      every a in subject.files {
+        every b in other.files { (i == j) == (@leader(a) == @leader(b)) }
       }
     }
+  }
+
+  // A subject is a burst just when each of its files has another shot's beside it.
+  claim every subject in result {
+    every at in subject.files { subject.is_burst == @is_in_burst(at, pictures) }
   }
 
   members = List.filled_by(@span.size(), i => Size(@span.start + i))
   prove every at in @span.start..@span.end { members[at - @span.start] == at and members.has(at) }
   groups = members.group_by(at => @leader(at))
-  prove every _, burst in groups { is_rising(burst) }
-  groups.values()
+  prove every _, files in groups { is_rising(files) }
+  groups.values().map(files => Subject(files, pictures))
+}
+
+// Each burst's pictures, without the lone shots.
+pub fn Occasion.bursts(self, pictures: [Picture]) -> List<List<Size>> {
+  require @span.end <= pictures.size
+  claim every burst in result {
+    burst.size > 0 and every at in burst { @span.has(at) }
+  }
+
+  claim every at in @span.start..@span.end {
+    (any burst in result { burst.has(at) }) == @is_in_burst(at, pictures)
+  }
+
+  @subjects(pictures).filter(subject => subject.is_burst).map(subject => subject.files)
+}
+
+// This is quicker than looking for the picture among all the subjects.
+pub fn Occasion.subject_of(self, at: Size, pictures: [Picture]) -> Subject {
+  require @span.has(at) and @span.end <= pictures.size
+  claim result.is_burst == @is_in_burst(at, pictures)
+
+  own_leader = @leader(at)
+  var files = List<Size>()
+  for i, leader in @leaders {
+    invariant every other in files { @span.has(other) and @leader(other) == own_leader }
+    invariant every other in @span.start..@span.start + i {
+      if @leader(other) == own_leader { files.has(other) }
+    }
+
+    if leader == own_leader { files.push(@span.start + i) }
+  }
+
+  Subject(files, pictures)
 }
 
 spec fn is_rising(positions: [Size]) -> Bool {
@@ -50,7 +105,7 @@ spec fn is_rising(positions: [Size]) -> Bool {
 
 pub fn Occasion.leader(self, at: Size) -> Size { @leaders[at - @span.start] }
 
-// A file of another shot is in this picture's burst, so that's one to list.
+// A file of another shot has this picture's leader.
 pub spec fn Occasion.is_in_burst(self, at: Size, pictures: [Picture]) -> Bool {
   @span.has(at) and at < pictures.size and any other in @span.start..min(@span.end, pictures.size) {
     @leader(other) == @leader(at) and not shots.are_one(pictures[other], pictures[at])

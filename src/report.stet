@@ -10,7 +10,6 @@ import ./labels { Labels }
 import ./occasions { Occasion }
 import ./places
 import ./rolls { Picture, Roll }
-import ./shots
 import ./spans { Span }
 
 // The smallest thing that's listed.
@@ -89,11 +88,11 @@ fn Report.add_occasion(edit self, depth: Size, occasion: Occasion) {
   near = occasion.place.map(place => " near {place.text()}") else ""
   contents = @contents_text(span.size(), covers.of_occasion(occasion, @pictures, @chosen))
   @add_line(depth, "Occasion{@title_text(:occasion, span)} {times}{near}, {contents}")
-  for burst in occasion.bursts() {
-    if shots.are_several(burst, @pictures) {
-      @add_burst(depth + 1, burst)
+  for subject in occasion.subjects(@pictures) {
+    if subject.is_burst {
+      @add_burst(depth + 1, subject.files)
     } else {
-      for at in burst { @add_picture(depth + 1, at) }
+      for at in subject.files { @add_picture(depth + 1, at) }
     }
   }
 }

@@ -2,6 +2,7 @@
 import ./albums { Album }
 import ./clocks { Reading }
 import ./edits { Edits }
+import ./occasions { Occasion }
 import ./places { Place }
 import ./rolls { Entry, Record, Roll }
 import ./spans { Span }
@@ -45,5 +46,10 @@ pub fn dated_roll(records: [Record]) -> Roll {
 }
 
 pub fn album_of(photos: [Photo]) -> Album { albums.arrange(roll_of(photos), Edits.empty()) }
+
+// The pictures of each burst or lone shot, in an occasion of the roll of these photos.
+pub fn subjects_of(occasion: Occasion, photos: [Photo]) -> List<List<Size>> {
+  occasion.subjects(roll_of(photos).pictures).map(subject => subject.files)
+}
 
 pub fn bounds(groups: [Span]) -> List<(Int, Int)> { groups.map(span => (span.start, span.end)) }
