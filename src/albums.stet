@@ -302,6 +302,15 @@ pub fn Album.trip_of(self, occasion: Occasion) -> Span? {
   if next.contains(occasion.span) { next } else { none }
 }
 
+// A trip and its occasions, or a run of occasions that are on no trip.
+pub data Section { trip: Span?, occasions: [Occasion] }
+
+// All the occasions, in order.
+pub fn Album.sections(self) -> List<Section> {
+  runs = @occasions.chunks_by(occasion => @trip_of(occasion))
+  runs.map(run => Section { trip: @trip_of(run[0]), occasions: run })
+}
+
 pub spec fn Album.is_in_burst(self, at: Size, pictures: [Picture]) -> Bool {
   any occasion in @occasions { occasion.is_in_burst(at, pictures) }
 }

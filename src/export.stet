@@ -108,12 +108,12 @@ fn burst_numbers(album: Album, pictures: [Picture]) -> List<Size?> {
 // For each picture, the groups that it's the cover of, from the largest.
 fn cover_levels(album: Album, pictures: [Picture], chosen: Choices) -> List<List<Level>> {
   var levels = List.filled(album.size(), List<Level>())
-  for run in album.occasions.chunks_by(occasion => album.trip_of(occasion)) {
-    if album.trip_of(run[0]) is not none {
-      levels[covers.of_trip(run, pictures, chosen)].push(:trip)
+  for section in album.sections() {
+    if section.trip is not none {
+      levels[covers.of_trip(section.occasions, pictures, chosen)].push(:trip)
     }
 
-    for occasion in run {
+    for occasion in section.occasions {
       levels[covers.of_occasion(occasion, pictures, chosen)].push(:occasion)
       for burst in occasion.bursts(pictures) {
         levels[covers.of_burst(burst, pictures, chosen)].push(:burst)

@@ -56,12 +56,11 @@ fn Report.add_homes(edit self) {
 }
 
 fn Report.add_groups(edit self) {
-  album = @album
-  for run in album.occasions.chunks_by(occasion => album.trip_of(occasion)) {
-    if album.trip_of(run[0]) is some(trip) {
-      @add_trip(trip, run)
+  for section in @album.sections() {
+    if section.trip is some(trip) {
+      @add_trip(trip, section.occasions)
     } else {
-      for occasion in run { @add_occasion(0, occasion) }
+      for occasion in section.occasions { @add_occasion(0, occasion) }
     }
   }
 }
