@@ -52,10 +52,9 @@ fn parse_rows(text: Str) -> Roll {
 
     if layout.was_blank_line(reader.row) { continue }
     place = layout.place(reader.row, reader.line)
-    name = layout.first_filled(reader.row, :file)
+    name = layout.value(reader.row, :file)
       else fail BadLine { line: reader.line, message: "the file has no name" }
-    times = layout.cells(reader.row, :time)
-    time = times.first_where(cell => not clocks.is_undated(cell)) else {
+    time = layout.value(reader.row, :time) else {
       entries.push(:undated(name))
       continue
     }
@@ -65,7 +64,7 @@ fn parse_rows(text: Str) -> Roll {
       message: "\"{time}\" isn't a date and time such as 2024-05-04 10:30:00",
     }
 
-    device = layout.first_filled(reader.row, :device) else ""
+    device = layout.value(reader.row, :device) else ""
     entries.push(:dated(records.size))
     records.push(Record(name, device, reading, place))
   }
@@ -114,12 +113,15 @@ fn Layout.was_blank_line(self, row: [Text]) -> Bool {
   has_pasted_cells and @own.all(at => row[at].is_empty())
 }
 
-fn Layout.cells(self, row: [Text], field: Field) -> List<Str> {
-  @columns[field].map(column => cell_at(row, column.at, field))
-}
+// The first of the field's cells that has a value. A time from a clock that was never set has none.
+fn Layout.value(self, row: [Text], field: Field) -> Str? {
+  for column in @columns[field] {
+    cell = cell_at(row, column.at, field)
+    is_blank = if field is :time { clocks.is_undated(cell) } else { cell.is_empty() }
+    if not is_blank { return cell }
+  }
 
-fn Layout.first_filled(self, row: [Text], field: Field) -> Text? {
-  @cells(row, field).first_where(cell => not cell.is_empty())
+  none
 }
 
 // The columns go in pairs, so that half of one location can't complete another.
