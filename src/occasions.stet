@@ -61,7 +61,7 @@ pub fn Occasion.subjects(self, pictures: [Picture]) -> List<Subject> {
   prove every at in @span.start..@span.end { members[at - @span.start] == at and members.has(at) }
   groups = members.group_by(at => @leader(at))
   prove every _, files in groups { is_rising(files) }
-  groups.values().map(files => Subject(files, pictures))
+  groups.map((_, files) => Subject(files, pictures))
 }
 
 // Each burst's pictures, without the lone shots.
@@ -75,7 +75,8 @@ pub fn Occasion.bursts(self, pictures: [Picture]) -> List<List<Size>> {
     (any burst in result { burst.has(at) }) == @is_in_burst(at, pictures)
   }
 
-  @subjects(pictures).filter(subject => subject.is_burst).map(subject => subject.files)
+  @subjects(pictures)
+    .filter_map(subject => if subject.is_burst { copy subject.files } else { none })
 }
 
 // This is quicker than looking for the picture among all the subjects.
