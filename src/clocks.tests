@@ -1,16 +1,7 @@
-table Pause | length: Duration {
-  instant   | 0s
-  stroll    | 20m
-  afternoon | 5h
-  night     | 9h
-  days      | 50h
-}
+import ./generated { Pause, Zone }
 
-table Zone | offset: Duration {
-  summer   | 1h
-  nepal    | 345m
-  pacific  | -8h
-}
+// These are few, so that the longest pauses often tie.
+type CommonPause = Pause where it is :nothing | :walk | :afternoon | :night | :weekend
 
 // The rule in NOTES.md, for one reading at a time.
 fn plain_offset(readings: [Reading], at: Size) -> Duration {
@@ -32,7 +23,10 @@ fn plain_offset(readings: [Reading], at: Size) -> Duration {
   readings[source].offset else panic("it's known")
 }
 
-test "offsets are lent by the plain rule, at any hour" (minutes: u16, steps: List<(Pause, Zone?)>) {
+test "offsets are lent by the plain rule, at any hour" (
+  minutes: u16,
+  steps: List<(CommonPause, Zone?)>,
+) {
   var readings = List<Reading>(), local = Moment.epoch() + Int(minutes) * 1m
   for (pause, zone) in steps {
     local += pause.length

@@ -1,5 +1,6 @@
 import ./arrangements { Arrangement, arranged, printed }
 import ./edits { Contradiction, Edits }
+import ./generated { CommonSpot, Zone }
 import ./rolls
 import ./samples
 
@@ -179,27 +180,15 @@ table Device | cell: Str {
   unknown    | ""
 }
 
-table Zone  | suffix: Str {
-  unwritten | ""
-  utc       | "Z"
-  tokyo     | "+09:00"
-}
-
-table Spot | cells: Str {
-  nowhere  | ","
-  london   | "51.5,-0.12"
-  paris    | "48.86,2.35"
-}
-
 // The times are coarse, so that many tie. Each may also begin a clock line, to another row.
-data Row { tick: u8, device: Device, zone: Zone, spot: Spot, clock: (Shift, u8)? }
+data Row { tick: u8, device: Device, zone: Zone?, spot: CommonSpot, clock: (Shift, u8)? }
 
 fn Row.local(self) -> Moment { Moment.epoch() + Int(@tick) % 48 * 40m }
 
 fn Row.text(self, name: Str, shift: Duration?) -> Text {
   local = @local() + (shift else 0s)
-  suffix = if shift is none { @zone.suffix } else { "" }
-  "{name},{clocks.date_text(local)} {clocks.second_text(local)}{suffix},{@device.cell},{@spot.cells}"
+  suffix = if shift is none { @zone?.suffix else "" } else { "" }
+  "{name},{clocks.date_text(local)} {clocks.second_text(local)}{suffix},{@device.cell},{@spot.cells()}"
 }
 
 // The list, or none if the edits are refused.
@@ -261,7 +250,7 @@ test "a label means the same picture after a clock line, even among twins" (
     row = rest.get(at) else first
     reading = clocks.Reading {
       local: Moment.epoch() + Int(row.tick) % 3 * 40m,
-      offset: if row.zone is :tokyo { 9h } else { none },
+      offset: row.zone?.offset,
     }
 
     rolls.Record("a", row.device.cell, reading, samples.place(1.0, F64(at) / 100.0))

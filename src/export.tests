@@ -3,6 +3,7 @@
 // covers.
 import csv
 import ./arrangements { printed }
+import ./generated { CommonSpot }
 import ./mistakes { BadLine }
 
 table Time | cell: Str {
@@ -15,14 +16,8 @@ table Time | cell: Str {
   later    | "2024-05-20 10:00:00"
 }
 
-table Spot | cells: Str {
-  nowhere  | ","
-  home     | "51.5,-0.12"
-  abroad   | "48.86,2.35"
-}
-
 type Device = phone | camera
-data Shot { time: Time, device: Device, spot: Spot }
+data Shot { time: Time, device: Device, spot: CommonSpot }
 
 table Gift | title: Str? {
   cover    | none
@@ -134,7 +129,7 @@ test "the list and the export agree with a plain model, in any order of lines" (
   wishes: List<(Gift, Level, u8)>,
 ) {
   rows = List.filled_by(shots.size, row => {
-    "p{row},{shots[row].time.cell},{shots[row].device.name},{shots[row].spot.cells}"
+    "p{row},{shots[row].time.cell},{shots[row].device.name},{shots[row].spot.cells()}"
   })
 
   table_text = "file,time,device,lat,lon\n" + rows.join("\n")
@@ -183,7 +178,7 @@ fn File.name(self, mark: Str = "+") -> Text { "{@stem}{mark}{@format.ending}" }
 
 fn table_of(files: [File], mark: Str) -> Text {
   rows = files.map(file => {
-    "{file.name(mark)},{file.taken.time.cell},{file.taken.device.name},{file.taken.spot.cells}"
+    "{file.name(mark)},{file.taken.time.cell},{file.taken.device.name},{file.taken.spot.cells()}"
   })
 
   "file,time,device,lat,lon\n" + rows.join("\n")
@@ -315,7 +310,7 @@ test "pasting the export beside the table changes neither the list nor the next 
   var lines: List<Text> = [headings, "first,2024-05-04 10:00,phone,51.5,-0.12"]
   for number, row in rows {
     lines.push(
-      row.map(shot => "p{number},{shot.time.cell},{shot.device.name},{shot.spot.cells}") else ""
+      row.map(shot => "p{number},{shot.time.cell},{shot.device.name},{shot.spot.cells()}") else ""
     )
   }
 

@@ -1,3 +1,4 @@
+import ./generated { Spot }
 import ./samples { Photo, day, london, paris, roll_of, photo, soho, sydney, windsor }
 
 fn lenders_of(photos: [Photo]) -> List<Size?> {
@@ -49,19 +50,15 @@ test "a morning that comes twice, on a flight over the date line, lends nothing 
   expect lenders_of([photos[0], Photo { ..photos[1], offset: 10h }, photos[2]]) == [none, 0, none]
 }
 
-type Spot = london | soho | windsor
+type NearSpot = Spot where it is :home | :town | :next_town
 
 test "a picture taken on the way between two towns borrows from neither" (
-  steps: List<(u8, Spot?)>,
+  steps: List<(u8, NearSpot?)>,
 ) {
   var photos = List<Photo>(), now = 0s
   for (minutes, spot) in steps {
     now += Int(minutes) * 1m
-    photos.push(photo(now, spot.map(name => match name {
-      :london => london
-      :soho => soho
-      :windsor => windsor
-    })))
+    photos.push(photo(now, spot?.place))
   }
 
   roll = roll_of(photos)

@@ -1,33 +1,16 @@
 // Checks the rules on the printed list, for generated rolls and edits.
 import ./albums
 import ./edits { Edits, Join, Level, Split }
-import ./places { Place }
+import ./generated { Pause, Spot, Zone }
 import ./rolls
-import ./samples { Photo, dated_roll, day, london, paris, roll_of, photo, soho, sydney }
-
-table Pause | length: Duration {
-  instant   | 1ms
-  frame     | 1s
-  retake    | 8s
-  stroll    | 5m
-  drive     | 40m
-  meal      | 90m
-  afternoon | 5h
-  night     | 9h
-  days      | day * 4
-  months    | day * 70
-}
-
-table Spot | place: Place? {
-  unknown  | none
-  home     | london
-  town     | soho
-  abroad   | paris
-  far      | sydney
-}
+import ./samples { Photo, dated_roll, day, london, paris, roll_of, photo }
 
 type Device = phone | camera
-data Step { pause: Pause, spot: Spot, device: Device }
+
+// Time passes at each step, so the pictures stay in the order of their steps.
+type SomePause = Pause where it is not :nothing
+
+data Step { pause: SomePause, spot: Spot, device: Device }
 
 fn photos_of(steps: [Step], start: Duration = 0s) -> List<Photo> {
   var photos = List<Photo>(), now = start
@@ -207,13 +190,6 @@ test "a trip's distance is from the home of its time" {
     :trips,
   )
   expect list.contains("near 51.5074,-0.1278, 344 km from home")
-}
-
-table Zone | offset: Duration {
-  utc      | 0h
-  summer   | 1h
-  nepal    | 345m
-  pacific  | -8h
 }
 
 // The same moment, on a clock that's set to the zone.
