@@ -1,140 +1,20 @@
-// Checks titles, covers and the export against a plain model, from the text of a table and its
-// edits to the text that's printed. The model begins with the list as it is without names or
-// covers.
+// Checks titles, covers and the export, from the text of a table and its edits to the text that's
+// printed.
 import csv
 import ./arrangements { printed }
-import ./generated { CommonSpot }
+import ./generated { Cells, Time }
+import ./list_model { Gift, Group, Line, Model, groups_in }
 import ./mistakes { BadLine }
 
-table Time | cell: Str {
-  undated  | ""
-  frame    | "2024-05-04 10:00:00"
-  next     | "2024-05-04 10:00:01"
-  retake   | "2024-05-04 10:00:40"
-  evening  | "2024-05-04 23:50:00"
-  night    | "2024-05-05 00:10:00"
-  later    | "2024-05-20 10:00:00"
-}
-
-type Device = phone | camera
-data Shot { time: Time, device: Device, spot: CommonSpot }
-
-table Gift | title: Str? {
-  cover    | none
-  zoo      | "Zoo"
-  shouted  | "ZOO"
-  numbered | "Zoo (2)"
-  trip     | "trip"
-  time     | "1000"
-}
-
-// Each picture is named after its row.
-data Line { gift: Gift, level: Level, name: Text }
-
-fn Line.text(self) -> Text {
-  title = @gift.title else return "cover {@level.name} {@name}"
-  "name {@level.name} {@name} '{title}'"
-}
-
-// A heading of the list, which is on the line `number`, and the pictures under it.
-data Group { level: Level, number: Size, words: List<Text>, names: List<Text> }
-
-fn indent(line: Str) -> Int { line.size - line.trim_start().size }
-
-fn groups_in(list: [Str]) -> List<Group> {
-  var groups = List<Group>()
-  for number, line in list {
-    words = line.replace(",", "").words().map(word => "{word}")
-    level = Level.from_name(words[0].lower_ascii()) else continue
-    rest = list[number + 1..]
-    under = rest[..rest.find_where(other => indent(other) <= indent(line)) else rest.size]
-    names = under.filter(other => other.contains("(")).map(other => "{other.words().list()[1]}")
-    groups.push(Group { level, number, words, names })
-  }
-
-  groups
-}
-
-data Model { groups: List<Group>, lines: List<Line> }
-
-fn Model.holder(self, level: Level, name: Str) -> Group? {
-  @groups.first_where(group => group.level == level and group.names.any(other => other == name))
-}
-
-fn Model.line_for(self, group: Group, is_cover: Bool) -> Line? {
-  @lines.first_where(line => {
-    (line.gift is :cover) == is_cover and line.level == group.level and group.names.has(line.name)
-  })
-}
-
-fn Model.title(self, group: Group) -> Str? { (try @line_for(group, false)).gift.title }
-
-// Without a line, it's the cover of the smaller group that gave it before.
-fn Model.cover(self, group: Group) -> Text {
-  if @line_for(group, true) is some(line) { return line.name }
-  before = group.words[group.words.size - 1]
-  if group.level is :burst { return before }
-  @holder(Level.all[Int(group.level) - 1], before).map(smaller => @cover(smaller)) else before
-}
-
-// Each trip's and occasion's path, by its line of the list.
-fn Model.paths(self) -> Map<Size, Text> {
-  var paths = Map<Size, Text>()
-  for group in @groups.filter(group => group.level is not :burst) {
-    trip = if group.level is :occasion { @holder(:trip, group.names[0]) } else { none }
-    parent = trip.map(outer => "{paths[outer.number]}/") else ""
-    untitled = if group.level is :trip { "Trip" } else { group.words[2].replace(":", "") }
-    wanted = "{parent}{group.words[1]} {@title(group) else untitled}"
-    var path = copy wanted, number = 1
-    while paths.values().any(other => other.equals_no_case_ascii(path)) {
-      number += 1
-      path = "{wanted} ({number})"
-    }
-
-    paths[group.number] = path
-  }
-
-  paths
-}
-
-fn Model.row(self, name: Text, list: [Str]) -> List<Text> {
-  occasion = @holder(:occasion, name) else return [name, "Undated", "", "", "", ""]
-  bursts = @groups.filter(group => group.level is :burst and occasion.names.has(group.names[0]))
-  burst = bursts.find_where(group => group.names.has(name)).map(index => "{index + 1}") else ""
-  cover_of = [Level.trip, :occasion, :burst].filter(
-    level => @holder(level, name).map(group => @cover(group)) == name
-  )
-  line = list.first_where(text => text.contains(" {name} (")) else panic("it's listed")
-  place = (line.cut_text(" near ").1 else ",").split(',').list()
-  album = @paths()[occasion.number]
-  [name, album, burst, cover_of.map(level => level.name).join(" "), place[0], place[1]]
-}
-
-fn Model.list(self, plain: [Str]) -> Text {
-  var list = plain.map(line => "{line}\n")
-  for group in @groups {
-    (heading, _) = plain[group.number].cut_text(", cover ")
-    word = group.words[0]
-    titled = @title(group).map(title => heading.replace(word, "{word} \"{title}\"")) else heading
-    list[group.number] = "{titled}, cover {@cover(group)}\n"
-  }
-
-  list.join("")
-}
-
 test "the list and the export agree with a plain model, in any order of lines" (
-  shots: List<Shot>,
+  rows: List<Cells>,
   splits: List<(Level, u8)>,
   shifted: u8?,
   wishes: List<(Gift, Level, u8)>,
 ) {
-  rows = List.filled_by(shots.size, row => {
-    "p{row},{shots[row].time.cell},{shots[row].device.name},{shots[row].spot.cells()}"
-  })
-
-  table_text = "file,time,device,lat,lon\n" + rows.join("\n")
-  names = List.filled_by(shots.size, row => "p{row}")
-  dated = List.filled_by(shots.size, row => row).filter(row => shots[row].time is not :undated)
+  names = List.filled_by(rows.size, row => "p{row}")
+  table_text = generated.table_of(List.filled_by(rows.size, row => rows[row].row(names[row])))
+  dated = List.filled_by(rows.size, row => row).filter(row => rows[row].time is not :undated)
   if dated.is_empty() { return }
   picks = List.filled_by(256, n => names[dated[n % dated.size]])
   var lines = splits.map(((level, pick)) => "split {level.name} {picks[pick]}")
@@ -171,17 +51,13 @@ table Format | ending: Str | is_sendable: Bool {
 }
 
 // One row of the table. Files with one stem and time are a shot, since a stem has one device.
-data File { stem: Text, format: Format, taken: Shot }
+data File { stem: Text, format: Format, taken: Cells }
 
 // With another mark than a dot, it has no extension, and so it's a shot of its own.
 fn File.name(self, mark: Str = "+") -> Text { "{@stem}{mark}{@format.ending}" }
 
 fn table_of(files: [File], mark: Str) -> Text {
-  rows = files.map(file => {
-    "{file.name(mark)},{file.taken.time.cell},{file.taken.device.name},{file.taken.spot.cells()}"
-  })
-
-  "file,time,device,lat,lon\n" + rows.join("\n")
+  generated.table_of(files.map(file => file.taken.row(file.name(mark))))
 }
 
 // It begins with the groups of the list in which each file is a shot of its own.
@@ -238,7 +114,7 @@ fn ShotModel.list(self, plain: [Str]) -> Text {
 // A file may have a time of its own, and a join may end between a shot's files. A split at any file
 // is one at its shot's first.
 test "shots change just the bursts and the covers, as a plain model does" (
-  presses: List<(Shot, List<(Format, Time?)>)>,
+  presses: List<(Cells, List<(Format, Time?)>)>,
   splits: List<(Level, u8)>,
   joined: (Level, u8, u8)?,
   shifted: u8?,
@@ -249,7 +125,7 @@ test "shots change just the bursts and the covers, as a plain model does" (
       file = File {
         stem: "p{number}",
         format,
-        taken: Shot { ..taken, time: own_time else taken.time },
+        taken: Cells { ..taken, time: own_time else taken.time },
       }
 
       by_name[file.name()] = file
@@ -302,17 +178,13 @@ fn saved_as(separator: csv.Separator, sheet: [List<Text>]) -> Text {
 // A row that's none is a blank line, which a spreadsheet keeps and the export doesn't. Each paste
 // goes before one of the table's columns or after the last, and may have its headings in capitals.
 test "pasting the export beside the table changes neither the list nor the next export" (
-  rows: List<Shot?>,
+  rows: List<Cells?>,
   pastes: List<(u8, Bool)>,
 ) {
   if pastes.is_empty() { return }
   headings = each("file,time,device,lat,lon", "SourceFile,time,Model,GPSLatitude,GPSLongitude")
   var lines: List<Text> = [headings, "first,2024-05-04 10:00,phone,51.5,-0.12"]
-  for number, row in rows {
-    lines.push(
-      row.map(shot => "p{number},{shot.time.cell},{shot.device.name},{shot.spot.cells()}") else ""
-    )
-  }
+  for number, row in rows { lines.push(row.map(cells => cells.row("p{number}")) else "") }
 
   title: List<Text> = ["name occasion first 'Ann, Bo; Cy|Di'"]
   before = printed(lines.join("\n"), title)

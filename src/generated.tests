@@ -40,3 +40,22 @@ pub fn Spot.cells(self) -> Text { @place?.text() else "," }
 
 // With just two places, pictures agree often enough to lend their locations.
 pub type CommonSpot = Spot where it is :nowhere | :home | :abroad
+
+pub type Device = phone | camera
+
+pub table Time | cell: Str {
+  undated      | ""
+  frame        | "2024-05-04 10:00:00"
+  next         | "2024-05-04 10:00:01"
+  retake       | "2024-05-04 10:00:40"
+  evening      | "2024-05-04 23:50:00"
+  night        | "2024-05-05 00:10:00"
+  later        | "2024-05-20 10:00:00"
+}
+
+// A row of the table, apart from its name.
+pub data Cells { time: Time, device: Device, spot: CommonSpot }
+
+pub fn Cells.row(self, name: Str) -> Text { "{name},{@time.cell},{@device.name},{@spot.cells()}" }
+
+pub fn table_of(rows: [Text]) -> Text { "file,time,device,lat,lon\n" + rows.join("\n") }

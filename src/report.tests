@@ -1,11 +1,9 @@
 // Checks the rules on the printed list, for generated rolls and edits.
 import ./albums
 import ./edits { Edits, Join, Level, Split }
-import ./generated { Pause, Spot, Zone }
+import ./generated { Device, Pause, Spot, Zone }
 import ./rolls
 import ./samples { Photo, dated_roll, day, london, paris, roll_of, photo }
-
-type Device = phone | camera
 
 // Time passes at each step, so the pictures stay in the order of their steps.
 type SomePause = Pause where it is not :nothing
