@@ -1,7 +1,7 @@
 import ./samples { Photo, roll_of, photo }
 
 fn leaders_of(photos: [Photo]) -> List<Size> {
-  find_leaders(roll_of(photos).pictures, Span { start: 0, end: photos.size }, Edits.empty())
+  find_leaders(roll_of(photos).pictures, Span { start: 0, end: photos.size }, Edits([], []))
 }
 
 test "retakes are a burst at a slow pace, and separate pictures at a fast one" {

@@ -17,7 +17,7 @@ fn sample_roll() -> Roll {
   ])
 }
 
-fn sample_album() -> Album { albums.arrange(sample_roll(), Edits.empty()) }
+fn sample_album() -> Album { albums.arrange(sample_roll(), Edits([], [])) }
 
 fn choices_of(lines: [Choice]) -> Choices { Choices(lines, sample_album(), sample_roll().pictures) }
 

@@ -33,7 +33,7 @@ test "a trip's cover is from its occasion with the most subjects, and not the mo
 fn covers_with(lines: [(Level, Size)]) -> (Size, List<Size>, List<Size>) {
   away = [0s, 1s, 2s, 5m, 5m + 1s, day, day + 1s].map(after => photo(day * 50 + after, paris))
   roll = roll_of([photo(0s, london), photo(day * 40, london)] + away)
-  album = albums.arrange(roll, Edits.empty())
+  album = albums.arrange(roll, Edits([], []))
   wishes = lines.map(((level, at)) => Choice { wish: :cover, level, at, line: 1 })
   chosen = Choices(wishes, album, roll.pictures)
   trip = album.occasions[2..]

@@ -28,8 +28,6 @@ spec fn are_consistent(splits: [Split], joins: [Join]) -> Bool {
   }
 }
 
-pub fn Edits.empty() -> Edits { Edits { splits: [], joins: [], homes: NamedHomes.empty() } }
-
 pub fn Edits.new(splits: [Split], joins: [Join], homes: NamedHomes = NamedHomes.empty()) -> Edits {
   claim succeeds == are_consistent(splits, joins)
   claim if succeeds {

@@ -72,7 +72,7 @@ test "a split may be at either edge of a join" {
 test "edits don't change the homes or what's lent" {
   roll = roll_of([photo(0s, london), photo(1m), photo(2m), photo(day, paris), photo(day + 1m)])
   level = each(Level.all)
-  plain = albums.arrange(roll, Edits.empty())
+  plain = albums.arrange(roll, Edits([], []))
   album = albums.arrange(roll, Edits([split_at(level, 1)], [join_of(level, 2, 3)]))
   expect album.homes == plain.homes and album.lenders == plain.lenders
 }

@@ -148,8 +148,8 @@ test "the list has just the album's groups and locations" (
 }
 
 test "the groups are the same wherever midnight falls" (steps: List<Step>, minutes: u16) {
-  expect print_and_read(photos_of(steps, Int(minutes) * 1m), Edits.empty())
-    == print_and_read(photos_of(steps), Edits.empty())
+  expect print_and_read(photos_of(steps, Int(minutes) * 1m), Edits([], []))
+    == print_and_read(photos_of(steps), Edits([], []))
 }
 
 table Letter    | text: Str {
@@ -169,7 +169,7 @@ test "each picture's label, as it's printed, means that picture alone" (names: L
 
   roll = dated_roll(records)
   labels = Labels(roll.pictures)
-  list = render(roll, labels, albums.arrange(roll, Edits.empty()), Choices.empty(), :pictures)
+  list = render(roll, labels, albums.arrange(roll, Edits([], [])), Choices.empty(), :pictures)
   printed = list.lines().filter(line => line.ends_with(")")).map(line => line.words().list()[1])
   expect printed.size == names.size
   for at, label in printed { expect labels.find(label) == [at] }
@@ -183,7 +183,7 @@ test "a trip's distance is from the home of its time" {
   list = render(
     roll,
     Labels(roll.pictures),
-    albums.arrange(roll, Edits.empty()),
+    albums.arrange(roll, Edits([], [])),
     Choices.empty(),
     :trips,
   )
@@ -207,7 +207,7 @@ test "the groups are the same whatever zones the times are written in" (steps: L
     zoned.push(in_zone(taken, zone))
   }
 
-  expect print_and_read(zoned, Edits.empty()) == print_and_read(plain, Edits.empty())
+  expect print_and_read(zoned, Edits([], [])) == print_and_read(plain, Edits([], []))
 }
 
 // A step without a zone has no offset, and takes one from the pictures around it.
@@ -218,5 +218,5 @@ test "the groups are the same wherever midnight falls, when offsets are lent" (
   var photos = photos_of(steps.map(((step, _)) => step))
   for at, (_, zone) in steps { photos[at].offset = zone?.offset }
   later = photos.map(taken => Photo { ..taken, after: taken.after + Int(minutes) * 1m })
-  expect print_and_read(later, Edits.empty()) == print_and_read(photos, Edits.empty())
+  expect print_and_read(later, Edits([], [])) == print_and_read(photos, Edits([], []))
 }

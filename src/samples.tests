@@ -45,7 +45,7 @@ pub fn dated_roll(records: [Record]) -> Roll {
   Roll(records, List.filled_by(records.size, row => Entry.dated(row)))
 }
 
-pub fn album_of(photos: [Photo]) -> Album { albums.arrange(roll_of(photos), Edits.empty()) }
+pub fn album_of(photos: [Photo]) -> Album { albums.arrange(roll_of(photos), Edits([], [])) }
 
 // The pictures of each burst or lone shot, in an occasion of the roll of these photos.
 pub fn subjects_of(occasion: Occasion, photos: [Photo]) -> List<List<Size>> {
