@@ -1,11 +1,21 @@
 # Outings
 
-Suggests albums for a camera roll. It reads a table of capture times, devices and occasional
-locations, and prints trips, occasions and bursts, each with a cover picture. You can name them, and
-export them for a script. It never opens the pictures, and writes no files. Fifty thousand pictures
-take about a tenth of a second.
+Outings suggests albums for years of pictures from a phone and cameras. You give it a table of when
+each picture was taken, on which device, and sometimes where. It works out where you lived, and lists
+your trips, your occasions, such as a party or a walk, and your bursts of quick shots, each with a
+cover picture. You can correct and name the groups, and export them for a script that makes folders.
 
-Build it with `stet build`, which writes tmp/main.
+It never opens the pictures, and it writes no files. An ordinary roll of fifty thousand pictures takes
+about a tenth of a second.
+
+## Running it
+Run `stet build` in this folder, which writes the program to tmp/main. Then give it a table. This one
+comes with the project:
+
+    $ head -3 examples/roll.csv
+    file,time,device,lat,lon
+    IMG_101.HEIC,2023-12-31 23:40:00,phone,51.5074,-0.1278
+    DSC_001.NEF,2024:01:01 00:00:05,reflex,,
 
     $ tmp/main examples/roll.csv
     Home 2023-12-31 to 2024-05-06 near 51.5074,-0.1278
@@ -29,13 +39,40 @@ Build it with `stet build`, which writes tmp/main.
     Undated, 1 picture
       scan.tif
 
-"At" is a picture's own location, and "near …, from …" is a borrowed one. `--show trips`,
-`--show occasions` and `--show bursts` give shorter lists. Without a file, it reads standard input.
-It exits with 1 for a mistake in the table or the edits, 2 for a wrong option or a file that can't be
-read, and 3 if the output was lost.
+A location after "at" is the picture's own, and one after "near" is borrowed from the picture that's
+named. For your own pictures, make a table like that one. It may have exiftool's headings instead.
+
+- `--show trips`, `--show occasions` and `--show bursts` give shorter lists.
+- `--edits FILE` applies your splits, joins, clock corrections, homes, titles and covers.
+- `--albums` prints a table of each picture's album in place of the list.
+
+Without a file, it reads standard input. It exits with 1 for a mistake in the table or the edits, 2 for
+a wrong option or a file that can't be read, and 3 if the output was lost.
+
+## What's proved and what's only tested
+These rules are proved for any table and edits that can be read, in a run that doesn't crash:
+- Every dated picture is in exactly one occasion. No burst crosses an occasion's edge, and no occasion
+  crosses a trip's.
+- Consecutive pictures under half an hour apart share an occasion, even across midnight, unless you
+  split them.
+- A picture only borrows a location if it has none, and if no other picture conflicts with it.
+- Your splits and joins stand, unless they contradict each other, and then they're refused.
+- A clock line moves just the pictures that it covers, and a home that you name is never overruled.
+- A group's cover is one of its own pictures.
+- The export has one row for each picture, and two dated pictures share an album just when they share
+  an occasion.
+
+Reading the table and the edits, printing the result and measuring distances are only tested. So are
+the program's judgments: which longer pauses end an occasion, where home was, which picture makes the
+best cover, and which zone a time without an offset is in. The proofs take that guess at the zone as
+right. The program has been tried on a made-up life of over 50,000 pictures, but not on a real camera
+roll.
+
+The rest of this page is the fine print. [Limits](#limits) says what can go wrong and what to do about
+it, and [the last two sections](#the-proofs-in-detail) say just what each proof and test covers.
 
 ## The table
-It's CSV in UTF-8, with a header and rows in any order. Other columns are ignored.
+The table is CSV in UTF-8, with a header and rows in any order. Other columns are ignored.
 
 | Column | Also called | Holds |
 |-|-|-|
@@ -69,7 +106,15 @@ raw/D1.NEF and jpg/D1.JPG are two shots. A shot may have one file, two or more.
 ## Splits and joins
 Keep your edits in a file, one on each line and in any order, and pass it on every run:
 
-    tmp/main examples/roll.csv --edits examples/edits.txt --show bursts
+    $ tmp/main examples/roll.csv --edits examples/edits.txt --show bursts
+    Home 2023-12-31 to 2024-05-06 near 51.5074,-0.1278
+    Occasion 2023-12-31 23:40 to 2024-01-01 00:00 near 51.5074,-0.1278, 4 pictures, cover DSC_002.NEF
+      Burst 00:00:05, 2 pictures, cover DSC_002.NEF
+    Trip 2024-05-04 to 2024-05-05 near 48.8606,2.3376, 343 km from home, 5 pictures, cover P002.JPG
+      Occasion 2024-05-04 10:00 to 20:00 near 48.8584,2.2945, 4 pictures, cover P002.JPG
+      Occasion 2024-05-05 11:00 near 48.8606,2.3376, 1 picture, cover IMG_103.HEIC
+    Occasion 2024-05-06 08:00 near 51.5074,-0.1278, 1 picture, cover IMG_104.HEIC
+    Undated, 1 picture
 
 - `split GROUP PICTURE` begins a new group at that picture's shot, and new smaller groups with it.
 - `join GROUP PICTURE PICTURE` puts both, and all the pictures between them, in one group. Joining a
@@ -184,7 +229,8 @@ exiftool's SourceFile does.
 ## How it decides
 - **An occasion** ends at a pause of twelve times the local pace, which is the median of the nearby
   pauses outside bursts. That takes at least an hour, and six hours always do. Half an hour is enough
-  after a move of over 25 km.
+  after a move of over 25 km. Bursts don't set the pace, so two lone bursts under six hours apart can
+  share an occasion.
 - **A burst** is two or more of one device's shots that are at most a tenth of the occasion's pace
   apart. That limit is kept between 2 and 10 seconds.
 - **A location** is borrowed from the nearest located picture within an hour. It's not borrowed if any
@@ -193,12 +239,10 @@ exiftool's SourceFile does.
 - **Home**, unless you name it, is the area that's seen in the most months and days, however many
   pictures are taken elsewhere. About 15 weeks in one other place count as a move, or 7 at either end
   of the roll.
-- **A move** dates from the first stay at the new home that isn't followed by one at the old home
-  that's over 3 days longer, however sparse the pictures, unless that would leave either home under 21
-  days. Earlier holidays there stay trips if eight weeks at the old home come after them, or a stay
-  there that's over 3 days longer than the new home would have lasted by then. A stay is only as long
-  as its pictures show, so lone pictures from each town in turn are taken for life at the new home.
-  Where the pictures can't settle the date, home lines do.
+- **A move** dates from the first stay at the new home that lasts, however sparse the pictures. Earlier
+  holidays there stay trips if about two months at the old home come after them, or a clearly longer
+  stay there. A stay is only as long as its pictures show, so lone pictures from each town in turn are
+  taken for life at the new home. [NOTES.md](NOTES.md) has the exact rule.
 - **A trip** is a run of occasions over 50 km from the home of that time, with any unlocated ones
   between them. It ends at an occasion at home, or after 3 days without a located one (10 days, if
   it's over 500 km away).
@@ -207,19 +251,55 @@ exiftool's SourceFile does.
   that of its occasion with the most bursts and lone shots.
 
 ## Limits
+The program gives no warning in any of these cases.
+
+### Homes and trips
+- **A learned home can be wrong.** Frequent weekends in a town that you later move to can date the move
+  years early, and a place that's photographed more often than home can replace it. Home lines settle
+  both.
+- **A split can drop a part with no location off its trip.** Put it back with `join trip`.
+- **A steady journey can hide in an occasion at home,** if you keep shooting on the way. Split the
+  occasion where you set out.
+
+### Times without an offset
 A time without an offset takes that of its neighbors by the clock. Where that guess is wrong, an
-occasion can be cut up, and no picture is listed as doubtful. There are two such cases to look for:
-- **A day that comes twice,** as after a flight east over the date line. Write the offsets into that
-  day's rows of the table. A clock line can't give a picture an offset. Or join and split the
-  occasions by hand, which mends the groups but not the borrowed locations.
-- **A camera that writes its home offset** while you're abroad, which its neighbors then take. Give its
+occasion can be cut up or out of order, and a picture can borrow the wrong location. The sure way out
+is to write the offsets into those rows of the table, since a clock line can't give a picture an
+offset. Joins and splits can mend the groups, but not the borrowed locations. Look for these cases:
+- **A day can come twice,** as after a flight east over the date line.
+- **A camera may write its home offset** while you're abroad, which its neighbors then take. Give its
   pictures from that trip a clock line, which drops the offset. Use `+0:00` if its clock showed the
   local time, and the difference, such as `+9:00`, if that was left on home time too.
+- **One file that's stamped in another zone,** such as a video in UTC, misleads its neighbors in the
+  same way. Give that file a clock line that moves it to the local time.
+- **Before a flight west,** a picture can take the offset and the location of the place where you land.
+- **On the night that the clocks go back,** a camera's pictures can be listed out of order.
 
-The files of two shots can alternate at one instant, as in D1.DNG, D2.DNG, D1.HEIC, D2.HEIC. A split
-at D2 still stands at its first file, D2.DNG, even though that parts D1's files.
+### Shots
+- **Sidecars, copies, and raw/ beside jpg/ are separate shots,** so they can make bursts and be covers.
+  An albums folder that's scanned into the next table is full of such copies. Leave sidecars and copies
+  out of the table, and keep a RAW file in its JPEG's folder. A cover line overrules a poor cover.
+- **The files of two shots can alternate at one instant,** as in D1.DNG, D2.DNG, D1.HEIC, D2.HEIC. A
+  split at D2 still stands at its first file, D2.DNG, even though that parts D1's files.
 
-## What's proved
+### Columns
+- **Two cameras of one `Model` are one device,** so a clock line for one shifts the other's pictures
+  too. Add a `device` column that tells them apart.
+- **`Name` wins over `SourceFile`,** so the export may have no paths. Remove or rename that column.
+- **`OffsetTimeOriginal` is ignored.** Put the offset at the end of the time instead.
+
+### The export
+- **A borrowed location that you write into a file is its own from then on.** In the next table it can
+  be lent on, and counts toward home. Write it only into copies if you don't want that.
+- **A title can be too long for a folder,** and a disk that ignores case would merge folders called Été
+  and été. Choose shorter titles, and ones that differ by more than their case.
+
+### Speed
+The tenth of a second is for an ordinary roll. 50,000 pictures in one day, half of them located, take
+seconds, and twice as many can take most of a minute. Leave such a time-lapse out of the table, or
+blank most of its locations.
+
+## The proofs in detail
 These rules hold for any table and edits that can be read, in a run that doesn't crash. They share
 three gaps:
 - **Reading and printing are only tested.** The proofs begin with the rows and the edits as they were
@@ -289,26 +369,36 @@ three gaps:
 - The rest is only tested: the folders' names, that an occasion's folder is inside its trip's, which
   number a burst has, and the `cover` cells.
 
-## What's only tested
-- **On generated input:** that no row or edit is lost in reading, and that each printed label means
-  one picture. That a dash is read as a blank. That a location is in the hemispheres that the table
-  gives, and that a time is read just when it has its minutes. That clock lines give the list of a
-  table corrected by hand, in any order of lines. That named homes go by the dates as they're printed.
-  That outings don't change where home is, and that holidays before a move and short visits after it
-  don't change its date, with pictures up to 30 days apart. The search for homes, against trying every
-  history. Which offset a time without one takes, against a plain version of the rule. That the groups
-  stay the same wherever midnight falls, with or without offsets, and whatever zones the times are
-  written in. Distances, against the haversine formula. That the printed list has just the groups and
-  the pictures' locations that the proofs are about, with the right counts, and each cover inside its
-  group. The list's titles and covers and every cell of the export, against a plain model, in any
-  order of lines. That names and titles come back from the CSV as they were written. That pasting the
-  export beside the table changes neither the list nor the next export. That shots change just the
-  bursts and the covers, as a plain model does, and leave each file in its place, its occasion and its
-  trip, with its location and its folder, once each split is at its shot's first file.
-- **On examples:** the formats of times, shifts and places, the messages and exit codes, the order of
-  pictures at one instant, the printed times, and the choice of breaks, homes and covers. The script
-  above that makes folders, on real files.
-- **On a made-up life** of over 50,000 pictures: that the built program finds its occasions, trips and
-  homes again, also with a wrong clock that's corrected, and exports them with their titles and covers.
-  That a RAW file beside each camera's JPEG changes no burst or cover. It hasn't been tried on a real
-  camera roll.
+## The tests in detail
+`stet prove` checks the proofs, and `stet test --scripts` runs the tests. Each module in src/ has its
+tests beside it, those in src/command/ run the whole command, and those in test/ run the built program.
+
+These rules are tested on generated input:
+- No row or edit is lost in reading, and a dash is read as a blank. A location is in the hemispheres
+  that the table gives, and a time is read just when it has its minutes.
+- A time without an offset takes the one that a plain version of the rule gives. Clock lines give the
+  list of a table that was corrected by hand, in any order of lines.
+- The groups stay the same wherever midnight falls, with or without offsets, and whatever zones the
+  times are written in.
+- Distances agree with the haversine formula.
+- The search for homes does as well as trying every history, and outings don't change where home is.
+  Named homes go by the dates as they're printed.
+- A move is dated as a plain version of the rule dates it. Holidays before it and short visits after it
+  don't change its date, with pictures up to 30 days apart.
+- The printed list has just the groups and the locations that the proofs are about, with the right
+  counts, and with each cover inside its group. Each printed label means one picture.
+- The list's titles and covers and every cell of the export agree with a plain model, in any order of
+  lines. Names and titles come back from the CSV as they were written.
+- Pasting the export beside the table changes neither the list nor the next export.
+- Shots change just the bursts and the covers, as in a plain model. Once each split is at its shot's
+  first file, they leave each file in its place, its occasion and its trip, with its location and its
+  folder.
+
+Examples test the formats of times, shifts and places, the messages and exit codes, the order of
+pictures at one instant, the printed times, and the choice of breaks, homes and covers. The commands on
+this page that begin with `$` are run and compared with what's shown, and the script that makes folders
+is run on real files.
+
+On a made-up life of over 50,000 pictures, the built program finds the occasions, trips and homes
+again, also with a wrong clock that's corrected, and exports them with their titles and covers. A RAW
+file beside each camera's JPEG changes no burst or cover there.
