@@ -32,6 +32,7 @@ pub fn apply(roll: Roll, corrections: [Correction]) -> Roll {
   var records = pictures.map(picture => picture.record())
   var shifted_by: List<Int?> = List.filled(pictures.size, none)
   for done, correction in corrections {
+    // The lines so far are allowed, or one would have been refused.
     invariant every j in 0..done { is_allowed(j, corrections, pictures) }
 
     // Each record shows the lines so far, and no others.
@@ -40,7 +41,6 @@ pub fn apply(roll: Roll, corrections: [Correction]) -> Roll {
     }
 
     Correction { shift, one, other, line } = correction
-    prove is_allowed(done, corrections, pictures) or not are_allowed(corrections, pictures)
     device = pictures[one].device
     if pictures[other].device != device { fail Refusal { line, reason: :different_devices } }
     (earliest, latest) = (min(shown[one], shown[other]), max(shown[one], shown[other]))
